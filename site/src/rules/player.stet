@@ -1,0 +1,82 @@
+// What a few measured carries say about how far a member would hit any other club.
+import ./catalog { HalfDegrees }
+import ./club { Club }
+import ./flight { Flight, fly }
+import ./measurements { Measurements }
+
+// No swing is taken to be outside these speeds, in miles an hour with a driver.
+const slowest = 30.0
+const fastest = 160.0
+
+// One player's clubs seldom point to speeds that differ by more than this factor.
+const usual_spread = 1.3
+
+// The swing speed at which a measured club flies just as far as it was measured to.
+data Anchor { club: Club, speed: F64 }
+
+pub type Player { pub readonly measured: Measurements, anchors: List<Anchor> }
+
+pub data Carry { yards: Int, is_measured: Bool }
+
+pub fn Player.new(measured: Measurements) -> Player {
+  claim identical(result.measured, measured)
+
+  anchors = measured.in_order()
+    .map(shot => Anchor { club: shot.club, speed: speed_to_carry(shot.club, shot.yards) })
+  Player { measured, anchors: anchors.sorted_by(anchor => anchor.club.head.loft) }
+}
+
+fn speed_to_carry(club: Club, yards: Int) -> F64 {
+  var slow = slowest, fast = fastest
+  for _ in 0..14 {
+    middle = (slow + fast) / 2.0
+    if fly(club, middle).carry < F64(yards) { slow = middle } else { fast = middle }
+  }
+
+  (slow + fast) / 2.0
+}
+
+// Every distance on the page comes from here.
+pub fn Player.carry(self, club: Club) -> Carry {
+  claim result.is_measured == @measured.yards.has(club)
+  claim if @measured.yards.get(club) is some(yards) { result.yards == yards }
+
+  if @measured.yards.get(club) is some(yards) { return Carry { yards, is_measured: true } }
+  estimate = @flight(club).carry.round().to_int(0, 1000) else panic("a flight has no distance")
+  Carry { yards: estimate, is_measured: false }
+}
+
+pub fn Player.flight(self, club: Club) -> Flight { fly(club, @speed_with(club)) }
+
+// A club that's a variation on a measured one is swung as that was, so a small change to it makes
+// a small change to its carry.
+fn Player.speed_with(self, club: Club) -> F64 {
+  relatives = @anchors.filter(anchor => anchor.club.stamp() == club.stamp())
+  relatives.min_by(anchor => unlikeness(anchor.club, club))?.speed else @speed_at(club.head.loft)
+}
+
+fn unlikeness(a: Club, b: Club) -> (Bool, Bool, Int) {
+  (
+    a.head != b.head,
+    a.shaft != b.shaft,
+    (a.loft() - b.loft()).abs() + (a.length() - b.length()).abs(),
+  )
+}
+
+// People hit some clubs better than others, so this blends the measured clubs on either side.
+fn Player.speed_at(self, loft: HalfDegrees) -> F64 {
+  next = @anchors.find_where(anchor => anchor.club.head.loft > loft)
+    else return @anchors[@anchors.size - 1].speed
+  if next == 0 { return @anchors[0].speed }
+  (below, above) = (@anchors[next - 1], @anchors[next])
+  share = F64(loft - below.club.head.loft) / F64(above.club.head.loft - below.club.head.loft)
+  below.speed + (above.speed - below.speed) * share
+}
+
+// Whether the measurements are so unlike one player's that one of them may have been mistyped.
+pub fn Player.is_doubtful(self) -> Bool {
+  @anchors.any(anchor => {
+    is_extreme = anchor.speed < slowest + 1.0 or anchor.speed > fastest - 1.0
+    is_extreme or @anchors.any(other => anchor.speed > other.speed * usual_spread)
+  })
+}
