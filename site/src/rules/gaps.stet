@@ -1,0 +1,61 @@
+// The stretches of fairway between one club's carry and the next.
+
+pub data Gap { near: Int, far: Int } where 0 <= near < far
+
+pub fn Gap.width(self) -> Int { @far - @near }
+
+// A club lands at each end of a gap, and none lands inside it.
+pub spec fn is_gap(carries: [Int], near: Int, far: Int) -> Bool {
+  near < far
+    and carries.has(near)
+    and carries.has(far)
+    and every carry in carries { carry <= near or far <= carry }
+}
+
+// Returns every gap, from the tee outward.
+pub fn between(carries: [Int]) -> List<Gap> {
+  require every carry in carries { carry >= 0 }
+  claim every gap in result { is_gap(carries, gap.near, gap.far) }
+  claim every gap: Gap {
+    if is_gap(carries, gap.near, gap.far) { result.has(gap) }
+  }
+
+  sorted = carries.sorted()
+  var gaps = List<Gap>()
+  for i in 1..sorted.size {
+    invariant every gap: Gap {
+      if is_gap(carries, gap.near, gap.far) and gap.far <= sorted[i - 1] { gaps.has(gap) }
+    }
+
+    if sorted[i - 1] < sorted[i] { gaps.push(Gap { near: sorted[i - 1], far: sorted[i] }) }
+  }
+
+  gaps
+}
+
+// Of two that are as wide, the nearer comes first, since it's where more shots are scored.
+pub fn widest_first(gaps: [Gap]) -> List<Gap> {
+  claim is_permutation(result, gaps)
+  claim every gap in result { gap.width() <= result[0].width() }
+
+  gaps.sorted_by(gap => -gap.width())
+}
+
+// How many yards the member can take off a full swing. A club covers that far short of its carry.
+pub type Ease = Int where 8 <= it <= 25
+
+// Returns the part of the gap that the longer club can't be eased down to.
+pub fn Gap.uncovered(self, ease: Ease) -> Gap? {
+  claim every yard in @near..@far {
+    (result is some(part) and part.near <= yard < part.far) == (yard < @far - ease)
+  }
+
+  if @width() > ease { Gap { near: @near, far: @far - ease } } else { none }
+}
+
+// Neighbors nearly always overlap a little. Two clubs are doubling up when they share at least two
+// thirds of what each covers, and this returns the stretch that they share.
+pub fn doubled(shorter: Int, longer: Int, ease: Ease) -> Gap? {
+  near = max(0, longer - ease)
+  if 3 * (longer - shorter) <= ease and near < shorter { Gap { near, far: shorter } } else { none }
+}
