@@ -1,4 +1,5 @@
 // What a few measured carries say about how far a member would hit any other club.
+import ./bag { Bag }
 import ./catalog { HalfDegrees }
 import ./club { Club }
 import ./flight { Flight, fly }
@@ -16,7 +17,7 @@ data Anchor { club: Club, speed: F64 }
 
 pub type Player { pub readonly measured: Measurements, anchors: List<Anchor> }
 
-pub data Carry { yards: Int, is_measured: Bool }
+pub data Carry { yards: Size, is_measured: Bool }
 
 pub fn Player.new(measured: Measurements) -> Player {
   claim identical(result.measured, measured)
@@ -44,6 +45,13 @@ pub fn Player.carry(self, club: Club) -> Carry {
   if @measured.yards.get(club) is some(yards) { return Carry { yards, is_measured: true } }
   estimate = @flight(club).carry.round().to_int(0, 1000) else panic("a flight has no distance")
   Carry { yards: estimate, is_measured: false }
+}
+
+// Returns how far each club in the bag carries, apart from the putter.
+pub fn Player.carries(self, bag: Bag) -> List<Int> {
+  claim every yards in result { yards >= 0 }
+
+  bag.clubs.filter(club => not club.is_putter()).map(club => Int(@carry(club).yards))
 }
 
 pub fn Player.flight(self, club: Club) -> Flight { fly(club, @speed_with(club)) }

@@ -1,0 +1,87 @@
+// What a swap has to do before it may be suggested.
+import ./bag { Bag }
+import ./club { Club }
+import ./gaps { Gap, is_gap }
+import ./player { Player }
+
+// A swap with nothing `outgoing` fills a free place. One that keeps the same head is a bend.
+pub data Swap { outgoing: Club?, incoming: Club }
+
+// Returns the bag as the swap would leave it, or none if the swap doesn't suit this bag.
+pub fn Swap.made_in(self, bag: Bag) -> Bag? {
+  claim if result is some(after) { after.limit == bag.limit and after.clubs.has(@incoming) }
+
+  var after = copy bag
+  is_made = match @outgoing {
+    some(club) => bag.clubs.has(club) and after.exchange(club.stamp(), @incoming)
+    none => after.add(@incoming)
+  }
+
+  if is_made { after } else { none }
+}
+
+// Some club still lands at or beyond each end of the gap, and whatever gaps now lie across any of
+// it are narrower than it was.
+pub spec fn narrows(gap: Gap, after: [Int]) -> Bool {
+  (any carry in after { carry <= gap.near })
+    and (any carry in after { carry >= gap.far })
+    and every left: Gap {
+      if is_gap(after, left.near, left.far) and left.near < gap.far and gap.near < left.far {
+        left.far - left.near < gap.far - gap.near
+      }
+    }
+}
+
+// The member loses neither their longest nor their shortest shot, and the trouble isn't just moved:
+// any gap that's as wide as this one was there before.
+pub spec fn does_no_harm(gap: Gap, before: [Int], after: [Int]) -> Bool {
+  (every had in before {
+    (any carry in after { carry <= had }) and (any carry in after { carry >= had })
+  })
+    and every left: Gap {
+      if is_gap(after, left.near, left.far) and left.far - left.near >= gap.far - gap.near {
+        is_gap(before, left.near, left.far)
+      }
+    }
+}
+
+// Returns the widest of the gaps that take the place of `gap`, or none if going from the carries
+// `before` to those `after` is no improvement.
+pub fn remainder(gap: Gap, before: [Int], after: [Int]) -> Gap? {
+  require every carry in before { carry >= 0 }
+  require every carry in after { carry >= 0 }
+  claim if result is not none { narrows(gap, after) and does_no_harm(gap, before, after) }
+  claim if result is some(left) {
+    is_gap(after, left.near, left.far) and left.width() < gap.width()
+  }
+
+  claim if result is not none { is_gap(before, gap.near, gap.far) }
+
+  if try after.min() > try before.min() or try after.max() < try before.max() { return none }
+  (old_gaps, new_gaps) = (gaps.between(before), gaps.between(after))
+  if not old_gaps.has(gap) { return none }
+  if new_gaps.any(other => other.width() >= gap.width() and not old_gaps.has(other)) { return none }
+  across = new_gaps.filter(other => other.near < gap.far and gap.near < other.far)
+  widest = try across.max_by(other => other.width())
+  if widest.width() < gap.width() { widest } else { none }
+}
+
+// Only `check` can make one of these. `left` is the widest part of the gap that remains.
+pub type Suggestion { pub readonly gap: Gap, pub readonly swap: Swap, pub readonly left: Gap }
+
+pub spec fn Suggestion.is_sound(self, player: Player, bag: Bag) -> Bool {
+  @swap.made_in(bag) is some(after)
+    and is_gap(player.carries(bag), @gap.near, @gap.far)
+    and narrows(@gap, player.carries(after))
+    and does_no_harm(@gap, player.carries(bag), player.carries(after))
+}
+
+// Tries the swap, and works out every distance afresh to see whether it helps.
+pub fn check(player: Player, bag: Bag, gap: Gap, swap: Swap) -> Suggestion? {
+  claim if result is some(found) {
+    found.gap == gap and found.swap == swap and found.is_sound(player, bag)
+  }
+
+  after = try swap.made_in(bag)
+  Suggestion { gap, swap, left: try remainder(gap, player.carries(bag), player.carries(after)) }
+}

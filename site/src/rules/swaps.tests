@@ -1,0 +1,28 @@
+import ./sample
+
+const before = [80, 100, 130, 140, 165]
+const gap = Gap { near: 100, far: 130 }
+
+test "splitting a gap leaves its wider part" {
+  expect remainder(gap, before, [80, 100, 112, 130, 140, 165]) == Gap { near: 112, far: 130 }
+  expect remainder(gap, before, [80, 104, 130, 140, 165]) == Gap { near: 104, far: 130 }
+}
+
+test "a change is no improvement if it leaves the gap, moves it or shortens the set" {
+  expect remainder(gap, before, before) is none
+  expect remainder(gap, before, [80, 100, 110, 140, 165]) is none
+  expect remainder(gap, before, [80, 100, 115, 130, 165]) is none
+  expect remainder(gap, before, [80, 100, 115, 130, 140]) is none
+  expect remainder(gap, before, [100, 115, 130, 140, 165]) is none
+  expect remainder(gap, before, []) is none
+}
+
+test "a gap wedge can take the 4-iron's place, but not the putter's or a fifteenth" {
+  (player, bag) = (Player(sample.measured()), Bag.standard())
+  widest = gaps.widest_first(gaps.between(player.carries(bag)))[0]
+  incoming = Club.stock(:wedge_50)
+  expect check(player, bag, widest, Swap { outgoing: Club.stock(:cavity_4), incoming }) is not none
+  expect check(player, bag, widest, Swap { outgoing: Club.stock(:forged_4), incoming }) is none
+  expect check(player, bag, widest, Swap { outgoing: Club.stock(:putter), incoming }) is none
+  expect check(player, bag, widest, Swap { outgoing: none, incoming }) is none
+}
