@@ -4,8 +4,10 @@ import ./club { Club }
 import ./gaps { Gap, is_gap }
 import ./player { Player }
 
-// A swap with nothing `outgoing` fills a free place. One that keeps the same head is a bend.
+// A swap with nothing `outgoing` fills a free place.
 pub data Swap { outgoing: Club?, incoming: Club }
+
+pub fn Swap.is_bend(self) -> Bool { @outgoing?.with_bend(@incoming.bend) == @incoming }
 
 // Returns the bag as the swap would leave it, or none if the swap doesn't suit this bag.
 pub fn Swap.made_in(self, bag: Bag) -> Bag? {

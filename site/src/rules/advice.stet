@@ -1,0 +1,89 @@
+// The search for good swaps. It only proposes them, and `swaps.check` decides.
+import ./bag { Bag }
+import ./catalog { Head }
+import ./club { Club }
+import ./gaps { Gap }
+import ./player { Player }
+import ./swaps { Suggestion, Swap }
+
+const most_new_clubs = 2
+
+// Returns the best few swaps for a gap, which are new clubs to build, and a bend if one would help.
+pub fn suggest(player: Player, bag: Bag, gap: Gap) -> List<Suggestion> {
+  claim every found in result { found.gap == gap and found.is_sound(player, bag) }
+
+  var chosen = List<Suggestion>()
+  for swap in ranked_swaps(player, bag, gap) {
+    if adds_variety(swap, chosen) and swaps.check(player, bag, gap, swap) is some(found) {
+      chosen.push(found)
+    }
+  }
+
+  chosen
+}
+
+fn adds_variety(swap: Swap, chosen: [Suggestion]) -> Bool {
+  alike = chosen.filter(other => other.swap.is_bend() == swap.is_bend())
+  if swap.is_bend() { return alike.is_empty() }
+  alike.size < most_new_clubs and alike.all(other => other.swap.incoming.head != swap.incoming.head)
+}
+
+// Pairs each build that lands inside the gap with each club that could make way, best first.
+fn ranked_swaps(player: Player, bag: Bag, gap: Gap) -> List<Swap> {
+  var ways: List<(Club?, List<Int>)> = []
+  if bag.has_room() { ways.push((none, player.carries(bag))) }
+  for club in bag.clubs { ways.push((club, carries_without(player, bag, club))) }
+
+  var scored = List<(Int, Swap)>()
+  for incoming in builds_to_try(player, bag) {
+    yards: Int = player.carry(incoming).yards
+    if not (gap.near < yards < gap.far) { continue }
+    for way in ways {
+      (outgoing, others) = way
+      swap = Swap { outgoing, incoming }
+      scored.push((unevenness(others + [yards]) + bother(player, swap), swap))
+    }
+  }
+
+  scored.sorted_by(entry => entry.0).map(entry => entry.1)
+}
+
+fn builds_to_try(player: Player, bag: Bag) -> List<Club> {
+  heads = Head.all.filter(head => head != :putter)
+  clubs = heads.map(
+    head => bag.clubs.first_where(club => club.head == head) else built_to_match(bag, head)
+  )
+  player.measured.yards.keys() + clubs.flat_map(club => club.at_every_loft())
+}
+
+// Gives a head the shaft, length and weight of its nearest relative in the bag.
+pub fn built_to_match(bag: Bag, head: Head) -> Club {
+  family = bag.clubs.filter(club => club.family() == head.stamp.family)
+  nearest = family.min_by(club => (club.head.loft - head.loft).abs()) else return Club.stock(head)
+  nearest.with_head(head)
+}
+
+fn carries_without(player: Player, bag: Bag, club: Club) -> List<Int> {
+  var rest = copy bag
+  rest.remove(club.stamp())
+  player.carries(rest)
+}
+
+// The sum of the gaps' squares is least when the clubs are evenly spaced.
+fn unevenness(carries: [Int]) -> Int { gaps.between(carries).sum(gap => gap.width().pow(2)) }
+
+// Settles a near tie in favor of a stock loft, and of keeping the clubs that the member knows.
+fn bother(player: Player, swap: Swap) -> Int {
+  loses_measured = swap.outgoing is some(club) and player.measured.yards.has(club)
+  6 * swap.incoming.bend.abs() + (if loses_measured { 40 } else { 0 })
+}
+
+// Returns the club whose loss would leave the most even set, or none if there's only the putter.
+pub fn least_missed(player: Player, bag: Bag) -> Club? {
+  carries = player.carries(bag)
+
+  // Without a mark past each end of the set, the longest and shortest clubs would be free to lose.
+  ends: List<Int> = [0, (try carries.max()) + (try carries.min())]
+  clubs = bag.clubs.filter(club => not club.is_putter())
+  clubs.min_by(club => unevenness(carries_without(player, bag, club) + ends))
+}

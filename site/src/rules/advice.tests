@@ -1,0 +1,54 @@
+import ./sample
+
+fn widest(player: Player, bag: Bag) -> Gap {
+  gaps.widest_first(gaps.between(player.carries(bag)))[0]
+}
+
+test "the hole below the pitching wedge gets two gap wedges and a bend" {
+  (player, bag) = (Player(sample.measured()), Bag.standard())
+  found = suggest(player, bag, widest(player, bag)).map(suggestion => suggestion.swap)
+  expect found.map(swap => swap.incoming.stamp()) == [:gap, :gap, :sand]
+  expect found[0].incoming == Club.stock(:wedge_50)
+  expect found[2].is_bend() and found[2].incoming.bend == -4
+}
+
+test "a free place is filled before any club is given up" {
+  player = Player(sample.measured())
+  var bag = Bag.standard()
+  bag.remove(:iron_4)
+  expect suggest(player, bag, widest(player, bag))[0].swap.outgoing is none
+}
+
+test "a new club is built like its neighbor" {
+  var bag = Bag.putter_only(5)
+  iron = Club.stock(:cavity_7).with_shaft(:graphite_60).with_extension(2)
+  expect bag.add(iron)
+  expect built_to_match(bag, :cavity_9)
+    == Club.stock(:cavity_9).with_shaft(:graphite_60).with_extension(2)
+  expect built_to_match(bag, :wood_3) == Club.stock(:wood_3)
+}
+
+test "a crowded long club is missed least, and the putter is never offered" {
+  player = Player(sample.measured())
+  expect least_missed(player, Bag.standard())?.stamp() == :iron_5
+  expect least_missed(player, Bag.putter_only(2)) is none
+}
+
+test "taking the best swap again and again narrows the widest gap, and comes to an end" {
+  player = Player(
+    each(
+      sample.measured(),
+      sample.measured(driver: 140, iron: 95, wedge: 70),
+      sample.measured(driver: 280, iron: 180, wedge: 140),
+    )
+  )
+  var bag = Bag.standard(), turns = 0
+  first = widest(player, bag)
+  while suggest(player, bag, widest(player, bag)).first() is some(best) {
+    bag = best.swap.made_in(bag) else panic("the swap couldn't be made")
+    turns += 1
+    expect widest(player, bag).width() <= best.gap.width() and turns < 40
+  }
+
+  expect widest(player, bag).width() < first.width()
+}
