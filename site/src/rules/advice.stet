@@ -83,7 +83,7 @@ pub fn least_missed(player: Player, bag: Bag) -> Club? {
   carries = player.carries(bag)
 
   // Without a mark past each end of the set, the longest and shortest clubs would be free to lose.
-  ends: List<Int> = [0, (try carries.max()) + (try carries.min())]
+  beyond = (try carries.max()) + (try carries.min())
   clubs = bag.clubs.filter(club => not club.is_putter())
-  clubs.min_by(club => unevenness(carries_without(player, bag, club) + ends))
+  clubs.min_by(club => unevenness(carries_without(player, bag, club) + [0, beyond]))
 }

@@ -48,6 +48,10 @@ pub fn Club.with_shaft(self, shaft: Shaft) -> Club {
   if shaft.fits(@head) { Club { ..self, shaft } } else { self }
 }
 
+pub fn Club.shafted_like(self, pattern: Club) -> Club {
+  @with_shaft(pattern.shaft).with_extension(pattern.extension)
+}
+
 // Builds another head to match this club. The new head starts at its stock loft.
 pub fn Club.with_head(self, head: Head) -> Club {
   Club { ..Club.stock(head), extension: @extension, added_grams: @added_grams }.with_shaft(@shaft)

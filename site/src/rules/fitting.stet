@@ -1,0 +1,102 @@
+// One member's fitting, and every change that the page can make to it.
+import json { Json }
+import ./advice
+import ./bag { Bag, ClubCount }
+import ./catalog { Head, Stamp }
+import ./club { Club }
+import ./gaps { Ease }
+import ./measurements { Measurements, Shot }
+import ./player { Player }
+import ./swaps { Suggestion }
+
+pub type Fitting {
+  pub readonly member: Text,
+  pub readonly measured: Measurements,
+  pub readonly bag: Bag,
+  pub readonly ease: Ease = 18,
+  pub readonly notes: Text = "",
+}
+
+pub Fitting is Json
+
+pub type Change =
+  | add(Head)
+  | remove(Stamp)
+  | rebuild(Stamp, Club)
+  | match_family(Club)
+  | accept(Suggestion)
+  | set_limit(ClubCount)
+  | set_ease(Ease)
+  | set_notes(Text)
+  | rename(Text)
+  | record(Shot)
+  | forget(Club)
+
+// Starts from the standard set, with the measured clubs put into it.
+pub fn Fitting.new(member: Str, measured: Measurements) -> Fitting {
+  claim identical(result.measured, measured)
+
+  var bag = Bag.standard()
+  for club, _ in measured.yards {
+    spares = bag.clubs.filter(other => not other.is_putter() and not measured.yards.has(other))
+    nearest = spares.min_by(other => (other.loft() - club.loft()).abs()) else break
+    _ = bag.exchange(if bag.has(club.stamp()) { club.stamp() } else { nearest.stamp() }, club)
+  }
+
+  Fitting { member, measured, bag }
+}
+
+// A change that the bag can't take, such as a club too many, does nothing.
+pub fn Fitting.apply(edit self, change: Change) {
+  // A measured distance changes only when the fitter enters or forgets that very club's.
+  claim every club: Club {
+    @measured.yards.get(club) == (old @measured).yards.get(club)
+      or change == :forget(club)
+      or (change is :record(shot) and shot.club == club and @measured.yards.get(club) == shot.yards)
+  }
+
+  // Nothing makes room for a club by raising the count.
+  claim @bag.limit == old @bag.limit or change == :set_limit(@bag.limit)
+
+  // Even a suggestion that's out of date either narrows its gap or does nothing.
+  claim if change is :accept(suggestion) {
+    identical(@bag, old @bag) or swaps.narrows(suggestion.gap, Player(@measured).carries(@bag))
+  }
+
+  match change {
+    :add(head) => _ = @bag.add(advice.built_to_match(@bag, head))
+    :remove(stamp) => @bag.remove(stamp)
+    :rebuild(stamp, club) => _ = @bag.exchange(stamp, club)
+    :match_family(pattern) => match_family(edit @bag, pattern)
+    :accept(suggestion) => accept(edit @bag, Player(@measured), suggestion)
+    :set_limit(limit) => set_limit(edit @bag, Player(@measured), limit)
+    :set_ease(ease) => @ease = ease
+    :set_notes(notes) => @notes = notes
+    :rename(member) => @member = member
+    :record(shot) => @measured.record(shot)
+    :forget(club) => @measured.forget(club)
+  }
+}
+
+// Gives the rest of a family the pattern's shaft, and makes them as much longer or shorter.
+fn match_family(edit bag: Bag, pattern: Club) {
+  for club in bag.in_order() {
+    if club.family() == pattern.family() {
+      _ = bag.exchange(club.stamp(), club.shafted_like(pattern))
+    }
+  }
+}
+
+// Another tab may have changed the fitting since the suggestion was drawn, so it's checked again.
+fn accept(edit bag: Bag, player: Player, suggestion: Suggestion) {
+  if swaps.check(player, bag, suggestion.gap, suggestion.swap) is none { return }
+  bag = suggestion.swap.made_in(bag) else return
+}
+
+// Takes out the clubs that will be missed least, until the rest fit.
+fn set_limit(edit bag: Bag, player: Player, limit: ClubCount) {
+  while not bag.set_limit(limit) {
+    spare = advice.least_missed(player, bag) else panic("a putter alone fits any limit")
+    bag.remove(spare.stamp())
+  }
+}

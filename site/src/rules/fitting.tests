@@ -1,0 +1,42 @@
+import json
+import ./sample
+
+fn marks(fitting: Fitting) -> Text {
+  fitting.bag.in_order().map(club => club.stamp().mark).join(" ")
+}
+
+test "a new fitting's bag has the member's own clubs in it" {
+  measured = Measurements.of(
+    Shot { club: Club.stock(:wood_7), yards: 180 },
+    Shot { club: Club.stock(:forged_8), yards: 130 },
+    Shot { club: Club.stock(:wedge_52), yards: 90 },
+  ) else panic("refused")
+
+  fitting = Fitting("Ada", measured)
+
+  // Each takes the place of the nearest loft, which for the 7-wood is the 4-iron.
+  expect marks(fitting) == "Dr 3W 5W 7W 4H 5i 6i 7i 8i 9i PW GW LW Pt"
+  expect fitting.bag.find(:iron_8) == Club.stock(:forged_8)
+}
+
+test "a lower count takes clubs out, and keeps the putter and every measurement" {
+  limit = ClubCount.of(each(2..=14)) else panic("out of range")
+  var fitting = sample.member()
+  fitting.apply(:set_limit(limit))
+  fitting.apply(:add(:wood_9))
+  expect fitting.bag.limit == limit and fitting.bag.clubs.size == limit and fitting.bag.has(:putter)
+  expect fitting.measured == sample.measured()
+}
+
+test "matching the irons leaves the other families alone" {
+  var fitting = sample.member()
+  fitting.apply(:match_family(Club.stock(:cavity_7).with_shaft(:steel_95).with_extension(2)))
+  matched = fitting.bag.in_order().filter(club => club.shaft == :steel_95 and club.extension == 2)
+  expect matched.map(club => club.stamp().mark).join(" ") == "4i 5i 6i 7i 8i 9i PW"
+}
+
+test "a fitting reads back as it was saved" {
+  var fitting = sample.member()
+  fitting.apply(:record(Shot { club: Club.stock(:wedge_56).with_bend(-3), yards: 91 }))
+  expect json.try_decode<Fitting>(json.encode(fitting)) == fitting
+}
