@@ -103,3 +103,14 @@ pub fn fly(club: Club, swing_speed: F64) -> Flight {
     path.push(ball)
   }
 }
+
+// Returns where the ball is after `part` of the flight's `parts` equal parts.
+pub fn Flight.point_at(self, part: Int, parts: Int) -> Point {
+  progress = part * (@path.size - 1)
+  (from, to) = (@path[progress / parts], @path[progress.ceil_div(parts)])
+  share = F64(progress % parts) / F64(parts)
+  Point {
+    along: from.along + (to.along - from.along) * share,
+    height: from.height + (to.height - from.height) * share,
+  }
+}

@@ -1,0 +1,71 @@
+/* The picture is always at dusk, so its colors don't follow the page's light or dark mode. */
+.fairway {
+  --gold: #ffd166;
+  --chalk: #eaf4ee;
+  --grass: #4da35c;
+  --coral: #ff7a59;
+  margin: 0;
+  overflow: hidden;
+  border-radius: 14px;
+  background: #0f241c;
+  color: #b4c9bd;
+}
+
+.picture { overflow-x: auto; outline-offset: -2px; }
+svg { display: block; width: 100%; min-width: 760px; max-width: none; user-select: none; }
+text { text-anchor: middle; font-size: 13px; fill: var(--chalk); }
+
+.yardage { font-size: 11px; fill: #8fa99a; }
+.track { fill: #1d392d; }
+.reach { fill: var(--grass); }
+.zone.uncovered rect { fill: var(--coral); }
+.zone.doubled rect { fill: url(#hatching); }
+.zone .on-grass { opacity: 0.8; }
+.zone.doubled .on-grass { opacity: 0.55; }
+.zone text { font-size: 12px; font-weight: 700; fill: white; }
+.flag { fill: var(--gold); stroke: var(--gold); stroke-width: 1.5; stroke-linejoin: round; }
+
+.trace, .label { color: var(--chalk); }
+.trace.measured, .label.measured { color: var(--gold); }
+.trace circle { fill: currentColor; transition: cx 0.3s; }
+.trace path {
+  fill: none;
+  stroke: currentColor;
+  stroke-width: 1.3;
+  opacity: 0.6;
+  transition: d 0.3s, stroke-width 0.2s, opacity 0.2s;
+  animation: fly 0.9s ease-out;
+}
+.trace.measured path { stroke-width: 2; opacity: 0.95; }
+
+@keyframes fly {
+  from { stroke-dasharray: 0 1; }
+  to { stroke-dasharray: 1 1; }
+}
+
+.label path { fill: none; stroke: currentColor; opacity: 0.7; }
+.label rect { fill: transparent; }
+.label text { fill: currentColor; }
+.label .mark { font-size: 14px; font-weight: 700; }
+
+figcaption {
+  display: flex;
+  flex-wrap: wrap;
+  gap: 0.25rem 1.1rem;
+  margin: 0;
+  padding: 0.4rem 1rem 0.7rem;
+  font-size: 0.75rem;
+  color: inherit;
+}
+.units { margin-inline-start: auto; }
+.key { display: inline-flex; align-items: center; gap: 0.4rem; }
+.key::before { content: ""; width: 1.1rem; height: 0.6rem; }
+.key.measured::before { height: 3px; background: var(--gold); }
+.key.estimated::before { height: 1px; background: var(--chalk); }
+.key.covered::before { background: var(--grass); }
+.key.uncovered::before { background: var(--coral); }
+.key.doubled::before { background: repeating-linear-gradient(135deg, #a9b8ff 0 2px, #3f4fa8 2px 4px); }
+
+@media (prefers-reduced-motion: reduce) {
+  .trace path, .trace circle { animation: none; transition: none; }
+}

@@ -1,0 +1,113 @@
+// The fan of flights, with a ruler under it that shows what the bag covers.
+import ../rules/coverage { Landing }
+import ../rules/gaps { Gap }
+import ../shop
+import ./scene { Scale, ground }
+import ./scenery { Scenery }
+
+const ruler_top = 313.0
+const ruler_height = 12.0
+
+live landings = shop.coverage.landings
+live measured_yards = shop.measured.in_order().map(shot => Int(shot.yards))
+live longest = (@measured_yards + @landings.map(it => Int(it.carry.yards))).max() else 0
+live highest = @landings.map(it => shop.player.flight(it.club).apex).max() else 0.0
+live scale = Scale(@longest, @highest)
+live label_places = scene.spread(@landings.map(it => @scale.x(it.carry.yards)))
+
+pub view Fairway() {
+  <figure class="fairway">
+    <div class="picture" tabindex="0" role="group" aria-label="Fairway">
+      <svg
+        viewBox="0 0 {scene.width} {scene.height}"
+        role="img"
+        aria-label="The flight of each club. The table of the bag has the same distances."
+      >
+        <Scenery scale={@scale}/>
+        <Ruler/>
+        for landing in @landings key landing.club.stamp().mark { <Trace landing={landing}/> }
+        for i, yards in @measured_yards key i {
+          <path class="flag" d="M{@scale.x(yards)} {ground} v-30 l15 6 l-15 6"/>
+        }
+        for i, landing in @landings key landing.club.stamp().mark {
+          <Label landing={landing} x={@label_places[i]}/>
+        }
+      </svg>
+    </div>
+    <figcaption>
+      <span class="key measured">"Measured"</span>
+      <span class="key estimated">"Estimated"</span>
+      <span class="key covered">"Covered"</span>
+      <span class="key uncovered">"Uncovered"</span>
+      <span class="key doubled">"Covered twice"</span>
+      <span class="units">"Carry in yards, with heights exaggerated"</span>
+    </figcaption>
+  </figure>
+}
+
+view Ruler() {
+  <pattern
+    id="hatching"
+    width="6"
+    height="6"
+    patternUnits="userSpaceOnUse"
+    patternTransform="rotate(45)"
+  >
+    <rect width="6" height="6" fill="#3f4fa8"/>
+    <rect width="3" height="6" fill="#a9b8ff"/>
+  </pattern>
+  for yards in 25..=@scale.yards_long by 25 {
+    <text class="yardage" x={@scale.x(yards)} y={ruler_top - 6.0}>"{yards}"</text>
+  }
+  <rect
+    class="track"
+    x={scene.tee}
+    y={ruler_top}
+    width={@scale.span(@scale.yards_long)}
+    height={ruler_height}
+  />
+  for i, landing in @landings key i {
+    reach = min(shop.ease, landing.carry.yards)
+    <rect
+      class="reach"
+      x={@scale.x(landing.carry.yards - reach)}
+      y={ruler_top}
+      width={@scale.span(reach)}
+      height={ruler_height}
+    />
+  }
+  for i, overlap in shop.coverage.overlaps key i { <Zone kind="doubled" stretch={overlap.shared}/> }
+  for i, stretch in shop.coverage.uncovered key i { <Zone kind="uncovered" stretch={stretch}/> }
+}
+
+// Marks a stretch both on the grass and on the ruler.
+view Zone(kind: Literal, stretch: Gap) {
+  live x = @scale.x(stretch.near)
+  live width = @scale.span(stretch.width())
+
+  <g class="zone {kind}">
+    <rect class="on-grass" x={@x} y={ground - 20.0} width={@width} height="43" rx="3"/>
+    <rect class="on-ruler" x={@x} y={ruler_top} width={@width} height={ruler_height}/>
+    if @width > 36.0 {
+      <text x={@x + @width / 2.0} y={ground + 18.0}>"{stretch.width()} yd"</text>
+    }
+  </g>
+}
+
+view Trace(landing: Landing) {
+  live path = @scale.trace(shop.player.flight(landing.club), landing.carry.yards)
+
+  <g class="trace" class.measured={landing.carry.is_measured} data-stamp={landing.club.stamp()}>
+    <path d={@path} pathLength="1"/>
+    <circle cx={@scale.x(landing.carry.yards)} cy={ground} r="3.5"/>
+  </g>
+}
+
+view Label(landing: Landing, x: F64) {
+  <g class="label" class.measured={landing.carry.is_measured} data-stamp={landing.club.stamp()}>
+    <path d="M{@scale.x(landing.carry.yards)} {ruler_top} v16 L{x} 340"/>
+    <rect x={x - 18.0} y="340" width="36" height="39" rx="6"/>
+    <text class="mark" x={x} y="356">{landing.club.stamp().mark}</text>
+    <text class="yards" x={x} y="373">"{landing.carry.yards}"</text>
+  </g>
+}

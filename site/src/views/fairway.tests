@@ -1,0 +1,27 @@
+import test_tabs { css, open_tab }
+
+with test_tabs
+
+// The sample's fairway is 250 yards long, so a yard is 3.76 units from a tee at 30.
+
+test "each club is labeled with its carry, and the measured ones are picked out" {
+  tab = open_tab("/")
+  expect tab.texts(css(".label .mark")).join(" ") == "LW SW PW 9i 8i 7i 6i 5i 4i 4H 5W 3W Dr"
+  expect tab.texts(css(".label .yards")).join(" ")
+    == "74 85 118 130 140 150 160 167 173 183 201 207 225"
+  expect tab.texts(css(".label.measured .mark")) == ["PW", "7i", "Dr"]
+}
+
+test "a flight leaves the tee and lands on its carry" {
+  tab = open_tab("/")
+  path = tab.attribute(css(".trace[data-stamp=iron_7] path"), "d") else ""
+  expect path.starts_with("M30 262 ") and path.ends_with(" L594.0 262.0")
+  expect tab.attribute(css(".trace[data-stamp=driver] circle"), "cx") == "876"
+}
+
+test "85 to 100 yards is marked as uncovered, and two stretches as covered twice" {
+  tab = open_tab("/")
+  expect tab.attribute(css(".zone.uncovered .on-ruler"), "x") == "349.6"
+  expect tab.attribute(css(".zone.uncovered .on-ruler"), "width") == "56.4"
+  expect tab.texts(css(".zone.doubled text")) == ["12 yd", "12 yd"]
+}
