@@ -1,5 +1,23 @@
+import icons { Icon }
+import ./shop
 import ./views/fairway { Fairway }
+import ./views/measured { Measured }
 
 view Page() {
-  <main><Fairway/></main>
+  <div>
+    <header class="masthead dark">
+      <h1><Icon name={icons.land_plot}/>"Golf Bag Gap Finder"</h1>
+    </header>
+    <main>
+      <div class="overview">
+        if shop.is_unreadable {
+          <p class="alert danger" role="alert">
+            "The saved fittings couldn't be read, so this is the sample."
+          </p>
+        }
+        <Measured/>
+        <Fairway/>
+      </div>
+    </main>
+  </div>
 }

@@ -5,3 +5,11 @@ with test_tabs
 test "the page opens on the sample member's flights" {
   expect open_tab("/").count(css(".trace")) == 13
 }
+
+test "damaged storage gives the sample, and says so" {
+  tab = open_tab("/")
+  tab.store(:local, "fittings", `{"fittings":[],"open":0}`)
+  tab.reload()
+  expect tab.is_visible("The saved fittings couldn't be read, so this is the sample.")
+  expect tab.count(css(".trace")) == 13
+}

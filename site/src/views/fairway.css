@@ -4,11 +4,25 @@
   --chalk: #eaf4ee;
   --grass: #4da35c;
   --coral: #ff7a59;
+  position: relative;
+  container-type: inline-size;
   margin: 0;
   overflow: hidden;
   border-radius: 14px;
   background: #0f241c;
   color: #b4c9bd;
+}
+
+.scoreboard { display: flex; gap: 1.4rem; margin: 0; padding: 0.7rem 1rem 0; background: #0d2435; }
+.scoreboard div { display: block; }
+dt { font-size: 0.72rem; color: #b4c9bd; }
+dd { margin: 0; font: 700 1.45rem/1.1 var(--font-heading); color: var(--chalk); }
+.uncovered dd { color: var(--coral); }
+.doubled dd { color: #a9b8ff; }
+
+/* When the whole picture shows, no flight reaches this corner of the sky. */
+@container (min-width: 760px) {
+  .scoreboard { position: absolute; background: none; }
 }
 
 .picture { overflow-x: auto; outline-offset: -2px; }

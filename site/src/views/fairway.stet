@@ -17,6 +17,7 @@ live label_places = scene.spread(@landings.map(it => @scale.x(it.carry.yards)))
 
 pub view Fairway() {
   <figure class="fairway">
+    <Scoreboard/>
     <div class="picture" tabindex="0" role="group" aria-label="Fairway">
       <svg
         viewBox="0 0 {scene.width} {scene.height}"
@@ -43,6 +44,25 @@ pub view Fairway() {
       <span class="units">"Carry in yards, with heights exaggerated"</span>
     </figcaption>
   </figure>
+}
+
+view Scoreboard() {
+  <dl class="scoreboard">
+    <div>
+      <dt>"Widest gap"</dt>
+      <dd>
+        if shop.coverage.gaps.first() is some(gap) { "{gap.width()} yd" } else { "None" }
+      </dd>
+    </div>
+    <div class.uncovered={not shop.coverage.uncovered.is_empty()}>
+      <dt>"Uncovered"</dt>
+      <dd>"{shop.coverage.uncovered.sum(stretch => stretch.width())} yd"</dd>
+    </div>
+    <div class.doubled={not shop.coverage.overlaps.is_empty()}>
+      <dt>"Doubling up"</dt>
+      <dd>{shop.coverage.overlaps.size.with_noun("pair", "pairs")}</dd>
+    </div>
+  </dl>
 }
 
 view Ruler() {

@@ -25,3 +25,7 @@ test "85 to 100 yards is marked as uncovered, and two stretches as covered twice
   expect tab.attribute(css(".zone.uncovered .on-ruler"), "width") == "56.4"
   expect tab.texts(css(".zone.doubled text")) == ["12 yd", "12 yd"]
 }
+
+test "the scoreboard adds up what the picture shows" {
+  expect open_tab("/").texts(css(".scoreboard dd")) == ["33 yd", "15 yd", "2 pairs"]
+}

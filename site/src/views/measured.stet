@@ -1,0 +1,51 @@
+// The carries that the fitter has measured, from which all the others are estimated.
+import icons { Icon }
+import ../rules/measurements { Shot }
+import ../shop
+import ./words
+
+pub view Measured() {
+  <section class="measured" aria-labelledby="measured-title" tabindex="-1">
+    <hgroup>
+      <h2 id="measured-title">"Measured carries"</h2>
+      <p>"How far the member hits these. The rest are estimated from them."</p>
+    </hgroup>
+    <ul>
+      for shot in shop.measured.in_order() key "{shot.club.head.name} {words.build(shot.club)}" {
+        <Measurement shot={shot}/>
+      }
+    </ul>
+    if shop.player.is_doubtful() {
+      <p class="alert warning" role="status">
+        "These don't look like one player's distances, so the estimates may be poor. Is one mistyped?"
+      </p>
+    }
+  </section>
+}
+
+view Measurement(shot: Shot) {
+  <li>
+    <div>
+      <strong>{words.club(shot.club)}</strong>
+      <small>{words.build(shot.club)}</small>
+    </div>
+    <span class="input">
+      <input
+        inputmode="numeric"
+        aria-label="Measured carry of {words.club(shot.club)}"
+        value={shot.yards}
+        on.change={shop.apply(:record(Shot { club: shot.club, yards: value }))}
+      />
+      "yd"
+    </span>
+    if shop.measured.can_forget() {
+      <button
+        class="ghost icon small"
+        aria-label="Forget {words.club(shot.club)}"
+        on.click={shop.apply(:forget(shot.club))}
+      >
+        <Icon name={icons.x}/>
+      </button>
+    }
+  </li>
+}

@@ -1,0 +1,48 @@
+// How the page writes lofts, lengths and clubs.
+import ../rules/catalog { HalfDegrees, Head, QuarterInches }
+import ../rules/club { Club }
+
+const quarters: List<Text> = ["", "¼", "½", "¾"]
+
+pub fn degrees(loft: HalfDegrees) -> Text { "{F64(loft) / 2.0}°" }
+
+pub fn inches(length: QuarterInches) -> Text {
+  if 0 < length < 4 {
+    "{quarters[length]}\u{2033}"
+  } else {
+    "{length / 4}{quarters[length % 4]}\u{2033}"
+  }
+}
+
+pub fn bend(club: Club) -> Text {
+  if club.bend == 0 { return "stock" }
+  "{degrees(club.bend.abs())} {if club.bend < 0 { "strong" } else { "weak" }}"
+}
+
+pub fn extension(club: Club) -> Text {
+  if club.extension == 0 { return "standard" }
+  "{inches(club.extension.abs())} {if club.extension < 0 { "short" } else { "long" }}"
+}
+
+pub fn head(head: Head) -> Text {
+  "{head.stamp.title} {degrees(head.loft)}, {head.model.title.lower_ascii()}"
+}
+
+pub fn club(club: Club) -> Text { "{club.stamp().title} {degrees(club.loft())}" }
+
+// Names the head's model and all that isn't stock, which tells two builds of a club apart.
+pub fn build(club: Club) -> Text {
+  var parts: List<Text> = [club.head.model.title]
+  if club.bend != 0 { parts.push(bend(club)) }
+  if club.extension != 0 { parts.push(extension(club)) }
+  if club.shaft != club.family().stock_shaft { parts.push("{club.shaft.grams} g shaft") }
+  if club.added_grams > 0 { parts.push("+{club.added_grams} g") }
+  parts.join(", ")
+}
+
+expect degrees(21) == "10.5°" and degrees(62) == "31°"
+expect inches(148) == "37\u{2033}" and inches(181) == "45¼\u{2033}" and inches(2) == "½\u{2033}"
+
+expect build(
+  Club.stock(:forged_7).with_bend(-3).with_extension(-1).with_shaft(:steel_95).with_added_grams(2)
+) == "Forged, 1.5° strong, ¼\u{2033} short, 95 g shaft, +2 g"
