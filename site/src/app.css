@@ -22,3 +22,27 @@ main {
 }
 
 .overview { display: grid; grid-template-columns: minmax(0, 1fr); gap: 0.75rem; }
+
+aside {
+  display: grid;
+  grid-template-columns: minmax(0, 1fr);
+  gap: 0.75rem;
+  align-self: start;
+  padding: 0.85rem 1rem;
+  border: 1px solid var(--border);
+  border-radius: 14px;
+  background: var(--card);
+}
+
+/* The workbench stays beside the fairway, so that a change can be watched as it's made. */
+@media (min-width: 70rem) {
+  main { grid-template-columns: minmax(0, 1fr) 22rem; grid-template-rows: auto 1fr; }
+
+  aside {
+    position: sticky;
+    top: 0.75rem;
+    grid-area: 1 / 2 / span 2;
+    max-height: calc(100dvh - 1.5rem);
+    overflow-y: auto;
+  }
+}

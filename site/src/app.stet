@@ -2,6 +2,7 @@ import icons { Icon }
 import ./shop
 import ./views/fairway { Fairway }
 import ./views/measured { Measured }
+import ./views/workbench { Workbench }
 
 view Page() {
   <div>
@@ -18,6 +19,7 @@ view Page() {
         <Measured/>
         <Fairway/>
       </div>
+      <aside aria-label="Workbench"><Workbench club={shop.selected}/></aside>
     </main>
   </div>
 }

@@ -65,14 +65,18 @@ pub fn Bag.remove(edit self, stamp: Stamp) {
   _ = @clubs.remove(at)
 }
 
-// Puts `club` in the place of the one with this stamp. Returns false if there's no such club, or if
-// the bag would lose its putter or have a stamp twice.
+// The bag mustn't lose its putter, or have a stamp twice.
+pub fn Bag.can_exchange(self, outgoing: Stamp, incoming: Stamp) -> Bool {
+  incoming == outgoing or (outgoing != :putter and not @has(incoming))
+}
+
+// Puts `club` in the place of the one with this stamp, or returns false if it can't.
 pub fn Bag.exchange(edit self, stamp: Stamp, club: Club) -> Bool {
   claim if result { @clubs.has(club) } else { identical(self, old self) }
   claim every other in old @clubs { other.stamp() == stamp or @clubs.has(other) }
   claim @limit == old @limit
 
-  if club.stamp() != stamp and (stamp == :putter or @has(club.stamp())) { return false }
+  if not @can_exchange(stamp, club.stamp()) { return false }
   at = @clubs.find_where(other => other.stamp() == stamp) else return false
   @clubs[at] = club
   true

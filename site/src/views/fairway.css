@@ -51,6 +51,7 @@ text { text-anchor: middle; font-size: 13px; fill: var(--chalk); }
   animation: fly 0.9s ease-out;
 }
 .trace.measured path { stroke-width: 2; opacity: 0.95; }
+.trace.selected path { stroke-width: 3.5; opacity: 1; filter: drop-shadow(0 0 5px currentColor); }
 
 @keyframes fly {
   from { stroke-dasharray: 0 1; }
@@ -58,7 +59,11 @@ text { text-anchor: middle; font-size: 13px; fill: var(--chalk); }
 }
 
 .label path { fill: none; stroke: currentColor; opacity: 0.7; }
+.label { cursor: pointer; }
 .label rect { fill: transparent; }
+.label:hover rect { fill: #1d392d; }
+.label.selected rect { fill: currentColor; }
+.label.selected text { fill: #0f241c; }
 .label text { fill: currentColor; }
 .label .mark { font-size: 14px; font-weight: 700; }
 

@@ -10,8 +10,9 @@ const ruler_height = 12.0
 
 live landings = shop.coverage.landings
 live measured_yards = shop.measured.in_order().map(shot => Int(shot.yards))
-live longest = (@measured_yards + @landings.map(it => Int(it.carry.yards))).max() else 0
-live highest = @landings.map(it => shop.player.flight(it.club).apex).max() else 0.0
+live clubs_to_fit = shop.measured.yards.keys() + @landings.map(landing => landing.club)
+live longest = @clubs_to_fit.map(club => shop.player.carry(club).yards).max() else 0
+live highest = @clubs_to_fit.map(club => shop.player.flight(club).apex).max() else 0.0
 live scale = Scale(@longest, @highest)
 live label_places = scene.spread(@landings.map(it => @scale.x(it.carry.yards)))
 
@@ -117,14 +118,25 @@ view Zone(kind: Literal, stretch: Gap) {
 view Trace(landing: Landing) {
   live path = @scale.trace(shop.player.flight(landing.club), landing.carry.yards)
 
-  <g class="trace" class.measured={landing.carry.is_measured} data-stamp={landing.club.stamp()}>
+  <g
+    class="trace"
+    class.selected={landing.club == shop.selected}
+    class.measured={landing.carry.is_measured}
+    data-stamp={landing.club.stamp()}
+  >
     <path d={@path} pathLength="1"/>
     <circle cx={@scale.x(landing.carry.yards)} cy={ground} r="3.5"/>
   </g>
 }
 
 view Label(landing: Landing, x: F64) {
-  <g class="label" class.measured={landing.carry.is_measured} data-stamp={landing.club.stamp()}>
+  <g
+    class="label"
+    class.selected={landing.club == shop.selected}
+    on.click={shop.select(landing.club.stamp())}
+    class.measured={landing.carry.is_measured}
+    data-stamp={landing.club.stamp()}
+  >
     <path d="M{@scale.x(landing.carry.yards)} {ruler_top} v16 L{x} 340"/>
     <rect x={x - 18.0} y="340" width="36" height="39" rx="6"/>
     <text class="mark" x={x} y="356">{landing.club.stamp().mark}</text>

@@ -7,11 +7,7 @@ const quarters: List<Text> = ["", "¼", "½", "¾"]
 pub fn degrees(loft: HalfDegrees) -> Text { "{F64(loft) / 2.0}°" }
 
 pub fn inches(length: QuarterInches) -> Text {
-  if 0 < length < 4 {
-    "{quarters[length]}\u{2033}"
-  } else {
-    "{length / 4}{quarters[length % 4]}\u{2033}"
-  }
+  if 0 < length < 4 { "{quarters[length]} in" } else { "{length / 4}{quarters[length % 4]} in" }
 }
 
 pub fn bend(club: Club) -> Text {
@@ -41,8 +37,8 @@ pub fn build(club: Club) -> Text {
 }
 
 expect degrees(21) == "10.5°" and degrees(62) == "31°"
-expect inches(148) == "37\u{2033}" and inches(181) == "45¼\u{2033}" and inches(2) == "½\u{2033}"
+expect inches(148) == "37 in" and inches(181) == "45¼ in" and inches(2) == "½ in"
 
 expect build(
   Club.stock(:forged_7).with_bend(-3).with_extension(-1).with_shaft(:steel_95).with_added_grams(2)
-) == "Forged, 1.5° strong, ¼\u{2033} short, 95 g shaft, +2 g"
+) == "Forged, 1.5° strong, ¼ in short, 95 g shaft, +2 g"
