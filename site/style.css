@@ -21,3 +21,6 @@ h2 { margin: 0; font-size: 1.3rem; }
 /* A section's heading has its explanation beside it. */
 hgroup { display: flex; flex-flow: row wrap; align-items: baseline; gap: 0 0.75rem; }
 hgroup p { margin: 0; color: var(--muted-foreground); }
+
+/* On the right, a toast would cover the workbench. */
+.toasts { --toasts-inset: auto auto 1rem 1rem; }

@@ -1,7 +1,9 @@
 import icons { Icon }
+import widgets/toasts
 import ./shop
 import ./views/fairway { Fairway }
 import ./views/measured { Measured }
+import ./views/rack { Rack }
 import ./views/workbench { Workbench }
 
 view Page() {
@@ -19,7 +21,11 @@ view Page() {
         <Measured/>
         <Fairway/>
       </div>
-      <aside aria-label="Workbench"><Workbench club={shop.selected}/></aside>
+      <aside aria-label="Workbench">
+        <Rack/>
+        <Workbench club={shop.selected}/>
+      </aside>
     </main>
+    <toasts.ToastList/>
   </div>
 }

@@ -1,0 +1,15 @@
+.rack { display: grid; gap: 0.5rem; outline: none; }
+header { display: flex; align-items: center; justify-content: space-between; gap: 0.5rem; }
+p { margin: 0; }
+select { width: auto; }
+
+.places { display: grid; grid-template-columns: repeat(7, minmax(0, 1fr)); gap: 0.25rem; }
+.place { min-width: 0; min-height: 2rem; padding: 0; border-radius: 8px; font-weight: 600; }
+.place.measured { border-color: var(--measured-edge); background: var(--measured-fill); }
+.place.free { border: 1px dashed var(--input); background: none; box-shadow: none; }
+
+.place[aria-pressed="true"] {
+  border-color: var(--primary);
+  background: var(--primary);
+  color: var(--primary-foreground);
+}
