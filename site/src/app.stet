@@ -2,6 +2,7 @@ import icons { Icon }
 import widgets/toasts
 import ./shop
 import ./views/fairway { Fairway }
+import ./views/gauge { Gauge }
 import ./views/measured { Measured }
 import ./views/rack { Rack }
 import ./views/workbench { Workbench }
@@ -24,6 +25,7 @@ view Page() {
       <aside aria-label="Workbench">
         <Rack/>
         <Workbench club={shop.selected}/>
+        <Gauge club={shop.selected}/>
       </aside>
     </main>
     <toasts.ToastList/>
