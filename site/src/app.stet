@@ -1,6 +1,7 @@
 import icons { Icon }
 import widgets/toasts
 import ./shop
+import ./views/carry { CarryPanel }
 import ./views/fairway { Fairway }
 import ./views/gauge { Gauge }
 import ./views/measured { Measured }
@@ -26,6 +27,7 @@ view Page() {
         <Rack/>
         <Workbench club={shop.selected}/>
         <Gauge club={shop.selected}/>
+        if not shop.selected.is_putter() { <CarryPanel club={shop.selected}/> }
       </aside>
     </main>
     <toasts.ToastList/>

@@ -16,8 +16,8 @@ const step_seconds = 0.1
 // A place in the air, in yards from the tee.
 pub data Point { along: F64, height: F64 }
 
-// `path` runs from the tee to the landing. The angles are in degrees.
-pub data Flight { path: List<Point>, carry: F64, apex: F64, launch_angle: F64, landing_angle: F64 }
+// `path` runs from the tee to the landing. The angle is in degrees.
+pub data Flight { path: List<Point>, carry: F64, apex: F64, landing_angle: F64 }
 
 // In meters and seconds. `spin` is the speed of the ball's surface.
 data Velocity { forward: F64, up: F64 }
@@ -93,7 +93,7 @@ pub fn fly(club: Club, swing_speed: F64) -> Flight {
       carry = ball.moved(midway, step_seconds * ball.height / (ball.height - next.height)).along
       path.push(Point { along: carry, height: 0.0 })
       landing_angle = (-midway.up).atan2(midway.forward).to_degrees()
-      return Flight { path, carry, apex, launch_angle: start.degrees, landing_angle }
+      return Flight { path, carry, apex, landing_angle }
     }
 
     velocity = accelerate(velocity, midway, spin, step_seconds)

@@ -11,7 +11,7 @@ pub view Measured() {
       <p>"How far the member hits these. The rest are estimated from them."</p>
     </hgroup>
     <ul>
-      for shot in shop.measured.in_order() key "{shot.club.head.name} {words.build(shot.club)}" {
+      for shot in shop.measured.in_order() key words.identity(shot.club) {
         <Measurement shot={shot}/>
       }
     </ul>

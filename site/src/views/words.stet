@@ -36,6 +36,9 @@ pub fn build(club: Club) -> Text {
   parts.join(", ")
 }
 
+// No two builds have the same one of these, so it can be a key.
+pub fn identity(club: Club) -> Text { "{club.head.name} {build(club)}" }
+
 expect degrees(21) == "10.5°" and degrees(62) == "31°"
 expect inches(148) == "37 in" and inches(181) == "45¼ in" and inches(2) == "½ in"
 
