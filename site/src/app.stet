@@ -6,6 +6,7 @@ import ./views/fairway { Fairway }
 import ./views/gauge { Gauge }
 import ./views/measured { Measured }
 import ./views/rack { Rack }
+import ./views/suggestions { Suggestions }
 import ./views/workbench { Workbench }
 
 view Page() {
@@ -22,6 +23,7 @@ view Page() {
         }
         <Measured/>
         <Fairway/>
+        <Suggestions/>
       </div>
       <aside aria-label="Workbench">
         <Rack/>

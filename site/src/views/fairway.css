@@ -52,6 +52,12 @@ text { text-anchor: middle; font-size: 13px; fill: var(--chalk); }
 }
 .trace.measured path { stroke-width: 2; opacity: 0.95; }
 .trace.selected path { stroke-width: 3.5; opacity: 1; filter: drop-shadow(0 0 5px currentColor); }
+.trace.leaving { color: var(--coral); }
+
+.preview { color: #6dffc4; }
+.preview path { fill: none; stroke: currentColor; stroke-width: 3; stroke-dasharray: 8 5; transition: d 0.3s; }
+.preview circle { fill: currentColor; }
+.preview text { text-anchor: start; font-weight: 700; fill: currentColor; stroke: #0f241c; stroke-width: 4; paint-order: stroke; }
 
 @keyframes fly {
   from { stroke-dasharray: 0 1; }
@@ -86,5 +92,5 @@ figcaption {
 .key.doubled::before { background: repeating-linear-gradient(135deg, #a9b8ff 0 2px, #3f4fa8 2px 4px); }
 
 @media (prefers-reduced-motion: reduce) {
-  .trace path, .trace circle { animation: none; transition: none; }
+  .trace path, .trace circle, .preview path { animation: none; transition: none; }
 }

@@ -1,9 +1,11 @@
 // The fan of flights, with a ruler under it that shows what the bag covers.
+import ../rules/club { Club }
 import ../rules/coverage { Landing }
 import ../rules/gaps { Gap }
 import ../shop
 import ./scene { Scale, ground }
 import ./scenery { Scenery }
+import ./suggestions
 
 const ruler_top = 313.0
 const ruler_height = 12.0
@@ -34,6 +36,7 @@ pub view Fairway() {
         for i, landing in @landings key landing.club.stamp().mark {
           <Label landing={landing} x={@label_places[i]}/>
         }
+        if suggestions.previewed is some(swap) { <Preview club={swap.incoming}/> }
       </svg>
     </div>
     <figcaption>
@@ -120,12 +123,23 @@ view Trace(landing: Landing) {
 
   <g
     class="trace"
+    class.leaving={suggestions.previewed?.outgoing == landing.club}
     class.selected={landing.club == shop.selected}
     class.measured={landing.carry.is_measured}
     data-stamp={landing.club.stamp()}
   >
     <path d={@path} pathLength="1"/>
     <circle cx={@scale.x(landing.carry.yards)} cy={ground} r="3.5"/>
+  </g>
+}
+
+view Preview(club: Club) {
+  live yards = shop.player.carry(club).yards
+
+  <g class="preview">
+    <path d={@scale.trace(shop.player.flight(club), @yards)}/>
+    <circle cx={@scale.x(@yards)} cy={ground} r="5"/>
+    <text x={@scale.x(@yards) + 2.0} y={ground - 27.0}>"{club.stamp().mark} {@yards}"</text>
   </g>
 }
 

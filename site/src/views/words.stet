@@ -1,6 +1,8 @@
 // How the page writes lofts, lengths and clubs.
 import ../rules/catalog { HalfDegrees, Head, QuarterInches }
 import ../rules/club { Club }
+import ../rules/coverage { Coverage }
+import ../rules/gaps { Gap }
 
 const quarters: List<Text> = ["", "¼", "½", "¾"]
 
@@ -38,6 +40,12 @@ pub fn build(club: Club) -> Text {
 
 // No two builds have the same one of these, so it can be a key.
 pub fn identity(club: Club) -> Text { "{club.head.name} {build(club)}" }
+
+// Names one of a bag's gaps by the clubs at its ends.
+pub fn gap(gap: Gap, coverage: Coverage) -> Text {
+  (shorter, longer) = coverage.clubs_around(gap) else return "{gap.near} to {gap.far}"
+  "{shorter.stamp().mark} to {longer.stamp().mark}"
+}
 
 expect degrees(21) == "10.5°" and degrees(62) == "31°"
 expect inches(148) == "37 in" and inches(181) == "45¼ in" and inches(2) == "½ in"

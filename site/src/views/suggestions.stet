@@ -1,0 +1,118 @@
+// The swaps that would narrow the widest gap, or another that the fitter picks.
+import icons { Icon }
+import widgets/tabs
+import ../rules/advice
+import ../rules/gaps { Gap }
+import ../rules/swaps { Suggestion, Swap }
+import ../shop
+import ./words
+
+const most_tabs = 4
+
+var picked: Gap? = none
+var pointed_at: Swap? = none
+
+live listed: List<Gap> = shop.coverage.gaps[..min(most_tabs, shop.coverage.gaps.size)]
+live target = @listed.first_where(gap => gap == @picked) else @listed.first()
+live found = if @target is some(gap) { advice.suggest(shop.player, shop.bag, gap) } else { [] }
+
+// The swap that the fairway previews. One that's no longer on offer doesn't count.
+pub live previewed = @found.first_where(suggestion => suggestion.swap == @pointed_at)?.swap
+
+fn accept(suggestion: Suggestion) {
+  shop.apply(:accept(suggestion))
+  shop.select(suggestion.swap.incoming.stamp())
+  (@picked, @pointed_at) = (none, none)
+}
+
+pub view Suggestions() {
+  <section class="suggestions" tabindex="-1">
+    <header>
+      <h2>
+        if @target == @listed.first() { "Close the widest gap" } else { "Close another gap" }
+      </h2>
+      if @target is some(target) {
+        <tabs.Tabs
+          id="gaps"
+          aria-label="The widest gaps"
+          items={@listed}
+          selected={target}
+          on.select={@picked = value}
+        >
+          view label(gap) { "{words.gap(gap, shop.coverage)} · {gap.width()} yd" }
+        </tabs.Tabs>
+      }
+    </header>
+    if @target is some(target) {
+      <tabs.Panel id="gaps"><Offers gap={target}/></tabs.Panel>
+    } else {
+      <p class="nothing">
+        "There's no gap until the bag has two clubs that carry different distances."
+      </p>
+    }
+  </section>
+}
+
+view Offers(gap: Gap) {
+  <p class="diagnosis" role="status">
+    "No club lands between {gap.near} and {gap.far} yards"
+    if gap.uncovered(shop.ease) is some(part) {
+      ", which leaves " <strong>"{part.near} to {part.far} uncovered."</strong>
+    } else {
+      ", but an easier swing covers all of it."
+    }
+  </p>
+  if @found.is_empty() {
+    <p class="nothing">
+      "No single swap was found that narrows this gap without opening another as wide, or giving up the longest or shortest shot."
+    </p>
+  }
+  <ul>
+    for i, suggestion in @found key i { <Offer suggestion={suggestion} is_best={i == 0}/> }
+  </ul>
+}
+
+view Offer(suggestion: Suggestion, is_best: Bool) {
+  live swap = suggestion.swap
+
+  <li
+    on.pointermove={@pointed_at = @swap}
+    on.pointerleave={@pointed_at = none}
+    on.focusin={@pointed_at = @swap}
+    on.focusout={@pointed_at = none}
+  >
+    <h3>{headline(@swap)}</h3>
+    <small>{details(@swap)}</small>
+    <footer>
+      <span class="outcome">
+        "Gap {suggestion.gap.width()} → " <strong>"{suggestion.left.width()} yd"</strong>
+      </span>
+      // The next suggestion takes this one's place at once, and a double click mustn't accept it
+      // too.
+      <button
+        class="small"
+        class.primary={is_best}
+        aria-label="Apply: {headline(@swap)}"
+        on.click={if event.click_count < 2 { accept(suggestion) }}
+      >
+        <Icon name={icons.check}/>"Apply"
+      </button>
+    </footer>
+  </li>
+}
+
+fn headline(swap: Swap) -> Text {
+  outgoing = swap.outgoing else return "{words.club(swap.incoming)} in"
+  if swap.is_bend() {
+    "{outgoing.stamp().title} from {words.degrees(outgoing.loft())} to {words.degrees(swap.incoming.loft())}"
+  } else if outgoing.stamp() == swap.incoming.stamp() {
+    "{words.club(swap.incoming)} in, {words.degrees(outgoing.loft())} out"
+  } else {
+    "{words.club(swap.incoming)} in, {outgoing.stamp().title} out"
+  }
+}
+
+fn details(swap: Swap) -> Text {
+  carry = shop.player.carry(swap.incoming)
+  "{words.build(swap.incoming)}. {if carry.is_measured { "Measured at" } else { "Carries about" }} {carry.yards} yd."
+}

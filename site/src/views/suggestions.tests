@@ -1,0 +1,53 @@
+import test_tabs { css, open_tab }
+
+with test_tabs
+
+const best = "Apply: Gap wedge 50° in, 5-iron out"
+
+test "the best swap does just what its card says" {
+  tab = open_tab("/")
+  expect tab.texts(css(".diagnosis"))
+    == ["No club lands between 85 and 118 yards, which leaves 85 to 100 uncovered."]
+  expect tab.texts(css(".suggestions li small"))[0] == "Forged. Carries about 101 yd."
+  expect tab.texts(css(".outcome"))[0] == "Gap 33 → 17 yd"
+  tab.double_click(best)
+  expect tab.texts(css(".label .yards")).join(" ")
+    == "74 85 101 118 130 140 150 160 173 183 201 207 225"
+  expect tab.texts(css(".scoreboard dd")) == ["18 yd", "0 yd", "1 pair"]
+  expect tab.texts(css(".rack strong")) == ["14 of 14 clubs"]
+}
+
+test "a suggested bend stops at the head's limit" {
+  tab = open_tab("/")
+  tab.click("Apply: Sand wedge from 56° to 54°")
+  expect tab.value("Loft") == "-4"
+  expect not tab.has_text(css(".suggestions"), "Sand wedge from")
+}
+
+test "pointing at a swap previews it without making it" {
+  tab = open_tab("/")
+  tab.hover(best)
+  expect tab.texts(css(".preview text")) == ["GW 101"]
+  expect tab.attribute(css(".trace.leaving"), "data-stamp") == "iron_5"
+  tab.hover(css("h1"))
+  expect tab.count(css(".preview")) == 0 and tab.is_visible("5-iron")
+}
+
+test "another gap can be picked, and the widest comes back after a swap" {
+  tab = open_tab("/")
+  expect tab.texts(css("[role=tab]"))
+    == ["SW to PW · 33 yd", "4H to 5W · 18 yd", "3W to Dr · 18 yd", "PW to 9i · 12 yd"]
+  tab.click("4H to 5W · 18 yd")
+  expect tab.texts(css(".diagnosis"))
+    == ["No club lands between 183 and 201 yards, but an easier swing covers all of it."]
+  tab.click(css(".suggestions .primary"))
+  expect tab.is_visible("Close the widest gap") and tab.is_visible("7-wood")
+}
+
+test "the page says when no swap helps, and when there's no gap" {
+  tab = open_tab("/")
+  tab.type("Club count", "Up to 3")
+  expect tab.has_text(css(".nothing"), "No single swap")
+  tab.type("Club count", "Up to 2")
+  expect tab.has_text(css(".nothing"), "There's no gap")
+}
