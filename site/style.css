@@ -13,10 +13,10 @@
 }
 
 @media screen {
-  body { background: var(--paper); }
+  html, body { background: var(--paper); }
 }
 
-h2 { margin: 0; font-size: 1.3rem; }
+h2 { margin: 0; font-family: var(--font-heading); font-size: 1.3rem; }
 
 /* A section's heading has its explanation beside it. */
 hgroup { display: flex; flex-flow: row wrap; align-items: baseline; gap: 0 0.75rem; }

@@ -25,7 +25,9 @@ pub fn suggest(player: Player, bag: Bag, gap: Gap) -> List<Suggestion> {
 fn adds_variety(swap: Swap, chosen: [Suggestion]) -> Bool {
   alike = chosen.filter(other => other.swap.is_bend() == swap.is_bend())
   if swap.is_bend() { return alike.is_empty() }
-  alike.size < most_new_clubs and alike.all(other => other.swap.incoming.head != swap.incoming.head)
+  alike.size < most_new_clubs and alike.all(other => {
+    other.swap.outgoing != swap.outgoing or other.swap.incoming.stamp() != swap.incoming.stamp()
+  })
 }
 
 // Pairs each build that lands inside the gap with each club that could make way, best first.

@@ -9,6 +9,7 @@ test "the hole below the pitching wedge gets two gap wedges and a bend" {
   found = suggest(player, bag, widest(player, bag)).map(suggestion => suggestion.swap)
   expect found.map(swap => swap.incoming.stamp()) == [:gap, :gap, :sand]
   expect found[0].incoming == Club.stock(:wedge_50)
+  expect found[0].outgoing != found[1].outgoing
   expect found[2].is_bend() and found[2].incoming.bend == -4
 }
 

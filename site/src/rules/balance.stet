@@ -31,12 +31,20 @@ const letters = "ABCDEFG"
 // Writes a swing weight as a scale shows it, such as "D2".
 pub fn on_scale(points: Points) -> Text { "{Char(letters[points / 10])}{points % 10}" }
 
-pub table feel(points: Points) -> Str {
-  0..=21  => "very light"
-  22..=27 => "light"
-  28..=33 => "medium"
-  34..=38 => "heavy"
-  else    => "very heavy"
+pub table Feel | words: Str {
+  very_light   | "very light"
+  light        | "light"
+  medium       | "medium"
+  heavy        | "heavy"
+  very_heavy   | "very heavy"
+}
+
+pub table feel(points: Points) -> Feel {
+  0..=21  => :very_light
+  22..=27 => :light
+  28..=33 => :medium
+  34..=38 => :heavy
+  else    => :very_heavy
 }
 
 // Returns the middle swing weight of a set. Wedges and putters are left out, since they're built

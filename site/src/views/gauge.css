@@ -1,13 +1,17 @@
 .gauge {
   display: grid;
-  grid-template-columns: 9rem 1fr;
+  grid-template-columns: 10.5rem 1fr;
   align-items: center;
   gap: 0.75rem;
   padding-top: 0.6rem;
   border-top: 1px solid var(--border);
 }
 
-.tick { stroke-width: 3; }
+.tick { stroke: #3b8148; stroke-width: 2.6; }
+.tick[data-feel="very_light"] { stroke: #a5bfd6; }
+.tick[data-feel="light"] { stroke: #5f9bb5; }
+.tick[data-feel="heavy"] { stroke: #d9a62e; }
+.tick[data-feel="very_heavy"] { stroke: #d9694a; }
 text { font-size: 14px; text-anchor: middle; fill: var(--muted-foreground); }
 .other { fill: var(--muted-foreground); opacity: 0.6; }
 .hub { fill: #c9a24b; stroke: var(--foreground); stroke-width: 2; }

@@ -31,7 +31,7 @@ pub view Gauge(club: Club) {
             class="tick"
             y1="-78"
             y2={if mark % 10 == 0 { -60 } else { -66 }}
-            stroke="hsl({max(0, 320 - 6 * mark)} 55% 45%)"
+            data-feel={balance.feel(mark)}
           />
           if mark % 10 == 0 { <text y="-84">{balance.on_scale(mark)}</text> }
         </g>
@@ -45,7 +45,7 @@ pub view Gauge(club: Club) {
     <div>
       <small>"Swing weight"</small>
       <p class="verdict">
-        <strong>{balance.on_scale(@points)}</strong>" feels {balance.feel(@points)}"
+        <strong>{balance.on_scale(@points)}</strong>" feels {balance.feel(@points).words}"
       </p>
       <small class="comparison">{comparison(club, shop.bag.clubs)}</small>
     </div>

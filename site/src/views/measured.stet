@@ -36,7 +36,7 @@ view Measurement(shot: Shot) {
         value={shot.yards}
         on.change={shop.apply(:record(Shot { club: shot.club, yards: value }))}
       />
-      "yd"
+      <span>"yd"</span>
     </span>
     if shop.measured.can_forget() {
       <button
