@@ -1,6 +1,7 @@
 import icons { Icon }
 import widgets/toasts
 import ./shop
+import ./views/bag_table { BagTable }
 import ./views/carry { CarryPanel }
 import ./views/fairway { Fairway }
 import ./views/gauge { Gauge }
@@ -25,12 +26,13 @@ view Page() {
         <Fairway/>
         <Suggestions/>
       </div>
-      <aside aria-label="Workbench">
+      <aside id="workbench" aria-label="Workbench">
         <Rack/>
         <Workbench club={shop.selected}/>
         <Gauge club={shop.selected}/>
         if not shop.selected.is_putter() { <CarryPanel club={shop.selected}/> }
       </aside>
+      <BagTable/>
     </main>
     <toasts.ToastList/>
   </div>

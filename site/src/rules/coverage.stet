@@ -55,3 +55,16 @@ pub fn Coverage.clubs_around(self, gap: Gap) -> (Club, Club)? {
   longer = try @landings.first_where(landing => landing.carry.yards == gap.far)
   (shorter.club, longer.club)
 }
+
+// Returns how many yards shorter the next club down carries.
+pub fn Coverage.step_below(self, club: Club) -> Int? {
+  at = try @landings.find_where(landing => landing.club == club)
+  if at == 0 { return none }
+  @landings[at].carry.yards - @landings[at - 1].carry.yards
+}
+
+// Returns what's uncovered between this club and the next one down.
+pub fn Coverage.hole_below(self, club: Club, ease: Ease) -> Gap? {
+  gap = try @gaps.first_where(it => @clubs_around(it) is some((_, longer)) and longer == club)
+  gap.uncovered(ease)
+}

@@ -41,8 +41,11 @@ pub fn widest_first(gaps: [Gap]) -> List<Gap> {
   gaps.sorted_by(gap => -gap.width())
 }
 
+pub const least_ease = 8
+pub const most_ease = 25
+
 // How many yards the member can take off a full swing. A club covers that far short of its carry.
-pub type Ease = Int where 8 <= it <= 25
+pub type Ease = Int where least_ease <= it <= most_ease
 
 // Returns the part of the gap that the longer club can't be eased down to.
 pub fn Gap.uncovered(self, ease: Ease) -> Gap? {

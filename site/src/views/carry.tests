@@ -19,11 +19,11 @@ test "a shot from the range replaces the estimate, until it's forgotten" {
 
 test "two builds of one club each keep their own measurement" {
   tab = open_tab("/")
-  tab.type("Loft", "2")
+  tab.type("Loft slider", "2")
   tab.type(field, "141")
   tab.click("Record")
   expect tab.value("Measured carry of 7-iron 32°") == "141"
-  tab.type("Length", "4")
+  tab.type("Length slider", "4")
   tab.click("Go back to the build that measured 150 yd")
   expect tab.texts(css(".carry .verdict")) == ["150 yd measured"]
 }

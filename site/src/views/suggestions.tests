@@ -20,7 +20,7 @@ test "the best swap does just what its card says" {
 test "a suggested bend stops at the head's limit" {
   tab = open_tab("/")
   tab.click("Apply: Sand wedge from 56° to 54°")
-  expect tab.value("Loft") == "-4"
+  expect tab.value("Loft slider") == "-4"
   expect not tab.has_text(css(".suggestions"), "Sand wedge from")
 }
 

@@ -106,7 +106,7 @@ view Slider(label: Str, figure: Str, detail: Str, setting: Int, min: Int, max: I
     <span aria-hidden="true">{label}</span>
     <input
       type="range"
-      aria-label={label}
+      aria-label="{label} slider"
       aria-valuetext="{figure}, {detail}"
       min={min}
       max={max}

@@ -4,24 +4,24 @@ with test_tabs
 
 test "a bent club's carry is an estimate, and bending it back restores the measurement" {
   tab = open_tab("/")
-  tab.type("Loft", "-2")
+  tab.type("Loft slider", "-2")
   expect tab.texts(css(".reading"))[0] == "30° 1° strong"
   expect tab.texts(css(".label.selected .yards")) == ["152"]
   expect tab.texts(css(".label.measured .mark")) == ["PW", "Dr"]
   expect tab.value("Measured carry of 7-iron 31°") == "150"
-  tab.type("Loft", "0")
+  tab.type("Loft slider", "0")
   expect tab.texts(css(".label.measured .yards")) == ["118", "150", "225"]
 }
 
 test "the loft slider goes only as far as each head allows" {
   tab = open_tab("/")
-  expect tab.attribute("Loft", "max") == "2"
+  expect tab.attribute("Loft slider", "max") == "2"
   tab.click(css(".label[data-stamp=sand]"))
-  tab.type("Loft", "-4")
+  tab.type("Loft slider", "-4")
   tab.click(css(".label[data-stamp=wood_3]"))
-  expect tab.is_disabled("Loft") and tab.is_visible("can't be bent")
+  expect tab.is_disabled("Loft slider") and tab.is_visible("can't be bent")
   tab.click(css(".label[data-stamp=sand]"))
-  expect tab.attribute("Loft", "min") == "-4" and tab.value("Loft") == "-4"
+  expect tab.attribute("Loft slider", "min") == "-4" and tab.value("Loft slider") == "-4"
 }
 
 test "a new head stays on the workbench, and heads that are in the bag aren't offered" {
@@ -38,7 +38,7 @@ test "a new head stays on the workbench, and heads that are in the bag aren't of
 test "one iron's shaft and length can be given to the rest" {
   tab = open_tab("/")
   tab.type("Shaft", "Graphite 75 g, firm")
-  tab.type("Length", "2")
+  tab.type("Length slider", "2")
   tab.click("Match all irons to this shaft and length")
   tab.click(css(".label[data-stamp=iron_9]"))
   expect tab.value("Shaft") == "graphite_75" and tab.texts(css(".reading"))[1] == "36½ in ½ in long"

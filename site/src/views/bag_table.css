@@ -1,0 +1,36 @@
+.bag { display: grid; grid-template-columns: minmax(0, 1fr); align-content: start; gap: 0.5rem; }
+.bag :global(td) { height: auto; padding-block: 0.35rem; }
+.bag :global(tr:has([aria-current="true"])) { --row-background: color-mix(in srgb, var(--primary) 10%, var(--card)); }
+
+header, label { display: flex; flex-wrap: wrap; align-items: center; justify-content: space-between; gap: 0.5rem; }
+select { width: auto; }
+p { margin: 0; }
+
+small { color: var(--muted-foreground); }
+.link { font-weight: 600; }
+.build { margin-inline-start: 0.5rem; white-space: normal; }
+.measured, .measured small { color: var(--measured-text); }
+.step { display: inline-block; min-width: 2.9rem; }
+.note { font-weight: 600; }
+.hole { color: var(--uncovered-text); }
+.twin { color: var(--doubled-text); }
+
+.beam {
+  position: relative;
+  display: inline-block;
+  width: 4.5rem;
+  height: 0.7rem;
+  margin-inline-end: 0.6rem;
+  background:
+    linear-gradient(var(--input), var(--input)) center / 100% 1px no-repeat,
+    linear-gradient(var(--input), var(--input)) center / 1px 100% no-repeat;
+}
+
+.beam span {
+  position: absolute;
+  width: 0.7rem;
+  height: 0.7rem;
+  border-radius: 50%;
+  background: #c9a24b;
+  translate: -50%;
+}
