@@ -1,5 +1,6 @@
 import icons { Icon }
 import widgets/toasts
+import widgets/tooltips
 import ./shop
 import ./views/bag_table { BagTable }
 import ./views/carry { CarryPanel }
@@ -8,12 +9,14 @@ import ./views/gauge { Gauge }
 import ./views/measured { Measured }
 import ./views/rack { Rack }
 import ./views/suggestions { Suggestions }
+import ./views/undo_buttons { UndoButtons }
 import ./views/workbench { Workbench }
 
 view Page() {
-  <div>
+  <div on.keydown={undo_buttons.hear(event)}>
     <header class="masthead dark">
       <h1><Icon name={icons.land_plot}/>"Golf Bag Gap Finder"</h1>
+      <UndoButtons/>
     </header>
     <main>
       <div class="overview">
@@ -35,5 +38,6 @@ view Page() {
       <BagTable/>
     </main>
     <toasts.ToastList/>
+    <tooltips.Tooltips/>
   </div>
 }

@@ -1,5 +1,6 @@
 // The fittings, which are saved in the browser, and all that follows from the one that's open.
 import storage
+import extra/undo
 import ./rules/book { Book }
 import ./rules/catalog { Stamp }
 import ./rules/coverage { Coverage }
@@ -7,7 +8,15 @@ import ./rules/fitting { Change }
 import ./rules/player { Player }
 import ./rules/sample
 
-live store = storage.slot("fittings", Book(sample.member()))
+pub type Direction = back | forward
+
+pub var history = undo.History<Book>.new(max_steps: 200)
+
+// The slider or the text that made the latest change, if it was one of those.
+var last_control: Text? = none
+
+// Undo would erase what another tab has saved, so the history starts over when that happens.
+live store = storage.slot("fittings", Book(sample.member()), on.outside_change: forget_history())
 
 var picked = Stamp.iron_7
 
@@ -24,4 +33,31 @@ pub live selected = @bag.find(@picked) else @bag.in_order()[0]
 
 pub fn select(stamp: Stamp) { @picked = stamp }
 
-pub fn apply(change: Change) { @store.change(book => book.apply(change)) }
+// A run of changes from the same `control`, such as a drag of a slider, is undone as one.
+pub fn apply(change: Change, control: Text? = none) {
+  before = @store.value
+  @store.change(book => book.apply(change))
+  remember(before, control: control)
+}
+
+fn remember(before: Book, control: Text? = none) {
+  if before == @store.value { return }
+  if control is none or control != @last_control { @history.record(before) }
+  @last_control = control
+}
+
+pub fn step(direction: Direction) {
+  var book = copy @store.value
+  has_moved = match direction {
+    :back => @history.undo(edit book)
+    :forward => @history.redo(edit book)
+  }
+
+  if has_moved { @store.set(book) }
+  @last_control = none
+}
+
+fn forget_history() {
+  @history.clear()
+  @last_control = none
+}

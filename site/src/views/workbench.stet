@@ -10,6 +10,10 @@ fn rebuild(before: Club, after: Club) {
   shop.select(after.stamp())
 }
 
+fn slide(slider: Str, club: Club) {
+  shop.apply(:rebuild(club.stamp(), club), control: "{slider} of {club.stamp().name}")
+}
+
 pub view Workbench(club: Club) {
   live relatives = shop.bag.clubs.filter(other => other.family() == club.family())
 
@@ -75,7 +79,7 @@ view Adjustments(club: Club) {
     setting={club.bend}
     min={-@limit}
     max={@limit}
-    on.slide={rebuild(club, club.with_bend(value))}
+    on.slide={slide("loft", club.with_bend(value))}
   />
   <Slider
     label="Length"
@@ -85,7 +89,7 @@ view Adjustments(club: Club) {
     min={-max_extension}
     max={max_extension}
     on.slide={
-      if Extension.of(value) is some(extension) { rebuild(club, club.with_extension(extension)) }
+      if Extension.of(value) is some(extension) { slide("length", club.with_extension(extension)) }
     }
   />
   <Slider
@@ -96,7 +100,7 @@ view Adjustments(club: Club) {
     min={0}
     max={max_added_grams}
     on.slide={
-      if AddedGrams.of(value) is some(grams) { rebuild(club, club.with_added_grams(grams)) }
+      if AddedGrams.of(value) is some(grams) { slide("weight", club.with_added_grams(grams)) }
     }
   />
 }

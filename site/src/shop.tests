@@ -1,0 +1,36 @@
+import test_tabs { css, open_tab }
+
+with test_tabs
+
+test "a slider's moves are undone as one, apart from another slider's" {
+  tab = open_tab("/")
+  for setting in 1..=3 { tab.type("Length slider", "{setting}") }
+  tab.type("Loft slider", "1")
+  tab.click("Undo")
+  expect tab.value("Loft slider") == "0" and tab.value("Length slider") == "3"
+  tab.press("ctrl+z")
+  expect tab.value("Length slider") == "0" and tab.is_disabled("Undo")
+  tab.click("Redo")
+  tab.type("Length slider", "5")
+  tab.click("Undo")
+  expect tab.value("Length slider") == "3"
+}
+
+test "Undo brings back the clubs that a lower count took out" {
+  tab = open_tab("/")
+  tab.type("Club count", "Up to 5")
+  tab.click("Undo")
+  tab.reload()
+  expect tab.texts(css(".rack strong")) == ["14 of 14 clubs"]
+}
+
+test "two tabs keep each other's work, and neither can undo the other's" {
+  (first, second) = (open_tab("/"), open_tab("/"))
+  first.type("Measured carry of Driver 10.5°", "240")
+  second.click("Take out")
+  first.press("enter")
+  expect second.is_disabled("Undo")
+  expect second.texts(css(".label.measured .yards")) == ["118", "240"]
+  first.click("Undo")
+  expect second.texts(css(".label.measured .yards")) == ["118", "225"]
+}
