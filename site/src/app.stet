@@ -1,4 +1,5 @@
 import icons { Icon }
+import widgets/dialog
 import widgets/toasts
 import widgets/tooltips
 import ./shop
@@ -7,18 +8,25 @@ import ./views/carry { CarryPanel }
 import ./views/fairway { Fairway }
 import ./views/gauge { Gauge }
 import ./views/measured { Measured }
+import ./views/members { MemberMenu }
+import ./views/new_fitting { NewFitting }
 import ./views/rack { Rack }
 import ./views/suggestions { Suggestions }
 import ./views/undo_buttons { UndoButtons }
 import ./views/workbench { Workbench }
+
+var is_starting = false
 
 view Page() {
   <div on.keydown={undo_buttons.hear(event)}>
     <header class="masthead dark">
       <h1><Icon name={icons.land_plot}/>"Golf Bag Gap Finder"</h1>
       <UndoButtons/>
+      <MemberMenu/>
+      <button on.click={@is_starting = true}><Icon name={icons.user_plus}/>"New fitting"</button>
     </header>
-    <main>
+    // What's half typed for one member mustn't be recorded for another.
+    <main key={shop.book.open}>
       <div class="overview">
         if shop.is_unreadable {
           <p class="alert danger" role="alert">
@@ -37,6 +45,8 @@ view Page() {
       </aside>
       <BagTable/>
     </main>
+    if @is_starting { <NewFitting on.close={@is_starting = false}/> }
+    <dialog.ConfirmDialog/>
     <toasts.ToastList/>
     <tooltips.Tooltips/>
   </div>

@@ -4,7 +4,7 @@ import extra/undo
 import ./rules/book { Book }
 import ./rules/catalog { Stamp }
 import ./rules/coverage { Coverage }
-import ./rules/fitting { Change }
+import ./rules/fitting { Change, Fitting }
 import ./rules/player { Player }
 import ./rules/sample
 
@@ -20,7 +20,8 @@ live store = storage.slot("fittings", Book(sample.member()), on.outside_change: 
 
 var picked = Stamp.iron_7
 
-pub live fitting = @store.value.current()
+pub live book = @store.value
+pub live fitting = @book.current()
 pub live bag = @fitting.bag
 pub live measured = @fitting.measured
 pub live ease = @fitting.ease
@@ -35,25 +36,42 @@ pub fn select(stamp: Stamp) { @picked = stamp }
 
 // A run of changes from the same `control`, such as a drag of a slider, is undone as one.
 pub fn apply(change: Change, control: Text? = none) {
-  before = @store.value
-  @store.change(book => book.apply(change))
+  before = @book
+  @store.change(it => it.apply(change))
   remember(before, control: control)
 }
 
+pub fn add_fitting(added: Fitting) {
+  before = @book
+  @store.change(it => it.add(added))
+  remember(before)
+}
+
+pub fn delete_fitting(deleted: Fitting) {
+  before = @book
+  @store.change(it => it.delete(deleted))
+  remember(before)
+}
+
+pub fn open_fitting(position: Size) {
+  @store.change(it => it.turn_to(position))
+  @last_control = none
+}
+
 fn remember(before: Book, control: Text? = none) {
-  if before == @store.value { return }
+  if before == @book { return }
   if control is none or control != @last_control { @history.record(before) }
   @last_control = control
 }
 
 pub fn step(direction: Direction) {
-  var book = copy @store.value
+  var restored = copy @book
   has_moved = match direction {
-    :back => @history.undo(edit book)
-    :forward => @history.redo(edit book)
+    :back => @history.undo(edit restored)
+    :forward => @history.redo(edit restored)
   }
 
-  if has_moved { @store.set(book) }
+  if has_moved { @store.set(restored) }
   @last_control = none
 }
 

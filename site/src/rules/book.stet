@@ -18,3 +18,21 @@ pub fn Book.apply(edit self, change: Change) {
 
   @fittings[@open].apply(change)
 }
+
+pub fn Book.add(edit self, fitting: Fitting) {
+  claim @fittings == old @fittings + [fitting] and @open == old @fittings.size
+
+  @fittings.push(fitting)
+  @open = @fittings.size - 1
+}
+
+pub fn Book.turn_to(edit self, position: Size) {
+  if position < @fittings.size { @open = position }
+}
+
+// The last fitting that's left can't be deleted.
+pub fn Book.delete(edit self, fitting: Fitting) {
+  if @fittings.size == 1 { return }
+  _ = @fittings.remove(@fittings.find(fitting) else return)
+  @open = min(@open, @fittings.size - 1)
+}

@@ -143,9 +143,11 @@ view Preview(club: Club) {
   </g>
 }
 
+// A click here is a shortcut for the club's button in the rack, which the keyboard can reach.
 view Label(landing: Landing, x: F64) {
   <g
     class="label"
+    role="presentation"
     class.selected={landing.club == shop.selected}
     on.click={shop.select(landing.club.stamp())}
     class.measured={landing.carry.is_measured}

@@ -50,13 +50,7 @@ view Parts(club: Club) {
   <label class="part">
     "Head"
     <select value={club.head} on.change={rebuild(club, club.with_head(value))}>
-      for family in Family.all if @heads.any(head => head.stamp.family == family) {
-        <optgroup label={family.plural}>
-          for head in @heads if head.stamp.family == family {
-            <option value={head.name}>{words.head(head)}</option>
-          }
-        </optgroup>
-      }
+      <HeadOptions heads={@heads}/>
     </select>
   </label>
   <label class="part">
@@ -67,6 +61,16 @@ view Parts(club: Club) {
       }
     </select>
   </label>
+}
+
+pub view HeadOptions(heads: [Head]) {
+  for family in Family.all if heads.any(head => head.stamp.family == family) {
+    <optgroup label={family.plural}>
+      for head in heads if head.stamp.family == family {
+        <option value={head.name}>{words.head(head)}</option>
+      }
+    </optgroup>
+  }
 }
 
 view Adjustments(club: Club) {

@@ -1,0 +1,1 @@
+.member { max-width: 11rem; overflow: hidden; text-overflow: ellipsis; white-space: nowrap; }
