@@ -4,6 +4,7 @@ import widgets/toasts
 import widgets/tooltips
 import ./shop
 import ./views/bag_table { BagTable }
+import ./views/build_sheet { BuildSheet }
 import ./views/carry { CarryPanel }
 import ./views/fairway { Fairway }
 import ./views/gauge { Gauge }
@@ -16,38 +17,49 @@ import ./views/undo_buttons { UndoButtons }
 import ./views/workbench { Workbench }
 
 var is_starting = false
+var shows_sheet = false
 
 view Page() {
   <div on.keydown={undo_buttons.hear(event)}>
-    <header class="masthead dark">
-      <h1><Icon name={icons.land_plot}/>"Golf Bag Gap Finder"</h1>
-      <UndoButtons/>
-      <MemberMenu/>
-      <button on.click={@is_starting = true}><Icon name={icons.user_plus}/>"New fitting"</button>
-    </header>
+    <Masthead/>
     // What's half typed for one member mustn't be recorded for another.
-    <main key={shop.book.open}>
-      <div class="overview">
-        if shop.is_unreadable {
-          <p class="alert danger" role="alert">
-            "The saved fittings couldn't be read, so this is the sample."
-          </p>
-        }
-        <Measured/>
-        <Fairway/>
-        <Suggestions/>
-      </div>
-      <aside id="workbench" aria-label="Workbench">
-        <Rack/>
-        <Workbench club={shop.selected}/>
-        <Gauge club={shop.selected}/>
-        if not shop.selected.is_putter() { <CarryPanel club={shop.selected}/> }
-      </aside>
-      <BagTable/>
-    </main>
+    <FittingRoom key={shop.book.open}/>
     if @is_starting { <NewFitting on.close={@is_starting = false}/> }
+    if @shows_sheet { <BuildSheet on.close={@shows_sheet = false}/> }
     <dialog.ConfirmDialog/>
     <toasts.ToastList/>
     <tooltips.Tooltips/>
   </div>
+}
+
+view Masthead() {
+  <header class="masthead dark">
+    <h1><Icon name={icons.land_plot}/>"Golf Bag Gap Finder"</h1>
+    <UndoButtons/>
+    <MemberMenu/>
+    <button on.click={@is_starting = true}><Icon name={icons.user_plus}/>"New fitting"</button>
+    <button on.click={@shows_sheet = true}><Icon name={icons.printer}/>"Build sheet"</button>
+  </header>
+}
+
+view FittingRoom() {
+  <main>
+    <div class="overview">
+      if shop.is_unreadable {
+        <p class="alert danger" role="alert">
+          "The saved fittings couldn't be read, so this is the sample."
+        </p>
+      }
+      <Measured/>
+      <Fairway/>
+      <Suggestions/>
+    </div>
+    <aside id="workbench" aria-label="Workbench">
+      <Rack/>
+      <Workbench club={shop.selected}/>
+      <Gauge club={shop.selected}/>
+      if not shop.selected.is_putter() { <CarryPanel club={shop.selected}/> }
+    </aside>
+    <BagTable/>
+  </main>
 }

@@ -1,0 +1,26 @@
+header { display: flex; flex-flow: row wrap; align-items: start; justify-content: space-between; gap: 0.5rem; }
+h2 { font-size: 1.6rem; overflow-wrap: anywhere; }
+h3 { margin: 0 0 0.2rem; font-size: 0.9rem; }
+p { margin: 0; }
+
+.build-sheet :global(td) { height: auto; padding-block: 0.25rem; }
+.build-sheet :global(td:first-child) { font-weight: 600; }
+.findings { display: flex; flex-wrap: wrap; gap: 0.75rem 3rem; }
+.findings section { display: block; }
+.controls { display: flex; flex-wrap: wrap; align-items: start; gap: 0.5rem; }
+.fields label:last-child { flex: 1 1 16rem; }
+
+.notes { min-height: 3rem; white-space: pre-wrap; overflow-wrap: anywhere; }
+.signatures { display: flex; gap: 2rem; margin-top: 2rem; }
+.signatures span { flex: 1; border-top: 1px solid; }
+
+@media screen {
+  .build-sheet { width: min(66rem, 100vw - 1.5rem); max-width: none; }
+  .on-paper { display: none; }
+}
+
+@media print {
+  .controls { display: none; }
+  .build-sheet, .build-sheet :global(table) { font-size: 9pt; }
+  .build-sheet :global(:is(th, td)) { min-width: 0; padding-inline: 0.3rem; white-space: normal; }
+}

@@ -1,0 +1,40 @@
+import test_tabs { css, open_tab }
+
+with test_tabs
+
+test "the sheet has each club as it was adjusted, and the measurement that it came from" {
+  tab = open_tab("/")
+  tab.type("Shaft", "Steel 95 g, soft")
+  tab.type("Loft slider", "-2")
+  tab.type("Length slider", "2")
+  tab.type("Weight slider", "2")
+  tab.click("Build sheet")
+  expect tab.count(css("dialog tbody tr")) == 14
+  expect tab.texts(css("dialog tbody td"))[56..64] == [
+    "7-iron", "Cast cavity 31°", "30° (1° strong)", "Steel 95 g, soft", "37½ in (½ in long)", "2 g",
+    "D4", "155 est.",
+  ]
+  expect tab.texts(css("dialog tbody td:last-child"))[0] == "225 measured"
+  expect tab.texts(css(".findings p")) == [
+    "Driver 10.5° (adjustable): 225 yd",
+    "7-iron 31° (cast cavity): 150 yd",
+    "Pitching wedge 44° (cast cavity): 118 yd",
+    "85 to 100 yd",
+    "142 to 155 yd, by 7i and 6i",
+    "155 to 167 yd, by 5i and 4i",
+    "189 to 201 yd, by 5W and 3W",
+  ]
+}
+
+test "notes and a corrected name are kept, but a blank name isn't" {
+  tab = open_tab("/")
+  tab.click("Build sheet")
+  tab.type("Member's name", "Grace")
+  tab.type("Notes for the workshop", "Midsize grips")
+  tab.type("Member's name", " ")
+  tab.click("Close")
+  tab.reload()
+  tab.click("Build sheet")
+  expect tab.texts(css("dialog h2")) == ["Build sheet for Grace"]
+  expect tab.value("Notes for the workshop") == "Midsize grips"
+}
