@@ -43,11 +43,19 @@ fn ranked_swaps(player: Player, bag: Bag, gap: Gap) -> List<Swap> {
     for way in ways {
       (outgoing, others) = way
       swap = Swap { outgoing, incoming }
+      if is_needless(swap) { continue }
       scored.push((unevenness(others + [yards]) + bother(player, swap), swap))
     }
   }
 
   scored.sorted_by(entry => entry.0).map(entry => entry.1)
+}
+
+// There's no call to buy a new head when the old one can be bent to the same loft.
+fn is_needless(swap: Swap) -> Bool {
+  (outgoing, incoming) = (swap.outgoing else return false, swap.incoming)
+  can_bend = (incoming.loft() - outgoing.head.loft).abs() <= outgoing.head.model.bend_limit
+  can_bend and outgoing.stamp() == incoming.stamp() and outgoing.head != incoming.head
 }
 
 fn builds_to_try(player: Player, bag: Bag) -> List<Club> {

@@ -102,13 +102,17 @@ view Offer(suggestion: Suggestion, is_best: Bool) {
 }
 
 fn headline(swap: Swap) -> Text {
-  outgoing = swap.outgoing else return "{words.club(swap.incoming)} in"
+  incoming = swap.incoming
+  outgoing = swap.outgoing else return "{words.club(incoming)} in a free place"
+  title = outgoing.stamp().title
   if swap.is_bend() {
-    "{outgoing.stamp().title} from {words.degrees(outgoing.loft())} to {words.degrees(swap.incoming.loft())}"
-  } else if outgoing.stamp() == swap.incoming.stamp() {
-    "{words.club(swap.incoming)} in, {words.degrees(outgoing.loft())} out"
+    "{title} from {words.degrees(outgoing.loft())} to {words.degrees(incoming.loft())}"
+  } else if outgoing.head == incoming.head {
+    "{title} back to its measured build"
+  } else if outgoing.stamp() == incoming.stamp() {
+    "{title} with a new {words.degrees(incoming.head.loft)} head"
   } else {
-    "{words.club(swap.incoming)} in, {outgoing.stamp().title} out"
+    "{words.club(incoming)} in, {title} out"
   }
 }
 

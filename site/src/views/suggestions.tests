@@ -51,3 +51,14 @@ test "the page says when no swap helps, and when there's no gap" {
   tab.type("Club count", "Up to 2")
   expect tab.has_text(css(".nothing"), "There's no gap")
 }
+
+test "a measured build or a bend is offered before a new head of the same loft" {
+  tab = open_tab("/")
+  tab.click(best)
+  tab.click("8-iron")
+  tab.type("Length slider", "5")
+  tab.click("Match all irons to this shaft and length")
+  expect tab.texts(css(".suggestions h3"))[..2]
+    == ["Pitching wedge back to its measured build", "Pitching wedge from 44° to 45°"]
+  expect not tab.is_visible("Forged, 0.5° weak. Carries about 105 yd.")
+}
