@@ -9,6 +9,10 @@
   color: #f6f3ea;
 }
 
+.masthead > button { border-color: transparent; background: #24483a; }
+.masthead > button:hover { filter: brightness(1.15); }
+.masthead > .start { background: #ffd166; color: #0f241c; }
+
 h1 { display: flex; align-items: center; gap: 0.5rem; margin: 0 auto 0 0; font-size: 1.4rem; }
 h1 :global(svg) { color: #ffd166; }
 
@@ -45,4 +49,13 @@ aside {
     max-height: calc(100dvh - 1.5rem);
     overflow-y: auto;
   }
+}
+
+@media (max-width: 40rem) {
+  .masthead, main { padding-inline: 0.75rem; }
+  .masthead { gap: 0.25rem; }
+  .masthead > button :global(svg) { display: none; }
+  .masthead > button { padding-inline: 0.6rem; }
+  .masthead > .start { margin-inline-start: auto; }
+  h1 { flex-basis: calc(100% - 6rem); font-size: 1.25rem; }
 }

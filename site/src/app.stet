@@ -37,7 +37,9 @@ view Masthead() {
     <h1><Icon name={icons.land_plot}/>"Golf Bag Gap Finder"</h1>
     <UndoButtons/>
     <MemberMenu/>
-    <button on.click={@is_starting = true}><Icon name={icons.user_plus}/>"New fitting"</button>
+    <button class="start" on.click={@is_starting = true}>
+      <Icon name={icons.user_plus}/>"New fitting"
+    </button>
     <button on.click={@shows_sheet = true}><Icon name={icons.printer}/>"Build sheet"</button>
   </header>
 }

@@ -13,3 +13,10 @@ test "damaged storage gives the sample, and says so" {
   expect tab.is_visible("The saved fittings couldn't be read, so this is the sample.")
   expect tab.count(css(".trace")) == 13
 }
+
+test "the whole page fits a phone and a tablet" {
+  tab = open_tab("/")
+  tab.resize(each(360, 820), 800)
+  expect not tab.overflows_horizontally(css("html"))
+  expect not tab.overflows_horizontally(css(".fairway"))
+}

@@ -1,6 +1,16 @@
-.bag { display: grid; grid-template-columns: minmax(0, 1fr); align-content: start; gap: 0.5rem; }
+.bag {
+  display: grid;
+  grid-template-columns: minmax(0, 1fr);
+  align-content: start;
+  gap: 0.5rem;
+  padding: 0.85rem 1.1rem;
+  border: 1px solid var(--border);
+  border-radius: 14px;
+  background: var(--background);
+}
+
 .bag :global(td) { height: auto; padding-block: 0.35rem; }
-.bag :global(tr:has([aria-current="true"])) { --row-background: color-mix(in srgb, var(--primary) 10%, var(--card)); }
+.bag :global(tr:has([aria-current="true"])) { --row-background: color-mix(in srgb, var(--primary) 10%, var(--background)); }
 
 header, label { display: flex; flex-wrap: wrap; align-items: center; justify-content: space-between; gap: 0.5rem; }
 select { width: auto; }
@@ -11,7 +21,7 @@ small { color: var(--muted-foreground); }
 .build { margin-inline-start: 0.5rem; white-space: normal; }
 .measured, .measured small { color: var(--measured-text); }
 .step { display: inline-block; min-width: 2.9rem; }
-.note { font-weight: 600; }
+.note { margin-inline-end: 0.4rem; font-weight: 600; }
 .hole { color: var(--uncovered-text); }
 .twin { color: var(--doubled-text); }
 

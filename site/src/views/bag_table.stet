@@ -43,8 +43,12 @@ fn row_for(club: Club) -> Row {
 
 pub view BagTable() {
   live columns = [
-    column("stamp", "Club"), column("loft", "Loft"), column("length", "Length"),
-    column("carry", "Carry"), column("step", "Gap below"), column("weight", "Swing weight"),
+    column("stamp", "Club"),
+    column("loft", "Loft", cell_class: "wide-only"),
+    column("length", "Length", cell_class: "wide-only"),
+    column("carry", "Carry", cell_class: "card-top"),
+    column("step", "Gap below"),
+    column("weight", "Swing weight"),
   ]
   live rows = shop.bag.in_order().map(club => row_for(club))
   live table = data_table.table(@rows, row => row.stamp.name, @columns)

@@ -22,5 +22,5 @@ p { margin: 0; }
 @media print {
   .controls { display: none; }
   .build-sheet, .build-sheet :global(table) { font-size: 9pt; }
-  .build-sheet :global(:is(th, td)) { min-width: 0; padding-inline: 0.3rem; white-space: normal; }
+  .build-sheet :global(:is(th, td)) { min-width: 0; padding-inline: 0.3rem; line-height: 1.2; white-space: normal; }
 }

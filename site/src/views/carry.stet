@@ -33,16 +33,17 @@ view RecordForm(club: Club) {
   var yards: Yards? = none
 
   fn record() {
-    shop.apply(:record(Shot { club, yards: @yards else return }))
+    hit = @yards else return Window.focus("yards-hit")
+    shop.apply(:record(Shot { club, yards: hit }))
     @yards = none
   }
 
   <form on.submit={record()}>
     <input
+      id="yards-hit"
       inputmode="numeric"
       aria-label="Yards hit with this build"
       placeholder="yd"
-      required
       value={edit @yards}
     />
     <button>"Record"</button>

@@ -20,13 +20,12 @@ dd { margin: 0; font: 700 1.45rem/1.1 var(--font-heading); color: var(--chalk); 
 .uncovered dd { color: var(--coral); }
 .doubled dd { color: #a9b8ff; }
 
-/* When the whole picture shows, no flight reaches this corner of the sky. */
+/* In a wide picture, no flight reaches this corner of the sky. */
 @container (min-width: 760px) {
   .scoreboard { position: absolute; background: none; }
 }
 
-.picture { overflow-x: auto; outline-offset: -2px; }
-svg { display: block; width: 100%; min-width: 760px; max-width: none; user-select: none; }
+svg { display: block; width: 100%; user-select: none; }
 text { text-anchor: middle; font-size: 13px; fill: var(--chalk); }
 
 .yardage { font-size: 11px; fill: #8fa99a; }

@@ -10,35 +10,42 @@ import ./suggestions
 const ruler_top = 313.0
 const ruler_height = 12.0
 
+var window_width = Window.size().0
+
+task follow_window {
+  loop {
+    await Window.wait_for(["resize"])
+    @window_width = Window.size().0
+  }
+}
+
 live landings = shop.coverage.landings
 live measured_yards = shop.measured.in_order().map(shot => Int(shot.yards))
 live clubs_to_fit = shop.measured.yards.keys() + @landings.map(landing => landing.club)
 live longest = @clubs_to_fit.map(club => shop.player.carry(club).yards).max() else 0
 live highest = @clubs_to_fit.map(club => shop.player.flight(club).apex).max() else 0.0
-live scale = Scale(@longest, @highest)
-live label_places = scene.spread(@landings.map(it => @scale.x(it.carry.yards)))
+live scale = Scale(if @window_width < 700 { scene.narrow } else { scene.wide }, @longest, @highest)
+live label_places = scene.spread(@landings.map(it => @scale.x(it.carry.yards)), @scale.width)
 
 pub view Fairway() {
   <figure class="fairway">
     <Scoreboard/>
-    <div class="picture" tabindex="0" role="group" aria-label="Fairway">
-      <svg
-        viewBox="0 0 {scene.width} {scene.height}"
-        role="img"
-        aria-label="The flight of each club. The table of the bag has the same distances."
-      >
-        <Scenery scale={@scale}/>
-        <Ruler/>
-        for landing in @landings key landing.club.stamp().mark { <Trace landing={landing}/> }
-        for i, yards in @measured_yards key i {
-          <path class="flag" d="M{@scale.x(yards)} {ground} v-30 l15 6 l-15 6"/>
-        }
-        for i, landing in @landings key landing.club.stamp().mark {
-          <Label landing={landing} x={@label_places[i]}/>
-        }
-        if suggestions.previewed is some(swap) { <Preview club={swap.incoming}/> }
-      </svg>
-    </div>
+    <svg
+      viewBox="0 0 {@scale.width} {scene.height}"
+      role="img"
+      aria-label="The flight of each club. The table of the bag has the same distances."
+    >
+      <Scenery scale={@scale}/>
+      <Ruler/>
+      for landing in @landings key landing.club.stamp().mark { <Trace landing={landing}/> }
+      for i, yards in @measured_yards key i {
+        <path class="flag" d="M{@scale.x(yards)} {ground} v-30 l15 6 l-15 6"/>
+      }
+      for i, landing in @landings key landing.club.stamp().mark {
+        <Label landing={landing} x={@label_places[i]}/>
+      }
+      if suggestions.previewed is some(swap) { <Preview club={swap.incoming}/> }
+    </svg>
     <figcaption>
       <span class="key measured">"Measured"</span>
       <span class="key estimated">"Estimated"</span>

@@ -20,7 +20,7 @@ text { font-size: 14px; text-anchor: middle; fill: var(--muted-foreground); }
 .needle { fill: var(--foreground); transition: rotate 0.5s cubic-bezier(0.3, 1.6, 0.5, 1); }
 
 p { margin: 0; line-height: 1.2; }
-strong { font: 700 1.7rem/1 var(--font-heading); }
+strong { display: block; font: 700 1.7rem/1 var(--font-heading); }
 small { color: var(--muted-foreground); }
 
 @media (prefers-reduced-motion: reduce) {

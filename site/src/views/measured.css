@@ -2,7 +2,7 @@
 
 ul {
   display: grid;
-  grid-template-columns: repeat(auto-fill, minmax(15rem, 1fr));
+  grid-template-columns: repeat(auto-fit, minmax(17rem, 1fr));
   gap: 0.5rem 0.75rem;
   margin: 0;
   padding: 0;

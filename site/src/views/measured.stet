@@ -33,6 +33,7 @@ view Measurement(shot: Shot) {
       <input
         inputmode="numeric"
         aria-label="Measured carry of {words.club(shot.club)}"
+        aria-description={words.build(shot.club)}
         value={shot.yards}
         on.change={shop.apply(:record(Shot { club: shot.club, yards: value }))}
       />

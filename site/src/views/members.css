@@ -1,1 +1,5 @@
 .member { max-width: 11rem; overflow: hidden; text-overflow: ellipsis; white-space: nowrap; }
+
+@media (max-width: 40rem) {
+  .member { max-width: 4.5rem; }
+}

@@ -8,7 +8,7 @@ p { margin: 0; color: var(--muted-foreground); }
 
 ul {
   display: grid;
-  grid-template-columns: repeat(auto-fill, minmax(15rem, 1fr));
+  grid-template-columns: repeat(auto-fit, minmax(15rem, 1fr));
   gap: 0.75rem;
   margin: 0;
   padding: 0;
