@@ -20,3 +20,10 @@ test "the whole page fits a phone and a tablet" {
   expect not tab.overflows_horizontally(css("html"))
   expect not tab.overflows_horizontally(css(".fairway"))
 }
+
+test "random use never breaks the page" {
+  set_time_limit(120s)
+  tab = open_tab("/")
+  tab.run_random_steps(150)
+  expect 2 <= tab.count(css(".place")) <= 14
+}

@@ -1,3 +1,5 @@
+import ./bag { ClubCount }
+import ./measurements { Yards }
 import ./sample
 
 fn widest(player: Player, bag: Bag) -> Gap {
@@ -52,4 +54,32 @@ test "taking the best swap again and again narrows the widest gap, and comes to 
   }
 
   expect widest(player, bag).width() < first.width()
+}
+
+// A plain model, which looks from one yard to the nearest carry on each side.
+fn span_at(carries: [Int], yard: Int) -> Int? {
+  (try carries.filter(carry => carry > yard).min())
+    - (try carries.filter(carry => carry <= yard).max())
+}
+
+test "in any bag, a suggestion leaves just the gap that it promises" (
+  heads: List<Head>,
+  limit: ClubCount,
+  driver: Yards,
+  iron: Yards,
+  wedge: Yards,
+) {
+  set_time_limit(120s)
+  player = Player(sample.measured(driver: driver, iron: iron, wedge: wedge))
+  var bag = Bag.putter_only(limit)
+  for head in heads { _ = bag.add(Club.stock(head)) }
+  gap = gaps.widest_first(gaps.between(player.carries(bag))).first() else return
+  for found in suggest(player, bag, gap) {
+    kept = bag.clubs.filter(club => club != found.swap.outgoing and not club.is_putter())
+    after = (kept + [found.swap.incoming]).map(club => Int(player.carry(club).yards))
+    spans =
+      List.filled_by(gap.width(), i => span_at(after, gap.near + i) else panic("an end was lost"))
+    expect spans.max() == found.left.width() and found.left.width() < gap.width()
+    expect after.size + 1 <= limit
+  }
 }

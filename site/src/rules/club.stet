@@ -31,6 +31,12 @@ pub fn Club.is_putter(self) -> Bool { @head.stamp == :putter }
 pub fn Club.loft(self) -> HalfDegrees { @head.loft + @bend }
 pub fn Club.length(self) -> QuarterInches { @head.stamp.length + @extension }
 
+// Whatever limits the catalog gives, the workshop is never asked to risk cracking a head.
+pub proof fn bends_are_small(club: Club) {
+  claim -4 <= club.loft() - club.head.loft <= 4
+  claim if club.head.model == :bonded { club.loft() == club.head.loft }
+}
+
 // Bends the head as near to `bend` as it can go.
 pub fn Club.with_bend(self, bend: HalfDegrees) -> Club {
   claim if bend.abs() <= @head.model.bend_limit { result.bend == bend }

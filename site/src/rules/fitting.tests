@@ -40,3 +40,11 @@ test "a fitting reads back as it was saved" {
   fitting.apply(:record(Shot { club: Club.stock(:wedge_56).with_bend(-3), yards: 91 }))
   expect json.try_decode<Fitting>(json.encode(fitting)) == fitting
 }
+
+test "a suggestion does nothing once a new measurement has moved its gap" {
+  var fitting = sample.member()
+  best = advice.suggest(Player(fitting.measured), fitting.bag, gaps.Gap { near: 85, far: 118 })[0]
+  fitting.apply(:record(Shot { club: Club.stock(:wedge_56), yards: 105 }))
+  fitting.apply(:accept(best))
+  expect fitting.bag == sample.member().bag
+}

@@ -50,6 +50,10 @@ pub fn Player.carry(self, club: Club) -> Carry {
 // Returns how far each club in the bag carries, apart from the putter.
 pub fn Player.carries(self, bag: Bag) -> List<Int> {
   claim every yards in result { yards >= 0 }
+  claim every club in bag.clubs { club.is_putter() or result.has(@carry(club).yards) }
+  claim every yards in result {
+    any club in bag.clubs { not club.is_putter() and @carry(club).yards == yards }
+  }
 
   bag.clubs.filter(club => not club.is_putter()).map(club => Int(@carry(club).yards))
 }

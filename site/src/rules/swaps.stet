@@ -47,15 +47,25 @@ pub spec fn does_no_harm(gap: Gap, before: [Int], after: [Int]) -> Bool {
     }
 }
 
+// `left` lies across some of the old gap, and nothing wider does.
+pub spec fn is_widest_left(left: Gap, gap: Gap, after: [Int]) -> Bool {
+  is_gap(after, left.near, left.far)
+    and left.near < gap.far
+    and gap.near < left.far
+    and every other: Gap {
+      if is_gap(after, other.near, other.far) and other.near < gap.far and gap.near < other.far {
+        other.far - other.near <= left.far - left.near
+      }
+    }
+}
+
 // Returns the widest of the gaps that take the place of `gap`, or none if going from the carries
 // `before` to those `after` is no improvement.
 pub fn remainder(gap: Gap, before: [Int], after: [Int]) -> Gap? {
   require every carry in before { carry >= 0 }
   require every carry in after { carry >= 0 }
   claim if result is not none { narrows(gap, after) and does_no_harm(gap, before, after) }
-  claim if result is some(left) {
-    is_gap(after, left.near, left.far) and left.width() < gap.width()
-  }
+  claim if result is some(left) { is_widest_left(left, gap, after) }
 
   claim if result is not none { is_gap(before, gap.near, gap.far) }
 
@@ -75,6 +85,7 @@ pub spec fn Suggestion.is_sound(self, player: Player, bag: Bag) -> Bool {
   @swap.made_in(bag) is some(after)
     and is_gap(player.carries(bag), @gap.near, @gap.far)
     and narrows(@gap, player.carries(after))
+    and is_widest_left(@left, @gap, player.carries(after))
     and does_no_harm(@gap, player.carries(bag), player.carries(after))
 }
 

@@ -38,3 +38,15 @@ test "notes and a corrected name are kept, but a blank name isn't" {
   expect tab.texts(css("dialog h2")) == ["Build sheet for Grace"]
   expect tab.value("Notes for the workshop") == "Midsize grips"
 }
+
+test "on paper, the notes and signatures take the place of the controls" {
+  tab = open_tab("/")
+  tab.click("Build sheet")
+  tab.type("Notes for the workshop", "Midsize grips")
+  expect tab.is_visible("Print") and not tab.is_visible("Built by")
+  tab.resize(718, 1000)
+  tab.set_printing(true)
+  expect tab.is_visible("Built by") and not tab.is_visible("Print")
+  expect tab.texts(css(".notes")) == ["Midsize grips"]
+  expect tab.bounding_box(css("dialog table")).width < 718.0
+}
