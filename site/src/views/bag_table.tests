@@ -25,3 +25,12 @@ test "a row puts its club on the workbench" {
   tab.click("Adjust the 4-hybrid")
   expect tab.texts(css(".workbench h2")) == ["4-hybrid"]
 }
+
+test "a row follows its club's adjustments" {
+  tab = open_tab("/")
+  tab.type("Loft slider", "1")
+  tab.type("Length slider", "-1")
+  expect tab.texts(css(".bag .build"))[7] == "Cast cavity, 0.5° weak, ¼ in short"
+  expect tab.texts(css(".bag td:nth-child(2)"))[7] == "31.5°"
+  expect tab.texts(css(".bag td:nth-child(3)"))[7] == "36¾ in"
+}

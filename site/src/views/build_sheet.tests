@@ -50,3 +50,13 @@ test "on paper, the notes and signatures take the place of the controls" {
   expect tab.texts(css(".notes")) == ["Midsize grips"]
   expect tab.bounding_box(css("dialog table")).width < 718.0
 }
+
+test "the sheet counts the clubs that are there, and says when nothing is uncovered" {
+  tab = open_tab("/")
+  tab.click("Apply: Gap wedge 50° in, 5-iron out")
+  tab.click("Lob wedge")
+  tab.click("Take out")
+  tab.click("Build sheet")
+  expect tab.texts(css("dialog header p"))[0].starts_with("13 of 14 clubs, putter included")
+  expect tab.is_visible("Nothing between clubs")
+}

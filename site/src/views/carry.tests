@@ -37,3 +37,10 @@ test "a distance that's out of range or was meant for another club isn't recorde
   tab.click("Driver")
   expect tab.value(field) == ""
 }
+
+test "the panel gives a flight's height and landing angle, and a putter has no panel" {
+  tab = open_tab("/")
+  expect tab.texts(css(".carry small")) == ["About 27 yd high, lands at 44°"]
+  tab.click("Putter")
+  expect tab.count(css(".carry")) == 0
+}

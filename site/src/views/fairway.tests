@@ -29,3 +29,17 @@ test "85 to 100 yards is marked as uncovered, and two stretches as covered twice
 test "the scoreboard adds up what the picture shows" {
   expect open_tab("/").texts(css(".scoreboard dd")) == ["33 yd", "15 yd", "2 pairs"]
 }
+
+test "the ruler is covered for the 18 yards short of each carry" {
+  tab = open_tab("/")
+  expect tab.count(css(".reach[width='67.7']")) == 13
+
+  // The lob wedge reaches back to 56 yards, and the driver to 207.
+  expect tab.count(css(".reach[x='240.6'], .reach[x='808.3']")) == 2
+}
+
+test "a flag stays at a measured distance after its club is taken out" {
+  tab = open_tab("/")
+  tab.click("Take out")
+  expect tab.count(css(".flag")) == 3 and tab.count(css(".flag[d^='M594 ']")) == 1
+}
