@@ -1,4 +1,6 @@
-import ./catalog { Head }
+import random
+import ./catalog { Head, Shaft, Stamp }
+import ./club { AddedGrams, Extension }
 import ./measurements { Shot, Yards }
 import ./sample
 
@@ -54,4 +56,127 @@ test "any measurements give any club a distance" (
 ) {
   player = Player(sample.measured(driver: driver, iron: seven, wedge: wedge))
   expect 0 < player.carry(Club.stock(head)).yards < 400
+}
+
+// The parts are few, so that builds of one name, and ties between them, come up often.
+const trial_heads: List<Head> = [
+  :driver_9, :driver_10, :driver_12, :wood_3, :wood_3_adjustable, :cavity_5, :forged_4, :cavity_7,
+  :forged_7, :wedge_54, :wedge_56,
+]
+
+const trial_shafts: List<Shaft> = [:graphite_50, :graphite_60, :graphite_85, :steel_95, :steel_105]
+const trial_extensions: List<Extension> = [-1, 0, 0, 1]
+const trial_grams: List<AddedGrams> = [0, 0, 1, 2]
+
+fn draw_build(edit rng: random.Rng, head: Head) -> Club {
+  Club.stock(head)
+    .with_shaft(trial_shafts[rng.below(trial_shafts.size)])
+    .with_bend(rng.below(3) - 1)
+    .with_extension(trial_extensions[rng.below(trial_extensions.size)])
+    .with_added_grams(trial_grams[rng.below(trial_grams.size)])
+}
+
+// Returns shots with different builds.
+fn draw_trials(edit rng: random.Rng) -> List<Shot> {
+  var trials = Map<Club, Yards>()
+  for _ in 0..rng.below(40) {
+    head = trial_heads[rng.below(trial_heads.size)]
+    club = draw_build(edit rng, head)
+    trials[club] = Yards.of(200 - head.loft + rng.below(40)) else panic("out of range")
+  }
+
+  trials.map((club, yards) => Shot { club, yards })
+}
+
+fn sample_after(trials: [Shot]) -> Measurements {
+  var measured = sample.measured()
+  for shot in trials { measured.record(shot) }
+
+  measured
+}
+
+test "the same measurements give the same flights in any order" (seed: u64) {
+  var rng = random.new(seed)
+  var trials = draw_trials(edit rng)
+  first = Player(sample_after(trials))
+  rng.shuffle(edit trials)
+  second = Player(sample_after(trials))
+  for head in Head.all {
+    club = draw_build(edit rng, head)
+    expect first.flight(club).carry == second.flight(club).carry
+  }
+}
+
+test "each measured build's flight lands where it was measured to" (seed: u64) {
+  var rng = random.new(seed)
+  player = Player(sample_after(draw_trials(edit rng)))
+  for club, yards in player.measured.yards {
+    expect player.flight(club).carry.is_near(F64(yards), 0.05)
+  }
+}
+
+fn keep_least(edit builds: List<Club>, measure: fn(Club) -> Int) {
+  least = builds.map(build => measure(build)).min()
+  builds.retain(build => measure(build) == least)
+}
+
+// README.md's rule, a sentence at a time. It returns every build that's still tied at the end.
+fn allowed_builds(club: Club, of_one_name: [Club]) -> List<Club> {
+  var builds = of_one_name.map(build => build)
+  if builds[0].stamp() == club.stamp() {
+    keep_least(edit builds, it => Int(it.head != club.head))
+    keep_least(edit builds, it => Int(it.shaft != club.shaft))
+    keep_least(
+      edit builds,
+      it => (it.loft() - club.loft()).abs() + (it.length() - club.length()).abs(),
+    )
+  } else if builds[0].family() == club.family() {
+    keep_least(edit builds, it => Int(it.head.model != club.head.model))
+    keep_least(edit builds, it => Int(it.shaft != club.shaft))
+    keep_least(edit builds, it => {
+      [it.bend - club.bend, it.extension - club.extension, it.added_grams - club.added_grams].sum(
+        steps => steps.abs()
+      )
+    })
+  } else {
+    keep_least(edit builds, it => Int(it.shaft != it.family().stock_shaft))
+    keep_least(edit builds, it => it.bend.abs() + it.extension.abs() + it.added_grams)
+    keep_least(edit builds, it => it.loft())
+  }
+
+  builds
+}
+
+test "a club flies as if only the right build of each name had been hit" (seed: u64) {
+  var rng = random.new(seed)
+  measured = sample_after(draw_trials(edit rng))
+  for _ in 0..4 {
+    head = Head.all[rng.below(Head.all.size)]
+    club = draw_build(edit rng, head)
+    carry = Player(measured).flight(club).carry
+    for stamp in Stamp.all {
+      builds = measured.yards.keys().filter(build => build.stamp() == stamp)
+      if builds.size < 2 { continue }
+      expect allowed_builds(club, builds).any(kept => {
+        var fewer = copy measured
+        for build in builds {
+          if build != kept { fewer.forget(build) }
+        }
+
+        Player(fewer).flight(club).carry == carry
+      })
+    }
+  }
+}
+
+test "a name that was measured in one build speaks for all its builds" {
+  var measured = sample.measured()
+  measured.record(Shot { club: Club.stock(:forged_5).with_shaft(:graphite_60), yards: 180 })
+  measured.record(Shot { club: Club.stock(:cavity_6), yards: 155 })
+
+  // Those two heads have the same loft, so each guides the clubs on its own side.
+  carries = [Head.wood_5, :cavity_4, :cavity_5, :hybrid_6, :forged_6].map(
+    head => Int(Player(measured).carry(Club.stock(head)).yards)
+  )
+  expect carries == [210, 185, 185, 164, 148]
 }
