@@ -37,12 +37,37 @@ never ends.
   more than 2°, and a bonded wood isn't bent at all (club.stet).
 - The list of gaps misses none, and starts with the widest (gaps.stet, coverage.stet).
 - Making a club longer always raises its swing weight (balance.stet).
+- When a club chooses among measured builds, no two ever tie. Its own build comes before any other
+  of its name, and a stock club puts another name's stock build before any trial of that head
+  (likeness.stet). That the estimates follow this ranking is only tested.
 
 These are only tested: the flights and estimates, the values of swing weights, which clubs double
 up, which clubs a lower count takes out, saving and loading, Undo, and all that the page draws,
 says and prints. The catalog is made up. The flight model was tuned to commonly quoted tour
 averages, and hasn't been compared with real fittings, so an estimate is a reason to try a club
 and not a promise.
+
+## Which measurements an estimate uses
+
+A club draws on a measured build of its own name, such as "7-iron", if there is one. Otherwise it
+blends the measured names on either side of its loft. Where several builds of a name have been
+measured, it draws on just one, as if the others hadn't been hit:
+
+- **A club of that name** takes the one with its head, then its shaft, then the nearest loft and
+  length.
+- **Another club of that family** takes the one built most like itself: its kind of head, then its
+  shaft, then the nearest settings. Settings are bend, length and added weight, counted together in
+  steps of their sliders. The pitching wedge is one of the irons.
+- **A club of another family** takes the one nearest to a stock build: the stock shaft, then the
+  fewest steps. Of two as near, it takes the one with less loft. Every head has a stock build, so a
+  trial of a stock 9° driver guides the woods in place of a 10.5° one.
+- **Any tie that's left** goes to the build nearest the club in shaft weight, then in loft, then in
+  added weight. After that it goes to the first head and shaft in the catalog, and then to the
+  strongest, shortest and lightest.
+
+So the same measurements give the same estimates, in whatever order they were entered. The rule has
+a limit: a name that was measured in only one build speaks for all its builds, even if that one was
+only tried.
 
 ## What the brief left open
 

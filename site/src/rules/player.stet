@@ -1,8 +1,9 @@
 // What a few measured carries say about how far a member would hit any other club.
 import ./bag { Bag }
-import ./catalog { HalfDegrees }
+import ./catalog { HalfDegrees, Stamp }
 import ./club { Club }
 import ./flight { Flight, fly }
+import ./likeness
 import ./measurements { Measurements }
 
 // No swing is taken to be outside these speeds, in miles an hour with a driver.
@@ -15,16 +16,21 @@ const usual_spread = 1.3
 // The swing speed at which a measured club flies just as far as it was measured to.
 data Anchor { club: Club, speed: F64 }
 
-pub type Player { pub readonly measured: Measurements, anchors: List<Anchor> }
+// `anchors` has the measured builds of each name, from the driver down.
+pub type Player { pub readonly measured: Measurements, anchors: Map<Stamp, List<Anchor>> }
 
 pub data Carry { yards: Size, is_measured: Bool }
 
 pub fn Player.new(measured: Measurements) -> Player {
   claim identical(result.measured, measured)
 
-  anchors = measured.in_order()
-    .map(shot => Anchor { club: shot.club, speed: speed_to_carry(shot.club, shot.yards) })
-  Player { measured, anchors: anchors.sorted_by(anchor => anchor.club.head.loft) }
+  var anchors = Map<Stamp, List<Anchor>>()
+  for shot in measured.in_order() {
+    anchor = Anchor { club: shot.club, speed: speed_to_carry(shot.club, shot.yards) }
+    anchors.get_or_insert(shot.club.stamp(), []).push(anchor)
+  }
+
+  Player { measured, anchors }
 }
 
 fn speed_to_carry(club: Club, yards: Int) -> F64 {
@@ -63,32 +69,31 @@ pub fn Player.flight(self, club: Club) -> Flight { fly(club, @speed_with(club)) 
 // A club that's a variation on a measured one is swung as that was, so a small change to it makes
 // a small change to its carry.
 fn Player.speed_with(self, club: Club) -> F64 {
-  relatives = @anchors.filter(anchor => anchor.club.stamp() == club.stamp())
-  relatives.min_by(anchor => unlikeness(anchor.club, club))?.speed else @speed_at(club.head.loft)
+  if @anchors.get(club.stamp()) is some(relatives) { return guide(club, relatives).speed }
+  guides = @anchors.map((_, builds) => guide(club, builds))
+  speed_at(club.head.loft, guides.sorted_by(anchor => anchor.club.head.loft))
 }
 
-fn unlikeness(a: Club, b: Club) -> (Bool, Bool, Int) {
-  (
-    a.head != b.head,
-    a.shaft != b.shaft,
-    (a.loft() - b.loft()).abs() + (a.length() - b.length()).abs(),
-  )
+// Of the measured builds of one name, a club draws on just this one.
+fn guide(club: Club, builds: [Anchor]) -> Anchor {
+  builds.min_by(anchor => likeness.rank(anchor.club, club)) else panic("a name has no builds")
 }
 
 // People hit some clubs better than others, so this blends the measured clubs on either side.
-fn Player.speed_at(self, loft: HalfDegrees) -> F64 {
-  next = @anchors.find_where(anchor => anchor.club.head.loft > loft)
-    else return @anchors[@anchors.size - 1].speed
-  if next == 0 { return @anchors[0].speed }
-  (below, above) = (@anchors[next - 1], @anchors[next])
+fn speed_at(loft: HalfDegrees, anchors: [Anchor]) -> F64 {
+  next = anchors.find_where(anchor => anchor.club.head.loft > loft)
+    else return anchors[anchors.size - 1].speed
+  if next == 0 { return anchors[0].speed }
+  (below, above) = (anchors[next - 1], anchors[next])
   share = F64(loft - below.club.head.loft) / F64(above.club.head.loft - below.club.head.loft)
   below.speed + (above.speed - below.speed) * share
 }
 
 // Whether the measurements are so unlike one player's that one of them may have been mistyped.
 pub fn Player.is_doubtful(self) -> Bool {
-  @anchors.any(anchor => {
-    is_extreme = anchor.speed < slowest + 1.0 or anchor.speed > fastest - 1.0
-    is_extreme or @anchors.any(other => anchor.speed > other.speed * usual_spread)
+  speeds = @anchors.values().flat_map(builds => builds.map(anchor => anchor.speed))
+  speeds.any(speed => {
+    is_extreme = speed < slowest + 1.0 or speed > fastest - 1.0
+    is_extreme or speeds.any(other => speed > other * usual_spread)
   })
 }

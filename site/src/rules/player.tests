@@ -111,7 +111,9 @@ test "each measured build's flight lands where it was measured to" (seed: u64) {
   var rng = random.new(seed)
   player = Player(sample_after(draw_trials(edit rng)))
   for club, yards in player.measured.yards {
-    expect player.flight(club).carry.is_near(F64(yards), 0.05)
+    // Some of these wedges were measured farther than the fastest swing would fly them.
+    reachable = min(F64(yards), fly(club, fastest).carry)
+    expect player.flight(club).carry.is_near(reachable, 0.05)
   }
 }
 
@@ -179,4 +181,26 @@ test "a name that was measured in one build speaks for all its builds" {
     head => Int(Player(measured).carry(Club.stock(head)).yards)
   )
   expect carries == [210, 185, 185, 164, 148]
+}
+
+test "a tie goes to the nearest shaft weight, then the nearest loft, then the catalog's order" {
+  (club, chosen, other) = each(
+    (iron.with_shaft(:steel_95), iron, iron.with_shaft(:graphite_60)),
+    (Club.stock(:cavity_8).with_shaft(:graphite_75), iron.with_shaft(:graphite_60), iron),
+    (Club.stock(:wedge_60), Club.stock(:wedge_56), Club.stock(:wedge_54)),
+    (iron, iron.with_extension(-1), iron.with_extension(1)),
+  )
+
+  expect likeness.rank(chosen, club) < likeness.rank(other, club)
+}
+
+test "three builds of one name are enough to estimate from" {
+  measured = Measurements.of(
+    Shot { club: iron.with_shaft(:graphite_60), yards: 165 },
+    Shot { club: iron, yards: 150 },
+    Shot { club: iron.with_shaft(:steel_120), yards: 142 },
+  ) else panic("refused")
+
+  club = Club.stock(each(Head.driver_10, :cavity_8, :wedge_60))
+  expect Player(measured).flight(club).carry == fly(club, speed_to_carry(iron, 150)).carry
 }
