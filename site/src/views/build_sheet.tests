@@ -1,4 +1,4 @@
-import test_tabs { css, open_tab }
+import test_tabs { BrowserTab, css, open_tab }
 
 with test_tabs
 
@@ -59,4 +59,18 @@ test "the sheet counts the clubs that are there, and says when nothing is uncove
   tab.click("Build sheet")
   expect tab.texts(css("dialog header p"))[0].starts_with("13 of 14 clubs, putter included")
   expect tab.is_visible("Nothing between clubs")
+}
+
+fn lay_out_on_a4(tab: BrowserTab) {
+  tab.resize(794, 1123)
+  tab.set_printing(true)
+}
+
+test "the sample's sheet is printed alone, on one sheet of paper" {
+  tab = open_tab("/")
+  expect tab.is_visible("Club by club")
+  tab.click("Build sheet")
+  lay_out_on_a4(tab)
+  expect tab.bounding_box(css("html")).height <= 1123.0
+  expect tab.is_visible("Built by") and not tab.is_visible("Club by club")
 }
