@@ -74,3 +74,36 @@ test "the sample's sheet is printed alone, on one sheet of paper" {
   expect tab.bounding_box(css("html")).height <= 1123.0
   expect tab.is_visible("Built by") and not tab.is_visible("Club by club")
 }
+
+test "whatever the sheet holds, all of it is printed and nothing else is" {
+  set_time_limit(120s)
+  (count, lines, width, height) =
+    each((14, 60, 794, 1123), (2, 1, 794, 1123), (5, 200, 816, 1056), (13, 5, 1123, 794))
+  tab = open_tab("/")
+
+  // A lower count also leaves a toast showing.
+  tab.type("Club count", "Up to {count}")
+  tab.click("Build sheet")
+  tab.paste("Notes for the workshop", List.filled_by(lines, i => "Line {i + 1}").join("\n"))
+  tab.resize(width, height)
+  tab.set_printing(true)
+  expect tab.texts(css("body")) == tab.texts(css(".build-sheet"))
+  expect tab.texts(css("body"))[0].ends_with("Line {lines} Fitted by Built by Checked by")
+
+  sheet = tab.bounding_box(css(".build-sheet"))
+  notes = tab.bounding_box(css(".notes"))
+  signatures = tab.bounding_box(css(".signatures"))
+  expect sheet.y == 0.0 and tab.bounding_box(css("html")).height <= max(sheet.height, F64(height))
+
+  // The notes are in type that's 12 pixels high.
+  expect notes.height >= F64(12 * lines) and notes.y + notes.height <= signatures.y
+  expect signatures.y + signatures.height <= sheet.height
+}
+
+test "once the sheet is closed, the page itself is printed" {
+  tab = open_tab("/")
+  tab.click("Build sheet")
+  tab.click("Close")
+  lay_out_on_a4(tab)
+  expect tab.is_visible("Golf Bag Gap Finder") and tab.is_visible("Club by club")
+}
