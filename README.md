@@ -10,7 +10,8 @@ experimental, and it has been tried only in Chromium.
 2. Pick a club, and change its head, shaft, loft, length or weight. The fairway redraws, and the
    gauge shows how heavy the club will feel. If the member hits it, **Record** the distance.
 3. Point at a suggestion to preview it, and **Apply** it. Undo takes back any change.
-4. Open the **Build sheet**, add any notes, and print it.
+4. Open the **Build sheet**, add any notes, and print it. Nothing else is printed while it's open,
+   and long notes run on to more sheets.
 
 ```sh
 stet run --watch                 # serves the page

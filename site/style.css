@@ -24,3 +24,8 @@ hgroup p { margin: 0; color: var(--muted-foreground); }
 
 /* On the right, a toast would cover the workbench. */
 .toasts { --toasts-inset: auto auto 1rem 1rem; }
+
+/* The look prints an open dialog in place of the page, but a `display` of ours overrides that. */
+@media print {
+  :has(> dialog[open]) > :not(dialog) { display: none !important; }
+}
