@@ -29,3 +29,12 @@ test "a likely slip is kept as it was typed, with a warning" {
   expect tab.texts(css(".label.measured .yards")) == ["118", "225", "250"]
   expect tab.count(css(".measured .alert")) == 1
 }
+
+test "a refused carry says what to enter, and the old one is kept" {
+  tab = open_tab("/")
+  tab.type("Measured carry of Driver 10.5°", each("230.5", "14", "351", "far"))
+  tab.press("tab")
+  expect tab.is_visible("Enter whole yards from 15 to 350.")
+  expect tab.texts(css(".label[data-stamp=driver] .yards")) == ["225"]
+  expect tab.value("Measured carry of Driver 10.5°") == "225"
+}
