@@ -72,7 +72,8 @@ only tried.
 
 ## What the brief left open
 
-- Distances are whole yards of carry, from 15 to 350, in still air at sea level.
+- Distances are whole yards of carry, from 15 to 350, in still air at sea level. Any other entry is
+  refused with "Enter whole yards from 15 to 350.", and the old distance is kept.
 - A club covers its carry and the yards that the member can ease off, which are 18 unless the
   fitter changes that. The rest of a gap is uncovered. Nothing short of the shortest club counts.
 - Neighboring clubs nearly always overlap a little, so a stretch is marked as covered twice only

@@ -1,7 +1,9 @@
 // How far the club on the workbench carries, and a field for when the member has hit it.
+import widgets/toasts
 import ../rules/club { Club }
-import ../rules/measurements { Shot, Yards }
+import ../rules/measurements { Shot }
 import ../shop
+import ./typed_yards
 import ./words
 
 pub view CarryPanel(club: Club) {
@@ -30,12 +32,16 @@ pub view CarryPanel(club: Club) {
 }
 
 view RecordForm(club: Club) {
-  var yards: Yards? = none
+  var typed = ""
 
   fn record() {
-    hit = @yards else return Window.focus("yards-hit")
-    shop.apply(:record(Shot { club, yards: hit }))
-    @yards = none
+    yards = typed_yards.parse(@typed) else {
+      if not @typed.is_blank() { toasts.show(typed_yards.refusal, kind: :error) }
+      return Window.focus("yards-hit")
+    }
+
+    shop.apply(:record(Shot { club, yards }))
+    @typed = ""
   }
 
   <form on.submit={record()}>
@@ -44,7 +50,7 @@ view RecordForm(club: Club) {
       inputmode="numeric"
       aria-label="Yards hit with this build"
       placeholder="yd"
-      value={edit @yards}
+      value={edit @typed}
     />
     <button>"Record"</button>
   </form>

@@ -1,7 +1,9 @@
 // The carries that the fitter has measured, from which all the others are estimated.
 import icons { Icon }
+import widgets/toasts
 import ../rules/measurements { Shot }
 import ../shop
+import ./typed_yards
 import ./words
 
 pub view Measured() {
@@ -24,6 +26,11 @@ pub view Measured() {
 }
 
 view Measurement(shot: Shot) {
+  fn record(typed: Str) {
+    yards = typed_yards.parse(typed) else return toasts.show(typed_yards.refusal, kind: :error)
+    shop.apply(:record(Shot { club: shot.club, yards }))
+  }
+
   <li>
     <div>
       <strong>{words.club(shot.club)}</strong>
@@ -34,8 +41,8 @@ view Measurement(shot: Shot) {
         inputmode="numeric"
         aria-label="Measured carry of {words.club(shot.club)}"
         aria-description={words.build(shot.club)}
-        value={shot.yards}
-        on.change={shop.apply(:record(Shot { club: shot.club, yards: value }))}
+        value="{shot.yards}"
+        on.change={record(value)}
       />
       <span>"yd"</span>
     </span>

@@ -59,3 +59,11 @@ test "a half-typed carry doesn't go to the member that another tab opens" {
   first.press("enter")
   expect first.value("Measured carry of 7-iron 31°") == "115"
 }
+
+test "the form marks the carry that it refused" {
+  tab = open_tab("/")
+  fill_in_ada(tab)
+  tab.type("Carry of club 2", "115.5")
+  tab.click("Draw the flights")
+  expect tab.name_of(css("[aria-invalid=true]")) == "Carry of club 2"
+}

@@ -4,13 +4,18 @@ import widgets/dialog
 import ../rules/catalog { Head }
 import ../rules/club { Club }
 import ../rules/fitting { Fitting }
-import ../rules/measurements { Measurements, Shot, Yards }
+import ../rules/measurements { Measurements, Shot }
 import ../shop
+import ./typed_yards
 import ./workbench { HeadOptions }
 
-data Entry { head: Head, yards: Yards? = none }
+data Entry { head: Head, typed: Text = "" }
 
-fn Entry.shot(self) -> Shot? { Shot { club: Club.stock(@head), yards: try @yards } }
+fn Entry.shot(self) -> Shot? {
+  Shot { club: Club.stock(@head), yards: try typed_yards.parse(@typed) }
+}
+
+fn Entry.is_refused(self) -> Bool { not @typed.is_blank() and @shot() is none }
 
 pub view NewFitting(on.close) {
   var name = ""
@@ -26,6 +31,8 @@ pub view NewFitting(on.close) {
     shots = @entries.filter_map(entry => entry.shot())
     if member.is_empty() {
       @problem = "Enter the member's name."
+    } else if @entries.any(entry => entry.is_refused()) {
+      @problem = typed_yards.refusal
     } else if shots.size < @entries.size {
       @problem = "Enter a carry for each of the three clubs."
     } else if Measurements.of(shots[0], shots[1], shots[2]) is some(measured) {
@@ -51,7 +58,8 @@ pub view NewFitting(on.close) {
           <input
             inputmode="numeric"
             aria-label="Carry of club {i + 1}"
-            value={edit @entries[i].yards}
+            aria-invalid={@problem is not none and @entries[i].is_refused()}
+            value={edit @entries[i].typed}
           />
           "yd"
         </div>
