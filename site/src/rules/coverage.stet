@@ -15,26 +15,71 @@ pub data Coverage {
   overlaps: List<Overlap>,
 }
 
-pub fn Coverage.new(player: Player, bag: Bag, ease: Ease) -> Coverage {
-  claim every landing in result.landings { landing.carry == player.carry(landing.club) }
+// A yard is named by its near end, so a carry of 100 that can be eased by 18 covers 82 to 99.
+spec fn covers(carry: Int, ease: Int, yard: Int) -> Bool { carry - ease <= yard < carry }
 
-  // The gap that the page calls the widest really is.
+// Nothing counts that's short of the shortest club, or beyond the longest.
+spec fn is_uncovered(carries: [Int], ease: Int, yard: Int) -> Bool {
+  (any carry in carries { carry <= yard })
+    and (any carry in carries { yard < carry })
+    and every carry in carries { not covers(carry, ease, yard) }
+}
+
+pub fn Coverage.new(player: Player, bag: Bag, ease: Ease) -> Coverage {
+  // Every club but the putter lands once, at its own carry.
+  claim is_permutation(
+    result.landings.map(landing => landing.club),
+    bag.clubs.filter(club => not club.is_putter()),
+  )
+  claim every landing in result.landings { landing.carry == player.carry(landing.club) }
+  claim every i in 1..result.landings.size {
+    result.landings[i - 1].carry.yards <= result.landings[i].carry.yards
+  }
+
+  // No gap is made up or missed, and the one that the page calls the widest really is.
+  claim every gap in result.gaps { gaps.is_gap(player.carries(bag), gap.near, gap.far) }
   claim every gap: Gap {
     if gaps.is_gap(player.carries(bag), gap.near, gap.far) {
       result.gaps.has(gap) and gap.width() <= result.gaps[0].width()
     }
   }
 
-  clubs = bag.in_order().reversed().filter(club => not club.is_putter())
-  landings =
-    clubs.map(club => Landing { club, carry: player.carry(club) }).sorted_by(it => it.carry.yards)
+  // Just the yards that no club covers are marked, and none is counted twice.
+  claim every yard: Int {
+    (any stretch in result.uncovered { stretch.near <= yard < stretch.far })
+      == is_uncovered(player.carries(bag), ease, yard)
+  }
+
+  claim gaps.are_in_order(result.uncovered)
+
+  shortest_first = bag.in_order().reversed()
+  clubs = shortest_first.filter(club => not club.is_putter())
+  unsorted = clubs.map(club => Landing { club, carry: player.carry(club) })
+  spec before = unsorted
+  landings = unsorted.sorted_by(it => it.carry.yards)
+  prove is_permutation(shortest_first, bag.clubs)
+  proof permutation_filter(shortest_first, bag.clubs, club => not club.is_putter())
+  prove identical(before.map(landing => landing.club), clubs)
+  proof permutation_map(landings, before, landing => landing.club)
+
   found = gaps.between(player.carries(bag))
   Coverage {
     gaps: gaps.widest_first(found),
-    uncovered: found.filter_map(gap => gap.uncovered(ease)),
+    uncovered: uncovered(found, ease),
     overlaps: overlaps(landings, ease),
     landings,
   }
+}
+
+fn uncovered(found: [Gap], ease: Ease) -> List<Gap> {
+  claim every yard: Int {
+    (any stretch in result { stretch.near <= yard < stretch.far })
+      == any gap in found { gap.near <= yard < gap.far - ease }
+  }
+
+  claim if gaps.are_in_order(found) { gaps.are_in_order(result) }
+
+  found.filter_map(gap => gap.uncovered(ease))
 }
 
 fn overlaps(landings: [Landing], ease: Ease) -> List<Overlap> {

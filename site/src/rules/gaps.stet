@@ -12,6 +12,13 @@ pub spec fn is_gap(carries: [Int], near: Int, far: Int) -> Bool {
     and every carry in carries { carry <= near or far <= carry }
 }
 
+// They run from the tee outward, and no yard is in two of them.
+pub spec fn are_in_order(stretches: [Gap]) -> Bool {
+  every later in 0..stretches.size {
+    every earlier in 0..later { stretches[earlier].far <= stretches[later].near }
+  }
+}
+
 // Returns every gap, from the tee outward.
 pub fn between(carries: [Int]) -> List<Gap> {
   require every carry in carries { carry >= 0 }
@@ -20,9 +27,21 @@ pub fn between(carries: [Int]) -> List<Gap> {
     if is_gap(carries, gap.near, gap.far) { result.has(gap) }
   }
 
+  claim are_in_order(result)
+  claim every yard: Int {
+    if (any carry in carries { carry <= yard }) and (any carry in carries { yard < carry }) {
+      any gap in result { gap.near <= yard < gap.far }
+    }
+  }
+
   sorted = carries.sorted()
   var gaps = List<Gap>()
   for i in 1..sorted.size {
+    invariant are_in_order(gaps) and every gap in gaps { gap.far <= sorted[i - 1] }
+    invariant sorted.is_empty() or every yard in sorted[0]..sorted[i - 1] {
+      any gap in gaps { gap.near <= yard < gap.far }
+    }
+
     invariant every gap: Gap {
       if is_gap(carries, gap.near, gap.far) and gap.far <= sorted[i - 1] { gaps.has(gap) }
     }
