@@ -25,6 +25,29 @@ spec fn is_uncovered(carries: [Int], ease: Int, yard: Int) -> Bool {
     and every carry in carries { not covers(carry, ease, yard) }
 }
 
+// Both clubs cover this yard of the fairway, and they land within a third of the ease of each
+// other.
+spec fn is_doubled(shorter: Int, longer: Int, ease: Int, yard: Int) -> Bool {
+  yard >= 0
+    and covers(shorter, ease, yard)
+    and covers(longer, ease, yard)
+    and shorter <= longer <= shorter + ease / 3
+}
+
+spec fn is_shared(stretch: Gap, shorter: Int, longer: Int, ease: Int) -> Bool {
+  every yard: Int {
+    (stretch.near <= yard < stretch.far) == is_doubled(shorter, longer, ease, yard)
+  }
+}
+
+// Counts the pairs of neighbors that double up, among the first `count` landings.
+spec fn doubling_neighbors(landings: [Landing], ease: Int, count: Int) -> Int {
+  range_list(1, min(count, landings.size)).count(i => {
+    shorter = landings[i - 1].carry.yards
+    is_doubled(shorter, landings[i].carry.yards, ease, shorter - 1)
+  })
+}
+
 pub fn Coverage.new(player: Player, bag: Bag, ease: Ease) -> Coverage {
   // Every club but the putter lands once, at its own carry.
   claim is_permutation(
@@ -52,6 +75,59 @@ pub fn Coverage.new(player: Player, bag: Bag, ease: Ease) -> Coverage {
 
   claim gaps.are_in_order(result.uncovered)
 
+  // Each overlap names two of the bag's clubs that double up, and just the yards that both cover.
+  claim every overlap in result.overlaps {
+    bag.clubs.has(overlap.shorter)
+      and bag.clubs.has(overlap.longer)
+      and overlap.shorter != overlap.longer
+      and not overlap.shorter.is_putter()
+      and not overlap.longer.is_putter()
+      and is_shared(
+        overlap.shared,
+        player.carry(overlap.shorter).yards,
+        player.carry(overlap.longer).yards,
+        ease,
+      )
+  }
+
+  // No yard that's covered twice goes unmarked, even where a third club lands between the two.
+  claim every far in 0..result.landings.size {
+    every near in 0..far {
+      every yard: Int {
+        if is_doubled(
+          result.landings[near].carry.yards,
+          result.landings[far].carry.yards,
+          ease,
+          yard,
+        ) {
+          any overlap in result.overlaps { overlap.shared.near <= yard < overlap.shared.far }
+        }
+      }
+    }
+  }
+
+  // The scoreboard's count of pairs has each pair of neighbors once.
+  claim result.overlaps.size == doubling_neighbors(result.landings, ease, result.landings.size)
+
+  landings = land_each_club(player, bag)
+  found = gaps.between(player.carries(bag))
+  Coverage {
+    gaps: gaps.widest_first(found),
+    uncovered: uncovered(found, ease),
+    overlaps: overlaps(landings, ease),
+    landings,
+  }
+}
+
+fn land_each_club(player: Player, bag: Bag) -> List<Landing> {
+  claim is_permutation(
+    result.map(landing => landing.club),
+    bag.clubs.filter(club => not club.is_putter()),
+  )
+  claim every landing in result { bag.clubs.has(landing.club) and not landing.club.is_putter() }
+  claim every i in 1..result.size { result[i - 1].club != result[i].club }
+  claim every i in 1..result.size { result[i - 1].carry.yards <= result[i].carry.yards }
+
   shortest_first = bag.in_order().reversed()
   clubs = shortest_first.filter(club => not club.is_putter())
   unsorted = clubs.map(club => Landing { club, carry: player.carry(club) })
@@ -61,14 +137,12 @@ pub fn Coverage.new(player: Player, bag: Bag, ease: Ease) -> Coverage {
   proof permutation_filter(shortest_first, bag.clubs, club => not club.is_putter())
   prove identical(before.map(landing => landing.club), clubs)
   proof permutation_map(landings, before, landing => landing.club)
-
-  found = gaps.between(player.carries(bag))
-  Coverage {
-    gaps: gaps.widest_first(found),
-    uncovered: uncovered(found, ease),
-    overlaps: overlaps(landings, ease),
-    landings,
-  }
+  prove bag.clubs.all_distinct(club => club)
+  proof permutation_distinct(shortest_first, bag.clubs, club => club)
+  prove clubs.all_distinct(club => club)
+  prove before.all_distinct(landing => landing.club)
+  proof permutation_distinct(landings, before, landing => landing.club)
+  landings
 }
 
 fn uncovered(found: [Gap], ease: Ease) -> List<Gap> {
@@ -83,8 +157,31 @@ fn uncovered(found: [Gap], ease: Ease) -> List<Gap> {
 }
 
 fn overlaps(landings: [Landing], ease: Ease) -> List<Overlap> {
+  proved require every i in 1..landings.size {
+    landings[i - 1].carry.yards <= landings[i].carry.yards
+  }
+
+  claim result.size == doubling_neighbors(landings, ease, landings.size)
+  claim every overlap in result {
+    any i in 1..landings.size {
+      overlap.shorter == landings[i - 1].club
+        and overlap.longer == landings[i].club
+        and is_shared(overlap.shared, landings[i - 1].carry.yards, landings[i].carry.yards, ease)
+    }
+  }
+
+  claim every i in 1..landings.size {
+    every yard: Int {
+      if is_doubled(landings[i - 1].carry.yards, landings[i].carry.yards, ease, yard) {
+        any overlap in result { overlap.shared.near <= yard < overlap.shared.far }
+      }
+    }
+  }
+
   var found = List<Overlap>()
   for i in 1..landings.size {
+    invariant found.size == doubling_neighbors(landings, ease, i)
+
     (shorter, longer) = (landings[i - 1], landings[i])
     if gaps.doubled(shorter.carry.yards, longer.carry.yards, ease) is some(shared) {
       found.push(Overlap { shorter: shorter.club, longer: longer.club, shared })
