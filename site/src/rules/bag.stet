@@ -72,9 +72,17 @@ pub fn Bag.can_exchange(self, outgoing: Stamp, incoming: Stamp) -> Bool {
 
 // Puts `club` in the place of the one with this stamp, or returns false if it can't.
 pub fn Bag.exchange(edit self, stamp: Stamp, club: Club) -> Bool {
+  spec is_free = club.stamp() == stamp or (stamp != :putter and not old @has(club.stamp()))
+  claim result == (old @has(stamp) and is_free)
   claim if result { @clubs.has(club) } else { identical(self, old self) }
   claim every other in old @clubs { other.stamp() == stamp or @clubs.has(other) }
-  claim @limit == old @limit
+  claim if result {
+    every other in @clubs {
+      other == club or (other.stamp() != stamp and (old @clubs).has(other))
+    }
+  }
+
+  claim @limit == old @limit and @clubs.size == old @clubs.size
 
   if not @can_exchange(stamp, club.stamp()) { return false }
   at = @clubs.find_where(other => other.stamp() == stamp) else return false

@@ -58,9 +58,11 @@ pub fn Fitting.apply(edit self, change: Change) {
   // Nothing makes room for a club by raising the count.
   claim @bag.limit == old @bag.limit or change == :set_limit(@bag.limit)
 
-  // Even a suggestion that's out of date either narrows its gap or does nothing.
+  // A fresh suggestion is always carried out. One that's out of date does nothing, unless it still
+  // does all that it promised.
   claim if change is :accept(suggestion) {
-    identical(@bag, old @bag) or swaps.narrows(suggestion.gap, Player(@measured).carries(@bag))
+    suggestion.was_kept(Player(@measured), old @bag, @bag)
+      or (identical(@bag, old @bag) and not suggestion.is_sound(Player(@measured), @bag))
   }
 
   match change {
@@ -89,7 +91,11 @@ fn match_family(edit bag: Bag, pattern: Club) {
 
 // Another tab may have changed the fitting since the suggestion was drawn, so it's checked again.
 fn accept(edit bag: Bag, player: Player, suggestion: Suggestion) {
-  if swaps.check(player, bag, suggestion.gap, suggestion.swap) is none { return }
+  claim suggestion.was_kept(player, old bag, bag)
+    or (identical(bag, old bag) and not suggestion.is_sound(player, bag))
+
+  checked = swaps.check(player, bag, suggestion.gap, suggestion.swap) else return
+  if checked.left.width() != suggestion.left.width() { return }
   bag = suggestion.swap.made_in(bag) else return
 }
 

@@ -48,3 +48,15 @@ test "a suggestion does nothing once a new measurement has moved its gap" {
   fitting.apply(:accept(best))
   expect fitting.bag == sample.member().bag
 }
+
+test "a suggestion does nothing once it would miss the width that it promised" {
+  var fitting = sample.member()
+  best = advice.suggest(Player(fitting.measured), fitting.bag, gaps.Gap { near: 85, far: 118 })[0]
+  expect best.left.width() == 17
+
+  // The gap's ends stay where they were, but the new wedge would now leave 30 yards of it.
+  fitting.apply(:record(Shot { club: Club.stock(:wedge_56), yards: 85 }))
+  fitting.apply(:record(Shot { club: best.swap.incoming, yards: 88 }))
+  fitting.apply(:accept(best))
+  expect fitting.bag == sample.member().bag
+}

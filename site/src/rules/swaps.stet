@@ -9,9 +9,22 @@ pub data Swap { outgoing: Club?, incoming: Club }
 
 pub fn Swap.is_bend(self) -> Bool { @outgoing?.with_bend(@incoming.bend) == @incoming }
 
+// The incoming club is in, the outgoing one is out, and no other has come or gone.
+pub spec fn Swap.was_made(self, before: Bag, after: Bag) -> Bool {
+  after.clubs.has(@incoming)
+    and (every club in before.clubs { club == @outgoing or after.clubs.has(club) })
+    and every club in after.clubs {
+      club == @incoming or (club != @outgoing and before.clubs.has(club))
+    }
+}
+
 // Returns the bag as the swap would leave it, or none if the swap doesn't suit this bag.
 pub fn Swap.made_in(self, bag: Bag) -> Bag? {
-  claim if result is some(after) { after.limit == bag.limit and after.clubs.has(@incoming) }
+  claim if result is some(after) { after.limit == bag.limit and @was_made(bag, after) }
+  claim (result is not none) == match @outgoing {
+    some(club) => bag.clubs.has(club) and bag.can_exchange(club.stamp(), @incoming.stamp())
+    none => bag.clubs.size < bag.limit and not bag.has(@incoming.stamp())
+  }
 
   var after = copy bag
   is_made = match @outgoing {
@@ -47,6 +60,10 @@ pub spec fn does_no_harm(gap: Gap, before: [Int], after: [Int]) -> Bool {
     }
 }
 
+pub spec fn improves(gap: Gap, before: [Int], after: [Int]) -> Bool {
+  is_gap(before, gap.near, gap.far) and narrows(gap, after) and does_no_harm(gap, before, after)
+}
+
 // `left` lies across some of the old gap, and nothing wider does.
 pub spec fn is_widest_left(left: Gap, gap: Gap, after: [Int]) -> Bool {
   is_gap(after, left.near, left.far)
@@ -64,10 +81,8 @@ pub spec fn is_widest_left(left: Gap, gap: Gap, after: [Int]) -> Bool {
 pub fn remainder(gap: Gap, before: [Int], after: [Int]) -> Gap? {
   require every carry in before { carry >= 0 }
   require every carry in after { carry >= 0 }
-  claim if result is not none { narrows(gap, after) and does_no_harm(gap, before, after) }
+  claim (result is not none) == improves(gap, before, after)
   claim if result is some(left) { is_widest_left(left, gap, after) }
-
-  claim if result is not none { is_gap(before, gap.near, gap.far) }
 
   if try after.min() > try before.min() or try after.max() < try before.max() { return none }
   (old_gaps, new_gaps) = (gaps.between(before), gaps.between(after))
@@ -83,16 +98,29 @@ pub type Suggestion { pub readonly gap: Gap, pub readonly swap: Swap, pub readon
 
 pub spec fn Suggestion.is_sound(self, player: Player, bag: Bag) -> Bool {
   @swap.made_in(bag) is some(after)
-    and is_gap(player.carries(bag), @gap.near, @gap.far)
-    and narrows(@gap, player.carries(after))
+    and improves(@gap, player.carries(bag), player.carries(after))
     and is_widest_left(@left, @gap, player.carries(after))
-    and does_no_harm(@gap, player.carries(bag), player.carries(after))
+}
+
+// All that the suggestion's card said has come true.
+pub spec fn Suggestion.was_kept(self, player: Player, before: Bag, after: Bag) -> Bool {
+  @swap.was_made(before, after)
+    and improves(@gap, player.carries(before), player.carries(after))
+    and any left: Gap {
+      is_widest_left(left, @gap, player.carries(after))
+        and left.far - left.near == @left.far - @left.near
+    }
 }
 
 // Tries the swap, and works out every distance afresh to see whether it helps.
 pub fn check(player: Player, bag: Bag, gap: Gap, swap: Swap) -> Suggestion? {
   claim if result is some(found) {
     found.gap == gap and found.swap == swap and found.is_sound(player, bag)
+  }
+
+  claim if swap.made_in(bag) is some(after)
+      and improves(gap, player.carries(bag), player.carries(after)) {
+    result is not none
   }
 
   after = try swap.made_in(bag)
