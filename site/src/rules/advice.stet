@@ -90,6 +90,9 @@ fn bother(player: Player, swap: Swap) -> Int {
 
 // Returns the club whose loss would leave the most even set, or none if there's only the putter.
 pub fn least_missed(player: Player, bag: Bag) -> Club? {
+  claim (result is none) == every club in bag.clubs { club.is_putter() }
+  claim if result is some(club) { bag.clubs.has(club) and not club.is_putter() }
+
   carries = player.carries(bag)
 
   // Without a mark past each end of the set, the longest and shortest clubs would be free to lose.

@@ -24,16 +24,15 @@ pub Bag is Json
 pub fn Bag.putter_only(limit: ClubCount) -> Bag { Bag { clubs: [Club.stock(:putter)], limit } }
 
 const standard_heads: List<Head> = [
-  :driver_10, :wood_3, :wood_5, :hybrid_4, :cavity_4, :cavity_5, :cavity_6, :cavity_7, :cavity_8,
-  :cavity_9, :cavity_pitching, :wedge_56, :wedge_60,
+  :putter, :driver_10, :wood_3, :wood_5, :hybrid_4, :cavity_4, :cavity_5, :cavity_6, :cavity_7,
+  :cavity_8, :cavity_9, :cavity_pitching, :wedge_56, :wedge_60,
 ]
 
 // A full set as it comes off the rack.
 pub fn Bag.standard() -> Bag {
-  var bag = Bag.putter_only(most_clubs)
-  for head in standard_heads { _ = bag.add(Club.stock(head)) }
+  claim result.clubs.size == 14 and result.limit == 14
 
-  bag
+  Bag { clubs: standard_heads.map(Club.stock), limit: most_clubs }
 }
 
 pub fn Bag.find(self, stamp: Stamp) -> Club? { @clubs.first_where(club => club.stamp() == stamp) }
@@ -58,6 +57,8 @@ pub fn Bag.add(edit self, club: Club) -> Bool {
 pub fn Bag.remove(edit self, stamp: Stamp) {
   claim @has(stamp) == (stamp == :putter)
   claim every club in old @clubs { club.stamp() == stamp or @clubs.has(club) }
+  claim every club in @clubs { (old @clubs).has(club) }
+  claim @clubs.size == old @clubs.size - Int(stamp != :putter and old @has(stamp))
   claim @limit == old @limit
 
   if stamp == :putter { return }

@@ -32,13 +32,47 @@ pub type Change =
   | record(Shot)
   | forget(Club)
 
+// The bag has this club, or another of its name that was measured too.
+spec fn holds_name(bag: Bag, measured: Measurements, familiar: Club) -> Bool {
+  any club in bag.clubs {
+    club.stamp() == familiar.stamp() and measured.yards.has(club)
+  }
+}
+
+proof fn a_full_bag_has_a_spare(bag: Bag, measured: Measurements) {
+  claim if bag.clubs.size == 14 and measured.yards.size == 3 {
+    any club in bag.clubs { not club.is_putter() and not measured.yards.has(club) }
+  }
+
+  if every club in bag.clubs { club.is_putter() or measured.yards.has(club) } {
+    pigeonhole(
+      bag.clubs,
+      club => club.stamp(),
+      measured.yards.keys().map(club => club.stamp()) + [:putter],
+    )
+  }
+}
+
 // Starts from the standard set, with the measured clubs put into it.
 pub fn Fitting.new(member: Str, measured: Measurements) -> Fitting {
-  claim identical(result.measured, measured)
+  claim identical(result.measured, measured) and result.member == member
+  claim result.bag.clubs.size == 14 and result.bag.limit == 14
+
+  // The three familiar clubs are in the bag. It has one club of each name, so where two of them
+  // share a name, it holds one of those.
+  claim if measured.yards.size == 3 {
+    every familiar, _ in measured.yards { holds_name(result.bag, measured, familiar) }
+  }
 
   var bag = Bag.standard()
   for club, _ in measured.yards {
+    invariant bag.clubs.size == 14 and bag.limit == 14
+    invariant every familiar, _ in measured.yards {
+      _rest.has(familiar) or holds_name(bag, measured, familiar)
+    }
+
     spares = bag.clubs.filter(other => not other.is_putter() and not measured.yards.has(other))
+    proof a_full_bag_has_a_spare(bag, measured)
     nearest = spares.min_by(other => (other.loft() - club.loft()).abs()) else break
     _ = bag.exchange(if bag.has(club.stamp()) { club.stamp() } else { nearest.stamp() }, club)
   }
@@ -55,14 +89,38 @@ pub fn Fitting.apply(edit self, change: Change) {
       or (change is :record(shot) and shot.club == club and @measured.yards.get(club) == shot.yards)
   }
 
+  // What the fitter enters is always taken, but for a putter, which is never measured.
+  claim if change is :record(shot) and not shot.club.is_putter() {
+    @measured.yards.get(shot.club) == shot.yards
+  }
+
+  claim if change is :forget(club) and old @measured.yards.size > 3 {
+    not @measured.yards.has(club)
+  }
+
   // Nothing makes room for a club by raising the count.
   claim @bag.limit == old @bag.limit or change == :set_limit(@bag.limit)
+
+  // A count takes out no more clubs than it must, and leaves the rest as they were.
+  claim if change is :set_limit(limit) {
+    @bag.limit == limit
+      and @bag.clubs.size == min(limit, old @bag.clubs.size)
+      and every club in @bag.clubs { (old @bag).clubs.has(club) }
+  }
 
   // A fresh suggestion is always carried out. One that's out of date does nothing, unless it still
   // does all that it promised.
   claim if change is :accept(suggestion) {
     suggestion.was_kept(Player(@measured), old @bag, @bag)
       or (identical(@bag, old @bag) and not suggestion.is_sound(Player(@measured), @bag))
+  }
+
+  // The member's name, ease and notes change just when they're set.
+  claim @member == if change is :rename(member) { member } else { old @member }
+  claim @ease == if change is :set_ease(ease) { ease } else { old @ease }
+  claim @notes == if change is :set_notes(notes) { notes } else { old @notes }
+  claim if change is :rename(_) | :set_ease(_) | :set_notes(_) | :record(_) | :forget(_) {
+    identical(@bag, old @bag)
   }
 
   match change {
@@ -101,7 +159,14 @@ fn accept(edit bag: Bag, player: Player, suggestion: Suggestion) {
 
 // Takes out the clubs that will be missed least, until the rest fit.
 fn set_limit(edit bag: Bag, player: Player, limit: ClubCount) {
+  claim bag.limit == limit and bag.clubs.size == min(limit, old bag.clubs.size)
+  claim every club in bag.clubs { (old bag).clubs.has(club) }
+
   while not bag.set_limit(limit) {
+    invariant min(limit, old bag.clubs.size) <= bag.clubs.size <= old bag.clubs.size
+    invariant every club in bag.clubs { (old bag).clubs.has(club) }
+    decreases bag.clubs.size
+
     spare = advice.least_missed(player, bag) else panic("a putter alone fits any limit")
     bag.remove(spare.stamp())
   }

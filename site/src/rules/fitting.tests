@@ -19,6 +19,17 @@ test "a new fitting's bag has the member's own clubs in it" {
   expect fitting.bag.find(:iron_8) == Club.stock(:forged_8)
 }
 
+test "of two familiar clubs with one name, the bag holds the later, and both stay measured" {
+  measured = Measurements.of(
+    Shot { club: Club.stock(:wedge_56), yards: 80 },
+    Shot { club: Club.stock(:wedge_54), yards: 86 },
+    Shot { club: Club.stock(:driver_12), yards: 210 },
+  ) else panic("refused")
+
+  fitting = Fitting("Ada", measured)
+  expect fitting.bag.find(:sand) == Club.stock(:wedge_54) and fitting.measured.yards.size == 3
+}
+
 test "a lower count takes clubs out, and keeps the putter and every measurement" {
   limit = ClubCount.of(each(2..=14)) else panic("out of range")
   var fitting = sample.member()

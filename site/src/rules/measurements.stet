@@ -21,8 +21,11 @@ pub Measurements is Json
 
 // Returns none unless the shots are with three different clubs, none of which is a putter.
 pub fn Measurements.of(a: Shot, b: Shot, c: Shot) -> Measurements? {
+  spec are_different = a.club != b.club and b.club != c.club and c.club != a.club
+  claim (result is not none)
+    == (are_different and every shot in [a, b, c] { not shot.club.is_putter() })
   claim if result is some(made) {
-    every shot in [a, b, c] { made.yards.get(shot.club) == shot.yards }
+    made.yards.size == 3 and every shot in [a, b, c] { made.yards.get(shot.club) == shot.yards }
   }
 
   if a.club == b.club or a.club == c.club or b.club == c.club { return none }
