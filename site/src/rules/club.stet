@@ -55,6 +55,10 @@ pub fn Club.with_shaft(self, shaft: Shaft) -> Club {
 }
 
 pub fn Club.shafted_like(self, pattern: Club) -> Club {
+  claim result.head == @head and result.bend == @bend and result.added_grams == @added_grams
+  claim result.extension == pattern.extension
+  claim if @family() == pattern.family() { result.shaft == pattern.shaft }
+
   @with_shaft(pattern.shaft).with_extension(pattern.extension)
 }
 

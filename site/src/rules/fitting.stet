@@ -7,7 +7,7 @@ import ./club { Club }
 import ./gaps { Ease }
 import ./measurements { Measurements, Shot }
 import ./player { Player }
-import ./swaps { Suggestion }
+import ./swaps { Suggestion, Swap }
 
 pub type Fitting {
   pub readonly member: Text,
@@ -108,6 +108,39 @@ pub fn Fitting.apply(edit self, change: Change) {
       and every club in @bag.clubs { (old @bag).clubs.has(club) }
   }
 
+  // Adding, taking out or rebuilding a club is done whenever the bag can take it, and no other club
+  // is touched.
+  claim if change is :add(head) {
+    if old @bag.clubs.size < @bag.limit and not (old @bag).has(head.stamp) {
+      @bag.clubs.last() is some(added)
+        and added.head == head
+        and @bag.clubs == old @bag.clubs + [added]
+    } else {
+      @bag == old @bag
+    }
+  }
+
+  claim if change is :remove(stamp) {
+    every club: Club {
+      @bag.clubs.has(club)
+        == ((old @bag).clubs.has(club) and (club.stamp() != stamp or club.is_putter()))
+    }
+  }
+
+  claim if change is :rebuild(stamp, incoming) {
+    if (old @bag).find(stamp) is some(outgoing)
+        and (old @bag).can_exchange(stamp, incoming.stamp()) {
+      Swap { outgoing, incoming }.was_made(old @bag, @bag)
+    } else {
+      @bag == old @bag
+    }
+  }
+
+  claim if change is :match_family(pattern) {
+    @bag.clubs.size == old @bag.clubs.size
+      and every club in old @bag.clubs { @bag.clubs.has(matched(club, pattern)) }
+  }
+
   // A fresh suggestion is always carried out. One that's out of date does nothing, unless it still
   // does all that it promised.
   claim if change is :accept(suggestion) {
@@ -138,9 +171,22 @@ pub fn Fitting.apply(edit self, change: Change) {
   }
 }
 
+spec fn matched(club: Club, pattern: Club) -> Club {
+  if club.family() == pattern.family() { club.shafted_like(pattern) } else { club }
+}
+
 // Gives the rest of a family the pattern's shaft, and makes them as much longer or shorter.
 fn match_family(edit bag: Bag, pattern: Club) {
-  for club in bag.in_order() {
+  claim bag.limit == old bag.limit and bag.clubs.size == old bag.clubs.size
+  claim every club in old bag.clubs { bag.clubs.has(matched(club, pattern)) }
+
+  clubs = bag.in_order()
+  proof permutation_distinct(clubs, bag.clubs, club => club.stamp())
+  for at, club in clubs {
+    invariant bag.limit == old bag.limit and bag.clubs.size == old bag.clubs.size
+    invariant every i in 0..at { bag.clubs.has(matched(clubs[i], pattern)) }
+    invariant every i in at..clubs.size { bag.clubs.has(clubs[i]) }
+
     if club.family() == pattern.family() {
       _ = bag.exchange(club.stamp(), club.shafted_like(pattern))
     }
