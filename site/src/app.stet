@@ -16,14 +16,16 @@ import ./views/suggestions { Suggestions }
 import ./views/undo_buttons { UndoButtons }
 import ./views/workbench { Workbench }
 
+// No handler deletes a member's fitting without asking.
+claim before shop.delete_fitting(_) { dialog.confirm returned true }
+
 var is_starting = false
 var shows_sheet = false
 
 view Page() {
   <div on.keydown={undo_buttons.hear(event)}>
     <Masthead/>
-    // What's half typed for one member mustn't be recorded for another.
-    <FittingRoom key={shop.book.open}/>
+    <FittingRoom key={shop.member_key}/>
     if @is_starting { <NewFitting on.close={@is_starting = false}/> }
     if @shows_sheet { <BuildSheet on.close={@shows_sheet = false}/> }
     <dialog.ConfirmDialog/>

@@ -29,6 +29,10 @@ pub live player = Player(@measured)
 pub live coverage = Coverage(@player, @bag, @ease)
 pub live is_unreadable = @store.is_unreadable
 
+// A field that has this key starts over for each member, so that what's half typed for one isn't
+// saved for another. The position isn't enough, since a deleted member's goes to the next.
+pub live member_key = "{@book.open} of {@book.fittings.size}"
+
 // The club that's on the workbench.
 pub live selected = @bag.find(@picked) else @bag.in_order()[0]
 

@@ -73,7 +73,7 @@ pub view BuildSheet(on.close) {
     </header>
     <Specifications/>
     <Findings/>
-    <Remarks/>
+    <Remarks key={shop.member_key}/>
   </dialog.Dialog>
 }
 

@@ -67,3 +67,60 @@ test "the form marks the carry that it refused" {
   tab.click("Draw the flights")
   expect tab.name_of(css("[aria-invalid=true]")) == "Carry of club 2"
 }
+
+// Leaves the sample member's fitting open, with the others after it.
+fn add_members(tab: BrowserTab, names: [Str]) {
+  for name in names {
+    fill_in_ada(tab)
+    tab.type("Member's name", name)
+    tab.click("Draw the flights")
+  }
+
+  tab.click("Member: {names[names.size - 1]}")
+  tab.click("Sample member")
+}
+
+test "a member who was opened while a deletion waited for its answer stays open" {
+  (first, second) = (open_tab("/"), open_tab("/"))
+  add_members(first, ["Ada", "Bo"])
+  first.click("Member: Sample member")
+  first.click("Delete this fitting")
+  second.click("Member: Sample member")
+  second.click("Ada")
+  first.click("Delete")
+  expect second.texts(css(".member")) == ["Ada"]
+  second.click("Member: Ada")
+  expect second.texts(css("[role=menuitemradio]")) == ["Ada", "Bo"]
+}
+
+test "a half-typed carry doesn't go to the member who takes a deleted one's place" {
+  tab = open_tab("/")
+  add_members(tab, ["Ada"])
+  tab.type("Yards hit with this build", "160")
+  tab.click("Member: Sample member")
+  tab.click("Delete this fitting")
+  tab.click("Delete")
+  expect tab.is_visible("Member: Ada") and tab.value("Yards hit with this build") == ""
+}
+
+test "a half-typed name doesn't go to the member that another tab opens" {
+  (first, second) = (open_tab("/"), open_tab("/"))
+  add_members(first, ["Ada"])
+  first.click("Build sheet")
+  first.type("Member's name", "Grace")
+  second.click("Member: Sample member")
+  second.click("Ada")
+  first.press("tab")
+  expect second.texts(css(".member")) == ["Ada"]
+}
+
+test "a half-typed carry isn't recorded for the next member when another tab deletes this one" {
+  (first, second) = (open_tab("/"), open_tab("/"))
+  add_members(second, ["Ada"])
+  first.type("Measured carry of 7-iron 31°", "160")
+  second.click("Member: Sample member")
+  second.click("Delete this fitting")
+  second.click("Delete")
+  first.press("enter")
+  expect first.value("Measured carry of 7-iron 31°") == "115"
+}
