@@ -1,4 +1,7 @@
+import json
 import test_tabs { BrowserTab, css, open_tab }
+import ../rules/book { Book }
+import ../rules/sample
 
 with test_tabs
 
@@ -61,18 +64,58 @@ test "the sheet counts the clubs that are there, and says when nothing is uncove
   expect tab.is_visible("Nothing between clubs")
 }
 
-fn lay_out_on_a4(tab: BrowserTab) {
-  tab.resize(794, 1123)
+// What's left to print on, in pixels, inside Chromium's usual margins of 0.4 inches.
+table Paper | width: Int | height: Int {
+  a4        | 717        | 1046
+  letter    | 739        | 979
+}
+
+fn lay_out_on(tab: BrowserTab, paper: Paper) {
+  tab.resize(paper.width, paper.height)
   tab.set_printing(true)
 }
 
-test "the sample's sheet is printed alone, on one sheet of paper" {
+// The sheet is out of the page's flow, so `html` has no height unless something else is printed.
+fn sheets_used(tab: BrowserTab, paper: Paper) -> F64 {
+  boxes = [css("html"), css(".build-sheet"), css(".signatures")].map(part => tab.bounding_box(part))
+  var bottom = 0.0
+  for box in boxes { bottom = max(bottom, box.y + box.height) }
+
+  (bottom / F64(paper.height)).ceil()
+}
+
+test "the sample's sheet is printed alone, on one sheet of paper unless its notes are long" {
+  set_time_limit(120s)
+  paper = each(Paper.a4, :letter)
+  (lines, sheets) = each((0, 1.0), (60, 2.0))
   tab = open_tab("/")
   expect tab.is_visible("Club by club")
   tab.click("Build sheet")
-  lay_out_on_a4(tab)
-  expect tab.bounding_box(css("html")).height <= 1123.0
+  if lines > 0 {
+    tab.paste("Notes for the workshop", "A line\n".repeat(lines))
+  }
+
+  lay_out_on(tab, paper)
+  expect sheets_used(tab, paper) == sheets
   expect tab.is_visible("Built by") and not tab.is_visible("Club by club")
+}
+
+test "a bag whose every club is adjusted still fits one sheet, with no column cut off" {
+  var fitting = sample.member()
+  for club in fitting.bag.in_order() {
+    wordy = club.with_bend(-3).with_extension(-5).with_added_grams(12).with_shaft(:graphite_60)
+    fitting.apply(:rebuild(club.stamp(), wordy))
+  }
+
+  tab = open_tab("/")
+  tab.store(:local, "fittings", json.encode(Book(fitting)))
+  tab.click("Build sheet")
+  paper = each(Paper.a4, :letter)
+  lay_out_on(tab, paper)
+  expect tab.count(css("dialog td", text: "12 g")) == 14 and sheets_used(tab, paper) == 1.0
+  table = tab.bounding_box(css("dialog table"))
+  margins = tab.bounding_box(css(".signatures"))
+  expect table.x == margins.x and table.width <= margins.width < F64(paper.width)
 }
 
 test "whatever the sheet holds, all of it is printed and nothing else is" {
@@ -104,6 +147,6 @@ test "once the sheet is closed, the page itself is printed" {
   tab = open_tab("/")
   tab.click("Build sheet")
   tab.click("Close")
-  lay_out_on_a4(tab)
+  lay_out_on(tab, :a4)
   expect tab.is_visible("Golf Bag Gap Finder") and tab.is_visible("Club by club")
 }
