@@ -18,6 +18,8 @@ data Anchor { club: Club, speed: F64 }
 
 // `anchors` has the measured builds of each name, from the driver down.
 pub type Player { pub readonly measured: Measurements, anchors: Map<Stamp, List<Anchor>> }
+  // So every estimate has something to draw on.
+  claim @anchors.size > 0 and every _, builds in @anchors { builds.size > 0 }
 
 pub data Carry { yards: Size, is_measured: Bool }
 

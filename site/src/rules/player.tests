@@ -204,3 +204,158 @@ test "three builds of one name are enough to estimate from" {
   club = Club.stock(each(Head.driver_10, :cavity_8, :wedge_60))
   expect Player(measured).flight(club).carry == fly(club, speed_to_carry(iron, 150)).carry
 }
+
+// Whole bags that didn't come from the flight model. The first two are commonly quoted averages for
+// the men's and women's tours, and the others are made up, for a club player and a slow swing.
+const yardage_cards: List<List<(Head, Yards)>> = [
+  [
+    (:driver_9, 275), (:wood_3, 243), (:wood_5, 230), (:hybrid_3, 225), (:forged_3, 212),
+    (:forged_4, 203), (:forged_5, 194), (:forged_6, 183), (:forged_7, 172), (:forged_8, 160),
+    (:forged_9, 148), (:forged_pitching, 136),
+  ],
+  [
+    (:driver_10, 218), (:wood_3, 195), (:wood_5, 185), (:wood_7, 174), (:cavity_4, 169),
+    (:cavity_5, 161), (:cavity_6, 152), (:cavity_7, 141), (:cavity_8, 130), (:cavity_9, 119),
+    (:cavity_pitching, 107),
+  ],
+  [
+    (:driver_10, 200), (:wood_3, 182), (:wood_5, 172), (:hybrid_4, 162), (:cavity_5, 150),
+    (:cavity_6, 142), (:cavity_7, 133), (:cavity_8, 123), (:cavity_9, 113), (:cavity_pitching, 102),
+    (:wedge_50, 88), (:wedge_56, 73), (:wedge_60, 62),
+  ],
+  [
+    (:driver_12, 140), (:wood_3, 128), (:wood_5, 122), (:wood_7, 116), (:hybrid_5, 108),
+    (:cavity_6, 99), (:cavity_7, 93), (:cavity_8, 85), (:cavity_9, 77), (:cavity_pitching, 68),
+    (:wedge_50, 59), (:wedge_56, 49),
+  ],
+]
+
+const hitting_heads: List<Head> = Head.all.filter(head => head != :putter)
+
+fn stock_shots(card: [(Head, Yards)]) -> List<Shot> {
+  card.map(((head, yards)) => Shot { club: Club.stock(head), yards })
+}
+
+fn player_from(three: [Shot]) -> Player {
+  Player(Measurements.of(three[0], three[1], three[2]) else panic("refused"))
+}
+
+fn every_three(shots: [Shot]) -> List<List<Shot>> {
+  var choices = List<List<Shot>>()
+  for c in 0..shots.size {
+    for b in 0..c {
+      for a in 0..b { choices.push([shots[a], shots[b], shots[c]]) }
+    }
+  }
+
+  choices
+}
+
+test "any three clubs of a whole bag give the rest to within a tenth, with no warning" {
+  card = stock_shots(yardage_cards[each(0..yardage_cards.size)])
+  for three in every_three(card) {
+    player = player_from(three)
+    expect not player.is_doubtful()
+    for shot in card {
+      expect 10 * (player.carry(shot.club).yards - shot.yards).abs() <= shot.yards
+    }
+  }
+}
+
+test "whichever three clubs are measured, a carry that's halved is doubted" {
+  for three in every_three(stock_shots(yardage_cards[each(0..yardage_cards.size)])) {
+    for slip in 0..3 {
+      var typed = copy three
+      typed[slip].yards = Yards.of(three[slip].yards / 2) else panic("out of range")
+      expect player_from(typed).is_doubtful()
+    }
+  }
+}
+
+// Returns the most yards by which a stock club outcarries one of its own kind with less loft.
+// Drivers are left out, since a slow swing does gain from their loft.
+fn worst_reversal(player: Player) -> Int {
+  heads = hitting_heads.filter(head => head.stamp != :driver)
+  carries = heads.map(head => Int(player.carry(Club.stock(head)).yards))
+  var worst = 0
+  for i, strong in heads {
+    for j, weak in heads {
+      is_same_kind = strong.model == weak.model and strong.stamp.family == weak.stamp.family
+      if is_same_kind and strong.loft < weak.loft { worst = max(worst, carries[j] - carries[i]) }
+    }
+  }
+
+  worst
+}
+
+// A fairway wood was measured, and so was an iron or a hybrid within 6° of it.
+fn has_wood_beside_other_family(three: [Shot]) -> Bool {
+  woods = three.filter(shot => shot.club.family() == :wood)
+  others = three.filter(shot => shot.club.family() is :iron | :hybrid)
+  woods.any(wood => others.any(other => (other.club.loft() - wood.club.loft()).abs() <= 12))
+}
+
+// The exception is README.md's open question. It's counted, so that it can't grow unnoticed.
+test "more loft carries no farther, unless a wood was measured beside an iron or a hybrid" {
+  (card, count, worst) = each((0, 0, 0), (1, 32, 10), (2, 0, 0), (3, 19, 2))
+  var reversals = List<Int>()
+  for three in every_three(stock_shots(yardage_cards[card])) {
+    yards = worst_reversal(player_from(three))
+    expect yards == 0 or has_wood_beside_other_family(three)
+    reversals.push(yards)
+  }
+
+  expect reversals.count(yards => yards > 0) == count and reversals.max() == worst
+}
+
+// Any build that the workbench can make.
+fn draw_any_build(edit rng: random.Rng, head: Head) -> Club {
+  Club.stock(head)
+    .with_shaft(Shaft.all[rng.below(Shaft.all.size)])
+    .with_bend(rng.below(9) - 4)
+    .with_extension(Extension.of(rng.below(13) - 6) else panic("out of range"))
+    .with_added_grams(AddedGrams.of(rng.below(13)) else panic("out of range"))
+}
+
+fn draw_three_builds(edit rng: random.Rng) -> List<Club> {
+  var heads = copy hitting_heads
+  rng.shuffle(edit heads)
+  heads[..3].map(head => draw_any_build(edit rng, head))
+}
+
+test "a steady swing is found again from any three builds" (seed: u64) {
+  var rng = random.new(seed)
+  speed = 55.0 + 70.0 * rng.float()
+  three = draw_three_builds(edit rng).map(club => {
+    yards = fly(club, speed).carry.round().to_int() else panic("no distance")
+    Shot { club, yards: Yards.of(yards) else panic("out of range") }
+  })
+
+  // All that's lost is what rounding a measurement, and then an estimate, can account for.
+  error = 1.0 / F64(three.map(shot => Int(shot.yards)).min() else panic("no shots"))
+  player = player_from(three)
+  expect not player.is_doubtful()
+  for head in hitting_heads {
+    club = draw_any_build(edit rng, head)
+    truth = fly(club, speed).carry
+    expect F64(player.carry(club).yards).is_near(truth, truth * error + 0.5)
+  }
+}
+
+test "any three carries give every build a distance, and a longer one never shortens it" (
+  seed: u64,
+  first: Yards,
+  second: Yards,
+  third: Yards,
+  again: Yards,
+) {
+  var rng = random.new(seed)
+  clubs = draw_three_builds(edit rng)
+  others = [Shot { club: clubs[0], yards: first }, Shot { club: clubs[1], yards: second }]
+  shorter = player_from(others + [Shot { club: clubs[2], yards: min(third, again) }])
+  longer = player_from(others + [Shot { club: clubs[2], yards: max(third, again) }])
+  for head in hitting_heads {
+    club = draw_any_build(edit rng, head)
+    expect 0 < shorter.carry(club).yards <= longer.carry(club).yards < 400
+  }
+}
