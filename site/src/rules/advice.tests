@@ -1,3 +1,4 @@
+import random
 import ./bag { ClubCount }
 import ./measurements { Yards }
 import ./sample
@@ -81,5 +82,30 @@ test "in any bag, a suggestion leaves just the gap that it promises" (
       List.filled_by(gap.width(), i => span_at(after, gap.near + i) else panic("an end was lost"))
     expect spans.max() == found.left.width() and found.left.width() < gap.width()
     expect after.size + 1 <= limit
+  }
+}
+
+// This tries every stock head at every loft in every place, as the search doesn't.
+fn can_be_narrowed(player: Player, bag: Bag, gap: Gap) -> Bool {
+  places = bag.clubs.map(club => some(club)) + [none]
+  builds = Head.all.flat_map(head => Club.stock(head).at_every_loft())
+  builds.any(incoming => {
+    gap.near < player.carry(incoming).yards < gap.far
+      and places.any(
+        outgoing => swaps.check(player, bag, gap, Swap { outgoing, incoming }) is not none
+      )
+  })
+}
+
+test "a bag of stock clubs gets a suggestion whenever any swap would help" (seed: u64) {
+  set_time_limit(120s)
+  var rng = random.new(seed)
+  player = Player(sample.measured())
+  var bag = Bag.putter_only(ClubCount.of(3 + rng.below(12)) else panic("out of range"))
+  for _ in 0..4 + rng.below(30) { _ = bag.add(Club.stock(Head.all[rng.below(Head.all.size)])) }
+
+  found = gaps.widest_first(gaps.between(player.carries(bag)))
+  for gap in found[..min(4, found.size)] {
+    expect suggest(player, bag, gap).is_empty() != can_be_narrowed(player, bag, gap)
   }
 }

@@ -1,4 +1,4 @@
-import ./catalog { Head }
+import ./catalog { Head, Shaft }
 
 fn carry(head: Head, swing_speed: F64) -> F64 { fly(Club.stock(head), swing_speed).carry }
 
@@ -39,5 +39,20 @@ test "every ball lands, and a faster swing always carries farther" {
     expect flight.carry > last or club.is_putter()
     expect flight.path.last() == Point { along: flight.carry, height: 0.0 }
     last = flight.carry
+  }
+}
+
+// The proofs assume that a flight ends, and a measurement's speed is found by halving a range.
+test "the most extreme builds land too, and carry farther for a faster swing" {
+  head = Head.all[each(0..Head.all.size)]
+  for shaft in Shaft.all {
+    for bend in [-4, 4] {
+      bent = Club.stock(head).with_shaft(shaft).with_bend(bend)
+      for club in [bent.with_extension(-6).with_added_grams(12), bent.with_extension(6)] {
+        carries = List.filled_by(27, step => fly(club, 30.0 + 5.0 * F64(step)).carry)
+        expect carries.all(yards => 0.5 < yards < 400.0)
+        for i in 1..carries.size { expect carries[i - 1] < carries[i] or club.is_putter() }
+      }
+    }
   }
 }
