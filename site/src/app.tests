@@ -1,4 +1,11 @@
+import json
+import random
 import test_tabs { BrowserTab, css, open_tab }
+import ./rules/book { Book }
+import ./rules/fitting { Fitting }
+import ./rules/gaps { Ease }
+import ./rules/measurements { Shot, Yards }
+import ./rules/sample
 
 with test_tabs
 
@@ -60,4 +67,52 @@ test "every field for a carry either takes what's typed, or says what to enter" 
   enter_carry(tab, each(CarryField.measured, :workbench, :new_fitting), typed)
   expect tab.texts(css(".label.measured[data-stamp=iron_7] .yards")) == ["{yards else 150}"]
   expect tab.is_visible("Enter whole yards from 15 to 350.") == (yards is none)
+}
+
+// Every club is measured, so that the test knows each carry. They're in steps of three yards, so
+// that ties come up often.
+fn draw_fitting(seed: Int) -> Fitting {
+  var rng = random.new(seed), fitting = sample.member()
+  fitting.apply(:set_ease(Ease.of(8 + rng.below(18)) else panic("out of range")))
+  for club in fitting.bag.in_order() {
+    yards = Yards.of(30 + 3 * rng.below(50)) else panic("out of range")
+    fitting.apply(:record(Shot { club, yards }))
+  }
+
+  fitting
+}
+
+// No claim covers what a view draws, so this works README.md's rules out by hand.
+test "the scoreboard, the table and the sheet all show any bag's gaps and doubles" {
+  set_time_limit(120s)
+  fitting = draw_fitting(each(0..8))
+  ease = fitting.ease
+  shots = fitting.measured.in_order().reversed().sorted_by(shot => shot.yards)
+  var widest = 0, uncovered = 0, holes = List<Text>(), doubles = List<Text>()
+  var cells: List<(Int, Text)> = []
+  for i in 1..shots.size {
+    (near, far) = (shots[i - 1].yards, shots[i].yards)
+    (shorter, longer) = (shots[i - 1].club.stamp(), shots[i].club.stamp())
+    widest = max(widest, far - near)
+    if far - near > ease {
+      uncovered += far - near - ease
+      holes.push("{near} to {far - ease} yd")
+      cells.push((Int(longer), "{near}–{far - ease} uncovered"))
+    } else if far - near <= ease / 3 {
+      doubles.push("{far - ease} to {near} yd, by {shorter.mark} and {longer.mark}")
+      cells.push((Int(longer), "Doubles the {shorter.mark}"))
+    }
+
+    cells.push((Int(longer), "{far - near} yd"))
+  }
+
+  tab = open_tab("/")
+  tab.store(:local, "fittings", json.encode(Book(fitting)))
+  expect tab.texts(css(".scoreboard dd"))
+    == ["{widest} yd", "{uncovered} yd", doubles.size.with_noun("pair", "pairs")]
+  expect tab.count(css(".zone.uncovered")) == holes.size
+  expect tab.count(css(".zone.doubled")) == doubles.size
+  expect tab.texts(css(".bag .note, .bag .step")) == cells.sorted_by(it => it.0).map(it => it.1)
+  tab.click("Build sheet")
+  expect tab.texts(css(".findings section:not(:first-child) p")) == holes + doubles
 }
