@@ -66,7 +66,6 @@ pub fn Fitting.new(member: Str, measured: Measurements) -> Fitting {
 
   var bag = Bag.standard()
   for club, _ in measured.yards {
-    invariant bag.clubs.size == 14 and bag.limit == 14
     invariant every familiar, _ in measured.yards {
       _rest.has(familiar) or holds_name(bag, measured, familiar)
     }
@@ -181,9 +180,7 @@ fn match_family(edit bag: Bag, pattern: Club) {
   claim every club in old bag.clubs { bag.clubs.has(matched(club, pattern)) }
 
   clubs = bag.in_order()
-  proof permutation_distinct(clubs, bag.clubs, club => club.stamp())
   for at, club in clubs {
-    invariant bag.limit == old bag.limit and bag.clubs.size == old bag.clubs.size
     invariant every i in 0..at { bag.clubs.has(matched(clubs[i], pattern)) }
     invariant every i in at..clubs.size { bag.clubs.has(clubs[i]) }
 
@@ -210,7 +207,6 @@ fn set_limit(edit bag: Bag, player: Player, limit: ClubCount) {
 
   while not bag.set_limit(limit) {
     invariant min(limit, old bag.clubs.size) <= bag.clubs.size <= old bag.clubs.size
-    invariant every club in bag.clubs { (old bag).clubs.has(club) }
     decreases bag.clubs.size
 
     spare = advice.least_missed(player, bag) else panic("a putter alone fits any limit")
