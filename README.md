@@ -19,34 +19,72 @@ stet prove --thorough            # proves the rules
 stet test --thorough --scripts   # runs the tests, some of them in Chromium
 ```
 
+## An open question
+
+Should estimates be blended across families of clubs? They're blended by loft alone, so a fairway
+wood that's measured beside an iron or a hybrid of similar loft can put two estimates in the wrong
+order, with no warning. A 7-wood of 174, a cast 4-iron of 169 and a cast 7-iron of 141 give a
+3-hybrid of 169 and a 4-hybrid of 179. Of the 891 choices of three clubs that are tested, 51 are
+like that, by up to 10 yards. A cure would move estimates that the owner has asked to keep.
+
 ## The rules
 
-These are proved for every input, in site/src/rules. A proof doesn't cover a call that panics or
-never ends.
+These are proved for every input, in site/src/rules.
 
 - **The bag never exceeds the chosen club count,** and one of its clubs is always the putter.
-  Only choosing a count changes the count (bag.stet, fitting.stet).
-- **A measured distance is never overwritten by an estimate.** A build that has been measured
-  carries exactly that far. Of all the changes to a fitting, only entering or forgetting that
-  build's own measurement alters it (player.stet, fitting.stet).
+  Only choosing a count changes the count. A lower one takes out no more clubs than it must, and
+  leaves the rest as they were (bag.stet, fitting.stet).
+- **A measured distance is never overwritten by an estimate.** A distance that's recorded for any
+  club but the putter is always taken, and that build then carries exactly that far. Of all the
+  changes to a fitting, only entering or forgetting that build's own measurement alters it
+  (player.stet, fitting.stet).
 - **A suggested swap narrows the gap that it names,** to just the width that it promises. It opens
-  no new gap as wide, and gives up neither the longest shot nor the shortest. A suggestion that has
-  gone out of date either still narrows its gap or does nothing. A search proposes the swaps, and
-  each is checked on every call by a proved check, which drops those that fail. That the search
-  finds any, or good ones, is only tested (swaps.stet, advice.stet).
+  no new gap as wide, gives up neither the longest shot nor the shortest, and touches no other club.
+  Accepting a fresh suggestion always does all that. One that has gone out of date either still
+  does all that or does nothing. A search proposes the swaps, and each is checked on every call by
+  a proved check, which drops just those that fail. That the search finds any, or good ones, is
+  only tested (swaps.stet, advice.stet, fitting.stet).
 - **No head is bent beyond its allowed range,** whether by hand or in a suggestion. That's never
   more than 2°, and a bonded wood isn't bent at all (club.stet).
-- The list of gaps misses none, and starts with the widest (gaps.stet, coverage.stet).
+- **Just the right yards are found to be uncovered or covered twice,** as "What the brief left open"
+  defines those. Every club but the putter lands once, at its own carry. No uncovered yard is
+  counted twice, each overlap names two clubs that do double up, and there's one overlap for each
+  such pair of neighbors. The list of gaps misses none, makes none up, and starts with the widest
+  (gaps.stet, coverage.stet).
+- A new bag has 14 clubs, and holds the three familiar ones. If some of them share a name, it holds
+  one of those (fitting.stet).
+- Adding, taking out, rebuilding or matching clubs is done whenever the bag can take it, and
+  touches no other club. A name, an ease and notes change just when they're set (fitting.stet).
+- A change goes to the open fitting, and to no other. Turning to a member opens that one, and
+  changes no fitting. Deleting takes out just the fitting that was named, unless it's the only one
+  or has since been changed, and if another member is open they stay open (book.stet).
 - Making a club longer always raises its swing weight (balance.stet).
 - When a club chooses among measured builds, no two ever tie. Its own build comes before any other
   of its name, and a stock club puts another name's stock build before any trial of that head
   (likeness.stet). That the estimates follow this ranking is only tested.
 
-These are only tested: the flights and estimates, the values of swing weights, which clubs double
-up, which clubs a lower count takes out, saving and loading, Undo, and all that the page draws,
-says and prints. The catalog is made up. The flight model was tuned to commonly quoted tour
-averages, and hasn't been compared with real fittings, so an estimate is a reason to try a club
-and not a promise.
+One rule of the page itself is proved, given Stet's experimental model of pages: no handler calls
+`shop.delete_fitting` until a dialog has been confirmed (site/src/app.stet). Undo and Redo can
+still take a fitting away without asking.
+
+**Where the proofs stop.** They don't cover a call that panics or never ends, and it's only tested
+that a flight always lands. They take each estimate as it comes, sensible or not. They end where a
+view takes over, so it's only tested that a control asks for the right change, and that the page
+shows the answer that it was given.
+
+**Checked at run time.** Saved fittings are checked as they're loaded, for the club count, the bends
+and the other rules on their types. If they break one, the page shows the sample and says so.
+
+**Only tested.** The flights and estimates, the warning about measurements, the values of swing
+weights, which clubs a lower count takes out, which make way for the familiar ones, saving and
+loading, Undo, and all that the page draws, says and prints.
+
+- Any three clubs from each of four whole bags give the rest to within a tenth. Two of those bags
+  are commonly quoted tour averages, to which the flight model was tuned, and two are made up, as
+  the catalog is. Nothing has been compared with real fittings, so an estimate is a reason to try a
+  club and not a promise.
+- The sample's build sheet fits one sheet of A4 or Letter, even with every club adjusted. The tests
+  measure its height in the print layout, and don't see where a browser breaks its pages.
 
 ## Which measurements an estimate uses
 
@@ -77,7 +115,8 @@ only tried.
 - A club covers its carry and the yards that the member can ease off, which are 18 unless the
   fitter changes that. The rest of a gap is uncovered. Nothing short of the shortest club counts.
 - Neighboring clubs nearly always overlap a little, so a stretch is marked as covered twice only
-  when two clubs land within a third of that ease of each other.
+  when two clubs land within a third of that ease of each other. Only neighbors count as a pair, so
+  three clubs that land together are two pairs.
 - A measurement belongs to the exact build that was hit. Change the club and it gets an estimate,
   while the measurement stays in the list and as a flag on the fairway. Change it back and the
   measurement applies again. The three familiar clubs are taken to be stock builds, and a fitting
@@ -85,7 +124,7 @@ only tried.
 - The club count is from 2 to 14. Lowering it takes out the clubs that will be missed least, and
   names them. A bag has at most one club of each name, such as one sand wedge.
 - Every tab shows the same member. A change in one tab clears Undo in the others, and a reload
-  clears it too.
+  clears it too. What's half typed for one member is dropped when another is opened.
 
 ## The code
 
