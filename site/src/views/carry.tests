@@ -1,4 +1,5 @@
 import test_tabs { BrowserTab, css, open_tab }
+import ../rules/catalog { Stamp }
 
 with test_tabs
 
@@ -92,4 +93,104 @@ test "two trials give the same carries in either order, and after a reload" {
   expect carries(tab) == sample_carries
   tab.type("Shaft", "Steel 95 g, soft")
   expect tab.texts(css(".carry .verdict")) == ["151 yd estimated"]
+}
+
+// Reads back every club's carry, from the lob wedge up to the driver.
+fn card(tab: BrowserTab) -> Text {
+  labels = Stamp.all.reversed().map(stamp => {
+    tab.texts(css(".label[data-stamp={stamp.name}] text")).join(" ")
+  })
+
+  labels.filter(label => label != "").join(", ")
+}
+
+const sample_irons = "LW 74, SW 85, PW 118, 9i 130, 8i 140, 7i 150, 6i 160, 5i 167, 4i 173"
+
+fn record_for(tab: BrowserTab, club: Str, yards: Int) {
+  tab.click("Adjust the {club}")
+  tab.type(field, "{yards}")
+  tab.click("Record")
+}
+
+fn try_a_7_wood(tab: BrowserTab, yards: Int) {
+  tab.click("Adjust the 5-wood")
+  try_out(tab, "Head", "7-wood 21°, bonded", yards)
+  tab.type("Head", "5-wood 18°, bonded")
+}
+
+fn start_from(tab: BrowserTab, familiar: [(Str, Int)]) {
+  tab.click("New fitting")
+  tab.type("Member's name", "Ada")
+  for i, entry in familiar {
+    (head, yards) = entry
+    tab.type("Club {i + 1}", head)
+    tab.type("Carry of club {i + 1}", "{yards}")
+  }
+
+  tab.click("Draw the flights")
+}
+
+test "trying a 7-wood leaves the irons beside a measured 5-iron, and the best swap, alone" {
+  tab = open_tab("/")
+  record_for(tab, "5-iron", 167)
+  try_a_7_wood(tab, 180)
+  expect card(tab) == "{sample_irons}, 4H 184, 5W 190, 3W 201, Dr 225"
+  expect tab.texts(css(".suggestions h3"))[0] == "Gap wedge 50° in, 5-iron out"
+}
+
+test "trying a 7-wood moves only the woods" {
+  tab = open_tab("/")
+  try_a_7_wood(tab, 175)
+  expect card(tab) == "{sample_irons}, 4H 183, 5W 187, 3W 198, Dr 225"
+}
+
+test "the woods follow a measured wood, and once that's forgotten, a measured hybrid" {
+  tab = open_tab("/")
+  is_wood_first = each(true, false)
+  if is_wood_first { try_a_7_wood(tab, 175) }
+  record_for(tab, "4-hybrid", 190)
+  if not is_wood_first { try_a_7_wood(tab, 175) }
+  if each(false, true) { tab.reload() }
+  expect card(tab) == "{sample_irons}, 4H 190, 5W 187, 3W 198, Dr 225"
+  expect tab.texts(css(".label.measured .mark")) == ["PW", "7i", "4H", "Dr"]
+  tab.click("Forget 7-wood 21°")
+  expect card(tab) == "{sample_irons}, 4H 190, 5W 205, 3W 210, Dr 225"
+}
+
+test "hybrids follow the irons, and not a wood of the same loft" {
+  (head, carry) = each(("3-hybrid 19°, rescue", 186), ("4-hybrid 22°, rescue", 179))
+  tab = open_tab("/")
+  start_from(tab, [
+    ("7-wood 21°, bonded", 174),
+    ("4-iron 21°, cast cavity", 169),
+    ("7-iron 31°, cast cavity", 141),
+  ])
+  tab.click("Adjust the 5-wood")
+  tab.type("Head", head)
+  tab.type("Shaft", "Graphite 75 g, firm")
+  expect tab.texts(css(".carry .verdict")) == ["{carry} yd estimated"]
+}
+
+test "a familiar hybrid guides the woods and the driver, and not the irons" {
+  tab = open_tab("/")
+  start_from(tab, [
+    ("4-hybrid 22°, rescue", 165),
+    ("5-iron 24°, cast cavity", 160),
+    ("Pitching wedge 44°, cast cavity", 110),
+  ])
+  expect card(tab)
+    == "LW 68, SW 79, PW 110, 9i 122, 8i 133, 7i 143, 6i 153, 5i 160, 4i 166, "
+      + "4H 165, 5W 182, 3W 187, Dr 205"
+}
+
+test "a wood guides every club when no hybrid or iron has been measured" {
+  tab = open_tab("/")
+  start_from(tab, [
+    ("Driver 10.5°, adjustable", 200),
+    ("5-wood 18°, bonded", 172),
+    ("Sand wedge 56°, forged", 73),
+  ])
+  expect card(tab)
+    == "LW 63, SW 73, PW 101, 9i 111, 8i 120, 7i 129, 6i 136, 5i 142, 4i 146, "
+      + "4H 157, 5W 172, 3W 179, Dr 200"
 }
