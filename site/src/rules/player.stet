@@ -1,6 +1,6 @@
 // What a few measured carries say about how far a member would hit any other club.
 import ./bag { Bag }
-import ./catalog { HalfDegrees, Stamp }
+import ./catalog { Family, HalfDegrees, Stamp }
 import ./club { Club }
 import ./flight { Flight, fly }
 import ./likeness
@@ -64,6 +64,23 @@ pub fn Player.carries(self, bag: Bag) -> List<Int> {
   }
 
   bag.clubs.filter(club => not club.is_putter()).map(club => Int(@carry(club).yards))
+}
+
+// Once a club's own family has been measured, no measurement of the other two changes its carry.
+// A driver goes with the woods, and a wedge with the irons.
+pub proof fn other_families_are_ignored(a: Player, b: Player, club: Club, own: Family) {
+  require (club.family(), own) is (:driver | :wood, :wood)
+    | (:hybrid, :hybrid)
+    | (:iron | :wedge, :iron)
+  require any hit, _ in a.measured.yards { hit.family() == own }
+  require every other: Club {
+    (other.family() is :wood | :hybrid | :iron and other.family() != own)
+      or a.measured.yards.get(other) == b.measured.yards.get(other)
+  }
+
+  claim if a.carry(club) returns first {
+    if b.carry(club) returns second { first == second }
+  }
 }
 
 pub fn Player.flight(self, club: Club) -> Flight { fly(club, @speed_with(club)) }

@@ -1,5 +1,5 @@
 import random
-import ./catalog { Head, Shaft, Stamp }
+import ./catalog { Family, Head, Shaft, Stamp }
 import ./club { AddedGrams, Extension }
 import ./measurements { Shot, Yards }
 import ./sample
@@ -40,6 +40,14 @@ test "measurements that don't fit together are doubted" {
   expect not Player(sample.measured(driver: 140, iron: 95, wedge: 65)).is_doubtful()
   expect Player(sample.measured(iron: 50)).is_doubtful()
   expect Player(sample.measured(driver: 350, iron: 350, wedge: 350)).is_doubtful()
+}
+
+test "a wood and a hybrid are doubted together, though no estimate draws on both" {
+  wood = Shot { club: Club.stock(:wood_7), yards: 165 }
+  hybrid = Shot { club: Club.stock(:hybrid_4), yards: 215 }
+  expect not Player(sample_after([wood])).is_doubtful()
+  expect not Player(sample_after([hybrid])).is_doubtful()
+  expect Player(sample_after([wood, hybrid])).is_doubtful()
 }
 
 test "three measurements are always kept" {
@@ -288,24 +296,10 @@ fn worst_reversal(player: Player) -> Int {
   worst
 }
 
-// A fairway wood was measured, and so was an iron or a hybrid within 6° of it.
-fn has_wood_beside_other_family(three: [Shot]) -> Bool {
-  woods = three.filter(shot => shot.club.family() == :wood)
-  others = three.filter(shot => shot.club.family() is :iron | :hybrid)
-  woods.any(wood => others.any(other => (other.club.loft() - wood.club.loft()).abs() <= 12))
-}
-
-// The exception is README.md's open question. It's counted, so that it can't grow unnoticed.
-test "more loft carries no farther, unless a wood was measured beside an iron or a hybrid" {
-  (card, count, worst) = each((0, 0, 0), (1, 32, 10), (2, 0, 0), (3, 19, 2))
-  var reversals = List<Int>()
-  for three in every_three(stock_shots(yardage_cards[card])) {
-    yards = worst_reversal(player_from(three))
-    expect yards == 0 or has_wood_beside_other_family(three)
-    reversals.push(yards)
+test "whichever three clubs of a whole bag are measured, more loft carries no farther" {
+  for three in every_three(stock_shots(yardage_cards[each(0..yardage_cards.size)])) {
+    expect worst_reversal(player_from(three)) == 0
   }
-
-  expect reversals.count(yards => yards > 0) == count and reversals.max() == worst
 }
 
 // Any build that the workbench can make.
@@ -357,5 +351,69 @@ test "any three carries give every build a distance, and a longer one never shor
   for head in hitting_heads {
     club = draw_any_build(edit rng, head)
     expect 0 < shorter.carry(club).yards <= longer.carry(club).yards < 400
+  }
+}
+
+// Returns shots with at least three names, in no order. Each of the woods, hybrids and irons is
+// left out half the time, so that every mix of families comes up.
+fn draw_one_build_a_name(edit rng: random.Rng) -> List<Shot> {
+  unhit = [Family.wood, :hybrid, :iron].filter(_ => rng.below(2) == 0)
+  var heads = hitting_heads.filter(head => not unhit.has(head.stamp.family))
+  rng.shuffle(edit heads)
+  var shots = List<Shot>()
+  for head in heads {
+    if shots.any(shot => shot.club.stamp() == head.stamp) { continue }
+    yards = Yards.of(220 - 3 * head.loft / 2 + rng.below(50)) else panic("out of range")
+    shots.push(Shot { club: draw_any_build(edit rng, head), yards })
+  }
+
+  shots.truncate(3 + rng.below(8))
+  shots
+}
+
+// README.md's rule for families, a sentence at a time.
+fn shots_that_count(shots: [Shot], club: Club) -> List<Shot> {
+  var ignored: List<Family> = [:iron, :hybrid, :wood]
+  if club.family() is :driver | :wood { ignored = [:wood, :hybrid, :iron] }
+  if club.family() == :hybrid { ignored = [:hybrid, :iron, :wood] }
+  if ignored.find_where(family => shots.any(shot => shot.club.family() == family)) is some(first) {
+    _ = ignored.remove(first)
+  }
+
+  shots.filter(shot => not ignored.has(shot.club.family()))
+}
+
+// A plain model, which takes a club's own name, or else the nearest loft on each side.
+fn blended_speed(shots: [Shot], club: Club) -> F64 {
+  if shots.first_where(shot => shot.club.stamp() == club.stamp()) is some(own) {
+    return speed_to_carry(own.club, own.yards)
+  }
+
+  loft = club.head.loft
+  places = shots.map(shot => {
+    (shot.club.head.loft, Int(shot.club.stamp()), speed_to_carry(shot.club, shot.yards))
+  })
+
+  match (places.filter(it => it.0 <= loft).max(), places.filter(it => it.0 > loft).min()) {
+    (some((low, _, below)), some((high, _, above))) =>
+      (below * F64(high - loft) + above * F64(loft - low)) / F64(high - low)
+    (some((_, _, speed)), none) | (none, some((_, _, speed))) => speed
+    (none, none) => panic("no measurement counts")
+  }
+}
+
+test "every club draws on the drivers, the wedges and just the right one of the other families" (
+  seed: u64,
+) {
+  var rng = random.new(seed)
+  shots = draw_one_build_a_name(edit rng)
+  var measured = Measurements.of(shots[0], shots[1], shots[2]) else panic("refused")
+  for shot in shots[3..] { measured.record(shot) }
+
+  player = Player(measured)
+  for head in hitting_heads {
+    club = draw_any_build(edit rng, head)
+    speed = blended_speed(shots_that_count(shots, club), club)
+    expect player.flight(club).carry.is_near(fly(club, speed).carry, 0.001)
   }
 }
