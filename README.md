@@ -19,14 +19,6 @@ stet prove --thorough            # proves the rules
 stet test --thorough --scripts   # runs the tests, some of them in Chromium
 ```
 
-## An open question
-
-Should estimates be blended across families of clubs? They're blended by loft alone, so a fairway
-wood that's measured beside an iron or a hybrid of similar loft can put two estimates in the wrong
-order, with no warning. A 7-wood of 174, a cast 4-iron of 169 and a cast 7-iron of 141 give a
-3-hybrid of 169 and a 4-hybrid of 179. Of the 891 choices of three clubs that are tested, 51 are
-like that, by up to 10 yards. A cure would move estimates that the owner has asked to keep.
-
 ## The rules
 
 These are proved for every input, in site/src/rules.
@@ -79,24 +71,37 @@ and the other rules on their types. If they break one, the page shows the sample
 weights, which clubs a lower count takes out, which make way for the familiar ones, saving and
 loading, Undo, and all that the page draws, says and prints.
 
-- Any three clubs from each of four whole bags give the rest to within a tenth. Two of those bags
-  are commonly quoted tour averages, to which the flight model was tuned, and two are made up, as
-  the catalog is. Nothing has been compared with real fittings, so an estimate is a reason to try a
-  club and not a promise.
+- Any three clubs from each of four whole bags give the rest to within a tenth. Drivers aside, they
+  never have a stock club outcarry one of its family and kind of head that has less loft. Two of
+  those bags are commonly quoted tour averages, to which the flight model was tuned, and two are
+  made up, as the catalog is. Nothing has been compared with real fittings, so an estimate is a
+  reason to try a club and not a promise.
 - The sample's build sheet fits one sheet of A4 or Letter, even with every club adjusted. The tests
   measure its height in the print layout, and don't see where a browser breaks its pages.
 
 ## Which measurements an estimate uses
 
-A club draws on a measured build of its own name, such as "7-iron", if there is one. Otherwise it
-blends the measured names on either side of its loft. Where several builds of a name have been
-measured, it draws on just one, as if the others hadn't been hit:
+Of the three families fairway woods, hybrids and irons, an estimate draws on just one, as if the
+other two hadn't been hit. It's the first in this list that has a measurement:
+
+- **For a driver or a fairway wood:** woods, hybrids, irons.
+- **For a hybrid:** hybrids, irons, woods.
+- **For an iron or a wedge:** irons, hybrids, woods.
+
+The pitching wedge is one of the irons. Measured drivers and wedges count for every club. The rule
+has a limit: a family with no measurement borrows another's, and estimates can still come out of
+order when the measurements that count disagree. The warning about measurements looks at every one,
+whether or not it counts.
+
+Among the measurements that count, a club draws on a build of its own name, such as "7-iron", if
+there is one. Otherwise it blends the measured names on either side of its loft. Where several
+builds of a name have been measured, it draws on just one, as if the others hadn't been hit:
 
 - **A club of that name** takes the one with its head, then its shaft, then the nearest loft and
   length.
 - **Another club of that family** takes the one built most like itself: its kind of head, then its
   shaft, then the nearest settings. Settings are bend, length and added weight, counted together in
-  steps of their sliders. The pitching wedge is one of the irons.
+  steps of their sliders.
 - **A club of another family** takes the one nearest to a stock build: the stock shaft, then the
   fewest steps. Of two as near, it takes the one with less loft. Every head has a stock build, so a
   trial of a stock 9° driver guides the woods in place of a 10.5° one.
@@ -104,9 +109,11 @@ measured, it draws on just one, as if the others hadn't been hit:
   added weight. After that it goes to the first head and shaft in the catalog, and then to the
   strongest, shortest and lightest.
 
-So the same measurements give the same estimates, in whatever order they were entered. The rule has
-a limit: a name that was measured in only one build speaks for all its builds, even if that one was
-only tried.
+This rule has a limit too: a name that was measured in only one build speaks for all its builds,
+even if that one was only tried.
+
+The same measurements give the same estimates, in whatever order they were entered. That order may
+still decide between equally good suggestions, and which measured build is offered to go back to.
 
 ## What the brief left open
 

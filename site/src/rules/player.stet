@@ -88,14 +88,37 @@ pub fn Player.flight(self, club: Club) -> Flight { fly(club, @speed_with(club)) 
 // A club that's a variation on a measured one is swung as that was, so a small change to it makes
 // a small change to its carry.
 fn Player.speed_with(self, club: Club) -> F64 {
-  if @anchors.get(club.stamp()) is some(relatives) { return guide(club, relatives).speed }
-  guides = @anchors.map((_, builds) => guide(club, builds))
-  speed_at(club.head.loft, guides.sorted_by(anchor => anchor.club.head.loft))
+  if @guide(club, club.stamp()) is some(relative) { return relative.speed }
+  speed_at(club.head.loft, @guides(club))
+}
+
+// Returns a build of each measured name that counts for this club, from the least loft up.
+fn Player.guides(self, club: Club) -> List<Anchor> {
+  guides = @names_for(club).filter_map(stamp => @guide(club, stamp))
+  guides.sorted_by(anchor => anchor.club.head.loft)
 }
 
 // Of the measured builds of one name, a club draws on just this one.
-fn guide(club: Club, builds: [Anchor]) -> Anchor {
-  builds.min_by(anchor => likeness.rank(anchor.club, club)) else panic("a name has no builds")
+fn Player.guide(self, club: Club, stamp: Stamp) -> Anchor? {
+  (try @anchors.get(stamp)).min_by(anchor => likeness.rank(anchor.club, club))
+}
+
+// Woods, hybrids and irons share lofts, but a member can hit one family far better than another.
+// So an estimate draws on just one of the three, which is the first here that has a measurement.
+table sources(family: Family) -> [Family; 3] {
+  :driver or :wood           => [:wood, :hybrid, :iron]
+  :hybrid                    => [:hybrid, :iron, :wood]
+  :iron or :wedge or :putter => [:iron, :hybrid, :wood]
+}
+
+// Returns the names whose measurements count for this club, from the driver down.
+fn Player.names_for(self, club: Club) -> List<Stamp> {
+  source = sources(club.family()).first_where(family => @has_measured(family))
+  Stamp.all.filter(stamp => stamp.family == source or stamp.family is :driver | :wedge)
+}
+
+fn Player.has_measured(self, family: Family) -> Bool {
+  @anchors.any((stamp, _) => stamp.family == family)
 }
 
 // People hit some clubs better than others, so this blends the measured clubs on either side.
