@@ -30,6 +30,11 @@ These are proved for every input, in site/src/rules.
   club but the putter is always taken, and that build then carries exactly that far. Of all the
   changes to a fitting, only entering or forgetting that build's own measurement alters it
   (player.stet, fitting.stet).
+- **Once an iron has been measured, recording or forgetting a fairway wood or a hybrid never changes
+  an iron's or a wedge's carry.** In the same way, once a wood has been measured, no hybrid or iron
+  changes a wood's or a driver's, and once a hybrid has, no wood or iron changes a hybrid's. Every
+  club has some measurement to draw on. Which family is borrowed, and how the measurements that
+  count are blended, are only tested (player.stet, fitting.stet).
 - **A suggested swap narrows the gap that it names,** to just the width that it promises. It opens
   no new gap as wide, gives up neither the longest shot nor the shortest, and touches no other club.
   Accepting a fresh suggestion always does all that. One that has gone out of date either still

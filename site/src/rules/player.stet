@@ -18,8 +18,18 @@ data Anchor { club: Club, speed: F64 }
 
 // `anchors` has the measured builds of each name, from the driver down.
 pub type Player { pub readonly measured: Measurements, anchors: Map<Stamp, List<Anchor>> }
-  // So every estimate has something to draw on.
   claim @anchors.size > 0 and every _, builds in @anchors { builds.size > 0 }
+  // Each anchor comes from a measurement, and each measurement has its anchor.
+  claim every stamp, builds in @anchors {
+    every anchor in builds {
+      anchor.club.stamp() == stamp
+        and @measured.yards.get(anchor.club) is some(yards)
+        and identical(anchor.speed, speed_to_carry(anchor.club, yards))
+    }
+  }
+  claim every club, _ in @measured.yards {
+    @anchors.get(club.stamp()) is some(builds) and any anchor in builds { anchor.club == club }
+  }
 
 pub data Carry { yards: Size, is_measured: Bool }
 
@@ -81,6 +91,10 @@ pub proof fn other_families_are_ignored(a: Player, b: Player, club: Club, own: F
   claim if a.carry(club) returns first {
     if b.carry(club) returns second { first == second }
   }
+
+  prove a.has_measured(own) and b.has_measured(own)
+
+  same_guides(a, b, club)
 }
 
 pub fn Player.flight(self, club: Club) -> Flight { fly(club, @speed_with(club)) }
@@ -94,6 +108,10 @@ fn Player.speed_with(self, club: Club) -> F64 {
 
 // Returns a build of each measured name that counts for this club, from the least loft up.
 fn Player.guides(self, club: Club) -> List<Anchor> {
+  // Leaving families out never leaves a club with nothing to draw on.
+  claim result.size > 0
+
+  proof some_name_counts(self, club)
   guides = @names_for(club).filter_map(stamp => @guide(club, stamp))
   guides.sorted_by(anchor => anchor.club.head.loft)
 }
@@ -138,4 +156,48 @@ pub fn Player.is_doubtful(self) -> Bool {
     is_extreme = speed < slowest + 1.0 or speed > fastest - 1.0
     is_extreme or speeds.any(other => speed > other * usual_spread)
   })
+}
+
+spec fn agree_on(a: Player, b: Player, stamp: Stamp) -> Bool {
+  every club: Club {
+    club.stamp() != stamp or a.measured.yards.get(club) == b.measured.yards.get(club)
+  }
+}
+
+// A club is guided alike for two players who agree on the names that count for it.
+proof fn same_guides(a: Player, b: Player, club: Club) {
+  require a.names_for(club) == b.names_for(club)
+  require agree_on(a, b, club.stamp())
+  require every stamp in a.names_for(club) { agree_on(a, b, stamp) }
+  claim identical(a.guide(club, club.stamp()), b.guide(club, club.stamp()))
+  claim identical(a.guides(club), b.guides(club))
+
+  names = a.names_for(club)
+  same_guide(a, b, club, club.stamp())
+  prove every stamp in names { identical(a.guide(club, stamp), b.guide(club, stamp)) } by {
+    same_guide(a, b, club, stamp)
+  }
+
+  prove identical(
+    names.filter_map(stamp => a.guide(club, stamp)),
+    names.filter_map(stamp => b.guide(club, stamp)),
+  )
+}
+
+proof fn same_guide(a: Player, b: Player, club: Club, stamp: Stamp) {
+  require agree_on(a, b, stamp)
+  claim identical(a.guide(club, stamp), b.guide(club, stamp))
+}
+
+proof fn some_name_counts(player: Player, club: Club) {
+  claim any stamp in player.names_for(club) { player.guide(club, stamp) is not none }
+
+  first = player.anchors.keys()[0]
+  prove first.family != :putter
+  if sources(club.family()).first_where(family => player.has_measured(family)) is some(source) {
+    prove any stamp, _ in player.anchors { player.names_for(club).has(stamp) }
+  } else {
+    prove player.has_measured(first.family)
+    prove player.names_for(club).has(first)
+  }
 }
