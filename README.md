@@ -35,6 +35,8 @@ These are proved for every input, in site/src/rules.
   changes a wood's or a driver's, and once a hybrid has, no wood or iron changes a hybrid's. Every
   club has some measurement to draw on. Which family is borrowed, and how the measurements that
   count are blended, are only tested (player.stet, fitting.stet).
+- **The same measurements give the same estimates,** in whatever order they were entered
+  (player.stet).
 - **A suggested swap narrows the gap that it names,** to just the width that it promises. It opens
   no new gap as wide, gives up neither the longest shot nor the shortest, and touches no other club.
   Accepting a fresh suggestion always does all that. One that has gone out of date either still
@@ -72,9 +74,9 @@ shows the answer that it was given.
 **Checked at run time.** Saved fittings are checked as they're loaded, for the club count, the bends
 and the other rules on their types. If they break one, the page shows the sample and says so.
 
-**Only tested.** The flights and estimates, the warning about measurements, the values of swing
-weights, which clubs a lower count takes out, which make way for the familiar ones, saving and
-loading, Undo, and all that the page draws, says and prints.
+**Only tested.** The values of flights, estimates and swing weights, the warning about measurements,
+which clubs a lower count takes out, which make way for the familiar ones, saving and loading, Undo,
+and all that the page draws, says and prints.
 
 - Any three clubs from each of four whole bags give the rest to within a tenth. Drivers aside, they
   never have a stock club outcarry one of its family and kind of head that has less loft. Two of
@@ -117,8 +119,8 @@ builds of a name have been measured, it draws on just one, as if the others hadn
 This rule has a limit too: a name that was measured in only one build speaks for all its builds,
 even if that one was only tried.
 
-The same measurements give the same estimates, in whatever order they were entered. That order may
-still decide between equally good suggestions, and which measured build is offered to go back to.
+The order of entry never changes an estimate. It may still decide between equally good suggestions,
+which measured build is offered to go back to, and which clubs a new bag starts with.
 
 ## What the brief left open
 

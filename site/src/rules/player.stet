@@ -97,6 +97,18 @@ pub proof fn other_families_are_ignored(a: Player, b: Player, club: Club, own: F
   same_guides(a, b, club)
 }
 
+// Two Maps are `==` if they have the same entries, in whatever order those were made.
+pub proof fn order_of_entry_is_ignored(a: Player, b: Player, club: Club) {
+  require a.measured.yards == b.measured.yards
+  claim if a.carry(club) returns first {
+    if b.carry(club) returns second { first == second }
+  }
+
+  prove every family: Family { a.has_measured(family) == b.has_measured(family) }
+
+  same_guides(a, b, club)
+}
+
 pub fn Player.flight(self, club: Club) -> Flight { fly(club, @speed_with(club)) }
 
 // A club that's a variation on a measured one is swung as that was, so a small change to it makes
@@ -136,6 +148,8 @@ fn Player.names_for(self, club: Club) -> List<Stamp> {
 }
 
 fn Player.has_measured(self, family: Family) -> Bool {
+  claim result == any club, _ in @measured.yards { club.family() == family }
+
   @anchors.any((stamp, _) => stamp.family == family)
 }
 
