@@ -188,9 +188,7 @@ proof fn same_guides(a: Player, b: Player, club: Club) {
 
   names = a.names_for(club)
   same_guide(a, b, club, club.stamp())
-  prove every stamp in names { identical(a.guide(club, stamp), b.guide(club, stamp)) } by {
-    same_guide(a, b, club, stamp)
-  }
+  prove every stamp in names { identical(a.guide(club, stamp), b.guide(club, stamp)) }
 
   prove identical(
     names.filter_map(stamp => a.guide(club, stamp)),
