@@ -62,3 +62,13 @@ test "a measured build or a bend is offered before a new head of the same loft" 
     == ["Pitching wedge back to its measured build", "Pitching wedge from 44° to 45°"]
   expect not tab.is_visible("Forged, 0.5° weak. Carries about 105 yd.")
 }
+
+test "a click that also enters a measurement doesn't apply the swap that takes its card's place" {
+  tab = open_tab("/")
+  tab.type("Measured carry of Driver 10.5°", "250")
+  tab.hover(best)
+  tab.pointer_down()
+  expect tab.texts(css(".suggestions h3"))[0] == "Gap wedge 50° in, 4-iron out"
+  tab.pointer_up()
+  expect tab.is_visible("4-iron") and tab.value("Measured carry of Driver 10.5°") == "250"
+}
