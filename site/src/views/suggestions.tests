@@ -72,3 +72,33 @@ test "a click that also enters a measurement doesn't apply the swap that takes i
   tab.pointer_up()
   expect tab.is_visible("4-iron") and tab.value("Measured carry of Driver 10.5°") == "250"
 }
+
+// A carry that's entered while a button is down, by the press itself or in another tab, reorders
+// the cards. A change to the bag then has to be the one that a plain click on that card makes.
+test "Apply makes the swap on the card that was pressed, or none" {
+  set_time_limit(120s)
+  (field, yards) = each(
+    ("Measured carry of Driver 10.5°", "250"),
+    ("Measured carry of Driver 10.5°", "190"),
+    ("Measured carry of Pitching wedge 44°", "125"),
+    ("Measured carry of Pitching wedge 44°", "95"),
+  )
+
+  (tab, other) = (open_tab("/"), open_tab("/"))
+  pressed = "Apply: {tab.texts(css(".suggestions h3"))[each(0..3)]}"
+  typist = if each(true, false) { tab } else { other }
+  typist.type(field, yards)
+  tab.hover(pressed)
+  tab.pointer_down()
+  other.press("enter")
+  untouched = tab.texts(css(".bag td:first-child"))
+  tab.pointer_up()
+  after = tab.texts(css(".bag td:first-child"))
+  if after != untouched {
+    tab.click("Undo")
+    tab.click(pressed)
+    expect tab.texts(css(".bag td:first-child")) == after
+  }
+
+  expect tab.value(field) == yards
+}
