@@ -68,7 +68,10 @@ view Offers(gap: Gap) {
     </p>
   }
   <ul>
-    for i, suggestion in @found key i { <Offer suggestion={suggestion} is_best={i == 0}/> }
+    // A press can itself reorder the cards, by entering a carry, so each stays with its own swap.
+    for i, suggestion in @found key suggestion.swap {
+      <Offer suggestion={suggestion} is_best={i == 0}/>
+    }
   </ul>
 }
 

@@ -102,3 +102,9 @@ test "Apply makes the swap on the card that was pressed, or none" {
 
   expect tab.value(field) == yards
 }
+
+test "after a swap by keyboard, the focus stays among the suggestions" {
+  tab = open_tab("/")
+  tab.press_in(best, "enter")
+  expect tab.is_visible("Gap wedge") and tab.count(css(".suggestions:focus-within")) == 1
+}
