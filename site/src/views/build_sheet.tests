@@ -150,3 +150,11 @@ test "once the sheet is closed, the page itself is printed" {
   lay_out_on(tab, :a4)
   expect tab.is_visible("Golf Bag Gap Finder") and tab.is_visible("Club by club")
 }
+
+test "a corrected name is kept when Escape closes the sheet" {
+  tab = open_tab("/")
+  tab.click("Build sheet")
+  tab.type("Member's name", "Grace")
+  tab.press("escape")
+  expect tab.count(css("dialog")) == 0 and tab.texts(css(".member")) == ["Grace"]
+}
