@@ -158,3 +158,29 @@ test "a corrected name is kept when Escape closes the sheet" {
   tab.press("escape")
   expect tab.count(css("dialog")) == 0 and tab.texts(css(".member")) == ["Grace"]
 }
+
+type Exit = button | escape | click_outside
+
+test "what's typed in any of the sheet's fields is kept, however the sheet is closed" {
+  set_time_limit(120s)
+  tab = open_tab("/")
+  tab.click("Build sheet")
+  fields = ["Member's name", "Notes for the workshop"]
+  expect tab.count(css("dialog :is(input, textarea, select)")) == fields.size
+  field = fields[each(0..fields.size)]
+  tab.type(field, "Grace Hopper")
+  match each(Exit.button, :escape, :click_outside) {
+    :button => tab.click("Close")
+    :escape => tab.press("escape")
+    :click_outside => {
+      tab.point_at(css("dialog"), -30.0, 50.0)
+      tab.pointer_down()
+      tab.pointer_up()
+    }
+  }
+
+  expect tab.count(css("dialog")) == 0 and tab.is_focused("Build sheet")
+  tab.reload()
+  tab.click("Build sheet")
+  expect tab.value(field) == "Grace Hopper"
+}
