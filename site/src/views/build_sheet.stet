@@ -51,10 +51,19 @@ fn rename(typed: Str) {
 pub view BuildSheet(on.close) {
   var today = locale.local_date(Clock.now())
 
+  // A field that's removed with the focus in it never reports its change, so the focus moves first.
+  action close() {
+    skip if running
+
+    Window.focus("print-sheet")
+    await next_draw()
+    await on.close()
+  }
+
   <dialog.Dialog
     class="build-sheet"
     aria-label="Build sheet for {shop.fitting.member}"
-    on.close={on.close()}
+    on.close={close()}
   >
     <header>
       <div>
@@ -65,8 +74,8 @@ pub view BuildSheet(on.close) {
         </p>
       </div>
       <div class="controls">
-        <button on.click={on.close()}>"Close"</button>
-        <button class="primary" autofocus on.click={Window.print()}>
+        <button on.click={close()}>"Close"</button>
+        <button id="print-sheet" class="primary" autofocus on.click={Window.print()}>
           <Icon name={icons.printer}/>"Print"
         </button>
       </div>
