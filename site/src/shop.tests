@@ -34,3 +34,16 @@ test "two tabs keep each other's work, and neither can undo the other's" {
   first.click("Undo")
   expect second.texts(css(".label.measured .yards")) == ["118", "225"]
 }
+
+test "Undo brings back notes that were typed over on a later visit to the sheet" {
+  tab = open_tab("/")
+  for notes in ["Midsize grips", "x"] {
+    tab.click("Build sheet")
+    tab.type("Notes for the workshop", notes)
+    tab.click("Close")
+  }
+
+  tab.click("Undo")
+  tab.click("Build sheet")
+  expect tab.value("Notes for the workshop") == "Midsize grips"
+}
