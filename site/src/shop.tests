@@ -1,4 +1,4 @@
-import test_tabs { css, open_tab }
+import test_tabs { BrowserTab, css, open_tab }
 
 with test_tabs
 
@@ -46,4 +46,34 @@ test "Undo brings back notes that were typed over on a later visit to the sheet"
   tab.click("Undo")
   tab.click("Build sheet")
   expect tab.value("Notes for the workshop") == "Midsize grips"
+}
+
+// Makes a change with one control, and then goes on to something that changes nothing.
+fn visit(tab: BrowserTab, control: Str, entry: Str) {
+  is_on_sheet = not control.ends_with("slider")
+  if is_on_sheet { tab.click("Build sheet") }
+  tab.focus(control)
+  tab.type(control, entry)
+  tab.click(if is_on_sheet { "Close" } else { "7-iron" })
+}
+
+test "each visit to a control is one step for Undo and Redo" {
+  tab = open_tab("/")
+  (control, entries) = each(
+    ("Loft slider", ["1", "-2", "2"]),
+    ("Length slider", ["3", "-1", "0"]),
+    ("Weight slider", ["4", "12", "1"]),
+    ("Notes for the workshop", ["Midsize grips", "", "Left-handed"]),
+    ("Member's name", ["Grace", "Grace Hopper", "Ada"]),
+  )
+
+  saved = entries.map(entry => {
+    visit(tab, control, entry)
+    tab.stored(:local, "fittings")
+  })
+
+  for (button, at) in [("Undo", 1), ("Undo", 0), ("Redo", 1), ("Redo", 2)] {
+    tab.click(button)
+    expect tab.stored(:local, "fittings") == saved[at]
+  }
 }
