@@ -137,6 +137,8 @@ which measured build is offered to go back to, and which clubs a new bag starts 
   always keeps at least three measurements. Ones that don't fit together are kept, with a warning.
 - The club count is from 2 to 14. Lowering it takes out the clubs that will be missed least, and
   names them. A bag has at most one club of each name, such as one sand wedge.
+- Undo goes back up to 200 steps. All that's done with one slider or field is one step, until the
+  focus moves on.
 - Every tab shows the same member. A change in one tab clears Undo in the others, and a reload
   clears it too. What's half typed for one member is dropped when another is opened.
 

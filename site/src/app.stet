@@ -23,7 +23,7 @@ var is_starting = false
 var shows_sheet = false
 
 view Page() {
-  <div on.keydown={undo_buttons.hear(event)}>
+  <div on.keydown={undo_buttons.hear(event)} on.focusin={shop.end_run()}>
     <Masthead/>
     <FittingRoom key={shop.member_key}/>
     if @is_starting { <NewFitting on.close={@is_starting = false}/> }

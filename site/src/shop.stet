@@ -45,6 +45,9 @@ pub fn apply(change: Change, control: Text? = none) {
   remember(before, control: control)
 }
 
+// The next change is a step of its own for Undo, whichever control it's from.
+pub fn end_run() { @last_control = none }
+
 pub fn add_fitting(added: Fitting) {
   before = @book
   @store.change(it => it.add(added))
@@ -59,7 +62,7 @@ pub fn delete_fitting(deleted: Fitting) {
 
 pub fn open_fitting(position: Size) {
   @store.change(it => it.turn_to(position))
-  @last_control = none
+  end_run()
 }
 
 fn remember(before: Book, control: Text? = none) {
@@ -76,10 +79,10 @@ pub fn step(direction: Direction) {
   }
 
   if has_moved { @store.set(restored) }
-  @last_control = none
+  end_run()
 }
 
 fn forget_history() {
   @history.clear()
-  @last_control = none
+  end_run()
 }
