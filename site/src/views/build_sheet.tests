@@ -184,3 +184,11 @@ test "what's typed in any of the sheet's fields is kept, however the sheet is cl
   tab.click("Build sheet")
   expect tab.value(field) == "Grace Hopper"
 }
+
+// The browser's own Print command leaves the focus in the field, which `set_printing` doesn't.
+test "the sheet is headed with a corrected name while the focus is still in its field" {
+  tab = open_tab("/")
+  tab.click("Build sheet")
+  tab.type("Member's name", "Grace")
+  expect tab.texts(css("dialog h2")) == ["Build sheet for Grace"]
+}
