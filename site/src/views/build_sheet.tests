@@ -159,9 +159,9 @@ test "a corrected name is kept when Escape closes the sheet" {
   expect tab.count(css("dialog")) == 0 and tab.texts(css(".member")) == ["Grace"]
 }
 
-type Exit = button | escape | click_outside
+type Exit = button | escape | click_outside | reload
 
-test "what's typed in any of the sheet's fields is kept, however the sheet is closed" {
+test "what's typed in any of the sheet's fields is kept at once, however the sheet is left" {
   set_time_limit(120s)
   tab = open_tab("/")
   tab.click("Build sheet")
@@ -169,7 +169,11 @@ test "what's typed in any of the sheet's fields is kept, however the sheet is cl
   expect tab.count(css("dialog :is(input, textarea, select)")) == fields.size
   field = fields[each(0..fields.size)]
   tab.type(field, "Grace Hopper")
-  match each(Exit.button, :escape, :click_outside) {
+  expect tab.value(field) == "Grace Hopper"
+  expect (tab.stored(:local, "fittings") else "").contains("Grace Hopper")
+  exit = each(Exit.button, :escape, :click_outside, :reload)
+  match exit {
+    :reload => tab.reload()
     :button => tab.click("Close")
     :escape => tab.press("escape")
     :click_outside => {
@@ -179,7 +183,7 @@ test "what's typed in any of the sheet's fields is kept, however the sheet is cl
     }
   }
 
-  expect tab.count(css("dialog")) == 0 and tab.is_focused("Build sheet")
+  expect tab.count(css("dialog")) == 0 and (exit == :reload or tab.is_focused("Build sheet"))
   tab.reload()
   tab.click("Build sheet")
   expect tab.value(field) == "Grace Hopper"
@@ -191,4 +195,18 @@ test "the sheet is headed with a corrected name while the focus is still in its 
   tab.click("Build sheet")
   tab.type("Member's name", "Grace")
   expect tab.texts(css("dialog h2")) == ["Build sheet for Grace"]
+}
+
+test "a name that's rubbed out goes back to what it was, and spaces around one are dropped" {
+  tab = open_tab("/")
+  tab.click("Build sheet")
+  tab.type("Member's name", " Al ")
+  tab.press("tab")
+  expect tab.value("Member's name") == "Al"
+  tab.press_in("Member's name", "end")
+  for _ in 0..2 { tab.press("backspace") }
+
+  expect tab.value("Member's name") == ""
+  tab.press("tab")
+  expect tab.value("Member's name") == "Al" and tab.texts(css(".member")) == ["Al"]
 }
