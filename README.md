@@ -140,7 +140,9 @@ which measured build is offered to go back to, and which clubs a new bag starts 
 - Undo goes back up to 200 steps. All that's done with one slider or field is one step, until the
   focus moves on.
 - Every tab shows the same member. A change in one tab clears Undo in the others, and a reload
-  clears it too. What's half typed for one member is dropped when another is opened.
+  clears it too.
+- A name and notes are saved as they're typed, but a name is never left blank. A carry counts once
+  it's entered, and one that's half typed is dropped by a reload, or when another member is opened.
 
 ## The code
 

@@ -43,27 +43,13 @@ fn carry_text(club: Club) -> Text {
   "{carry.yards} {if carry.is_measured { "measured" } else { "est." }}"
 }
 
-fn rename(typed: Str) {
-  name = unicode.trim(typed)
-  if not name.is_empty() { shop.apply(:rename(name)) }
-}
-
 pub view BuildSheet(on.close) {
   var today = locale.local_date(Clock.now())
-
-  // A field that's removed with the focus in it never reports its change, so the focus moves first.
-  action close() {
-    skip if running
-
-    Window.focus("print-sheet")
-    await next_draw()
-    await on.close()
-  }
 
   <dialog.Dialog
     class="build-sheet"
     aria-label="Build sheet for {shop.fitting.member}"
-    on.close={close()}
+    on.close={on.close()}
   >
     <header>
       <div>
@@ -74,8 +60,8 @@ pub view BuildSheet(on.close) {
         </p>
       </div>
       <div class="controls">
-        <button on.click={close()}>"Close"</button>
-        <button id="print-sheet" class="primary" autofocus on.click={Window.print()}>
+        <button on.click={on.close()}>"Close"</button>
+        <button class="primary" autofocus on.click={Window.print()}>
           <Icon name={icons.printer}/>"Print"
         </button>
       </div>
@@ -130,7 +116,7 @@ view Findings() {
 
 view Remarks() {
   <div class="controls fields">
-    <label>"Member's name" <input value={shop.fitting.member} on.change={rename(value)}/></label>
+    <NameField/>
     <label>
       "Notes for the workshop"
       <textarea
@@ -147,4 +133,27 @@ view Remarks() {
       <span>"Fitted by"</span><span>"Built by"</span><span>"Checked by"</span>
     </div>
   </div>
+}
+
+// The name is saved as it's typed, since the sheet can be printed or closed with the focus still
+// here. While the field is blank, the member has the name that they had when it got the focus.
+view NameField() {
+  var earlier = shop.fitting.member
+  var typed: Text? = none
+
+  fn rename(text: Str) {
+    @typed = text
+    name = unicode.trim(text)
+    shop.apply(:rename(if name.is_empty() { @earlier } else { name }), control: "name")
+  }
+
+  <label>
+    "Member's name"
+    <input
+      value={@typed else shop.fitting.member}
+      on.focus={@earlier = shop.fitting.member}
+      on.input={rename(value)}
+      on.blur={@typed = none}
+    />
+  </label>
 }

@@ -108,7 +108,7 @@ test "a half-typed name doesn't go to the member that another tab opens" {
   add_members(first, ["Ada"])
   first.click("Build sheet")
   first.type("Member's name", "Grace")
-  second.click("Member: Sample member")
+  second.click("Member: Grace")
   second.click("Ada")
   first.press("tab")
   expect second.texts(css(".member")) == ["Ada"]
