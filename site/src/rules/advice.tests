@@ -1,6 +1,6 @@
 import random
 import ./bag { ClubCount }
-import ./measurements { Yards }
+import ./measurements { Shot, Yards }
 import ./sample
 
 fn widest(player: Player, bag: Bag) -> Gap {
@@ -108,4 +108,17 @@ test "a bag of stock clubs gets a suggestion whenever any swap would help" (seed
   for gap in found[..min(4, found.size)] {
     expect suggest(player, bag, gap).is_empty() != can_be_narrowed(player, bag, gap)
   }
+}
+
+test "a head that was measured in the gap is offered, though the old one bends to its loft" {
+  (kept, tried) = (Club.stock(:wedge_56), Club.stock(:wedge_54))
+  var measured = sample.measured()
+  measured.record(Shot { club: kept, yards: 85 })
+  measured.record(Shot { club: tried, yards: 96 })
+  var bag = Bag.putter_only(4)
+  for head in [Head.cavity_pitching, :wedge_56, :wedge_60] { expect bag.add(Club.stock(head)) }
+
+  // The bend would carry only 90, and leave 28 yards.
+  found = suggest(Player(measured), bag, Gap { near: 85, far: 118 })
+  expect found.first_where(it => it.swap.incoming == tried)?.left == Gap { near: 96, far: 118 }
 }
