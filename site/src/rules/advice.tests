@@ -122,3 +122,46 @@ test "a head that was measured in the gap is offered, though the old one bends t
   found = suggest(Player(measured), bag, Gap { near: 85, far: 118 })
   expect found.first_where(it => it.swap.incoming == tried)?.left == Gap { near: 96, far: 118 }
 }
+
+// Returns a bag, and a member who has also tried other heads of its clubs' names.
+fn draw_trials(seed: u64) -> (Player, Bag) {
+  var rng = random.new(seed), measured = sample.measured()
+  usual = Player(sample.measured())
+  var bag = Bag.putter_only(ClubCount.of(4 + rng.below(5)) else panic("out of range"))
+  heads = Head.all.filter(head => Head.all.count(other => other.stamp == head.stamp) > 1)
+  for _ in 0..30 {
+    _ = bag.add(Club.stock(heads[rng.below(heads.size)]).with_bend(2 * rng.below(3) - 2))
+  }
+
+  for head in heads {
+    if not bag.has(head.stamp) or rng.below(4) == 0 { continue }
+    club = Club.stock(head)
+    yards = Yards.of(usual.carry(club).yards + rng.below(25) - 12) else panic("out of range")
+    measured.record(Shot { club, yards })
+  }
+
+  (Player(measured), bag)
+}
+
+fn squared_gaps_after(player: Player, bag: Bag, swap: Swap) -> Int {
+  carries = player.carries(swap.made_in(bag) else panic("the swap couldn't be made")).sorted()
+  List.filled_by(carries.size - 1, i => (carries[i + 1] - carries[i]).pow(2)).sum()
+}
+
+test "after any trials, the search misses no gap, and passes over no measured build" (seed: u64) {
+  set_time_limit(120s)
+  (player, bag) = draw_trials(seed)
+  for gap in gaps.between(player.carries(bag)) {
+    found = suggest(player, bag, gap)
+    expect found.is_empty() != can_be_narrowed(player, bag, gap)
+    best = found.first()?.swap else continue
+
+    // No measured build would space the clubs more evenly, in the same club's place.
+    for incoming, _ in player.measured.yards {
+      rival = Swap { outgoing: best.outgoing, incoming }
+      if swaps.check(player, bag, gap, rival) is not none {
+        expect squared_gaps_after(player, bag, best) <= squared_gaps_after(player, bag, rival)
+      }
+    }
+  }
+}
