@@ -14,9 +14,8 @@ pub fn suggest(player: Player, bag: Bag, gap: Gap) -> List<Suggestion> {
 
   var chosen = List<Suggestion>()
   for swap in ranked_swaps(player, bag, gap) {
-    if adds_variety(swap, chosen) and swaps.check(player, bag, gap, swap) is some(found) {
-      chosen.push(found)
-    }
+    if not adds_variety(swap, chosen) or is_needless(player, bag, gap, swap) { continue }
+    if swaps.check(player, bag, gap, swap) is some(found) { chosen.push(found) }
   }
 
   chosen
@@ -43,7 +42,6 @@ fn ranked_swaps(player: Player, bag: Bag, gap: Gap) -> List<Swap> {
     for way in ways {
       (outgoing, others) = way
       swap = Swap { outgoing, incoming }
-      if is_needless(swap) { continue }
       scored.push((unevenness(others + [yards]) + bother(player, swap), swap))
     }
   }
@@ -51,11 +49,15 @@ fn ranked_swaps(player: Player, bag: Bag, gap: Gap) -> List<Swap> {
   scored.sorted_by(entry => entry.0).map(entry => entry.1)
 }
 
-// There's no call to buy a new head when the old one can be bent to the same loft.
-fn is_needless(swap: Swap) -> Bool {
+// There's no call to buy an untried head when bending the old one to the same loft narrows the gap.
+fn is_needless(player: Player, bag: Bag, gap: Gap, swap: Swap) -> Bool {
   (outgoing, incoming) = (swap.outgoing else return false, swap.incoming)
-  can_bend = (incoming.loft() - outgoing.head.loft).abs() <= outgoing.head.model.bend_limit
-  can_bend and outgoing.stamp() == incoming.stamp() and outgoing.head != incoming.head
+  bent = outgoing.with_bend(incoming.loft() - outgoing.head.loft)
+  outgoing.stamp() == incoming.stamp()
+    and outgoing.head != incoming.head
+    and bent.loft() == incoming.loft()
+    and not player.measured.yards.has(incoming)
+    and swaps.check(player, bag, gap, Swap { outgoing, incoming: bent }) is not none
 }
 
 fn builds_to_try(player: Player, bag: Bag) -> List<Club> {

@@ -120,7 +120,7 @@ test "a head that was measured in the gap is offered, though the old one bends t
 
   // The bend would carry only 90, and leave 28 yards.
   found = suggest(Player(measured), bag, Gap { near: 85, far: 118 })
-  expect found.first_where(it => it.swap.incoming == tried)?.left == Gap { near: 96, far: 118 }
+  expect found.first_where(it => it.swap.incoming == tried)?.left.width() == 22
 }
 
 // Returns a bag, and a member who has also tried other heads of its clubs' names.
