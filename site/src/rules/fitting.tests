@@ -19,6 +19,16 @@ test "a new fitting's bag has the member's own clubs in it" {
   expect fitting.bag.find(:iron_8) == Club.stock(:forged_8)
 }
 
+fn started_from(heads: [Head]) -> Fitting {
+  shots = heads.map(head => Shot { club: Club.stock(head), yards: 150 })
+  Fitting("Ada", Measurements.of(shots[0], shots[1], shots[2]) else panic("refused"))
+}
+
+test "three familiar woods don't push the driver out of a new bag" {
+  expect marks(started_from([:wood_4, :wood_3_adjustable, :wood_5]))
+    == "Dr 3W 4W 5W 4H 5i 6i 7i 8i 9i PW SW LW Pt"
+}
+
 test "of two familiar clubs with one name, the bag holds the later, and both stay measured" {
   measured = Measurements.of(
     Shot { club: Club.stock(:wedge_56), yards: 80 },
