@@ -29,6 +29,23 @@ test "three familiar woods don't push the driver out of a new bag" {
     == "Dr 3W 4W 5W 4H 5i 6i 7i 8i 9i PW SW LW Pt"
 }
 
+test "any three names start the same bag in any order, and it has a driver" {
+  set_time_limit(120s)
+  heads = Head.all.filter(head => head != :putter)
+  for i, a in heads {
+    for j, b in heads[..i] {
+      for c in heads[..j] {
+        if a.stamp == b.stamp or b.stamp == c.stamp or a.stamp == c.stamp { continue }
+        bag = started_from([a, b, c]).bag
+        expect bag.has(:driver)
+        for order in [[a, c, b], [b, a, c], [b, c, a], [c, a, b], [c, b, a]] {
+          expect started_from(order).bag.in_order() == bag.in_order()
+        }
+      }
+    }
+  }
+}
+
 test "of two familiar clubs with one name, the bag holds the later, and both stay measured" {
   measured = Measurements.of(
     Shot { club: Club.stock(:wedge_56), yards: 80 },
