@@ -120,7 +120,8 @@ This rule has a limit too: a name that was measured in only one build speaks for
 even if that one was only tried.
 
 The order of entry never changes an estimate. It may still decide between equally good suggestions,
-which measured build is offered to go back to, and which clubs a new bag starts with.
+which measured build is offered to go back to, and which of two familiar clubs of one name a new bag
+holds.
 
 ## What the brief left open
 

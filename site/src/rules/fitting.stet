@@ -65,10 +65,11 @@ pub fn Fitting.new(member: Str, measured: Measurements) -> Fitting {
   }
 
   var bag = Bag.standard()
-  for club, _ in measured.yards {
-    invariant every familiar, _ in measured.yards {
-      _rest.has(familiar) or holds_name(bag, measured, familiar)
-    }
+
+  // Clubs whose names are in the standard set go first, so that no other takes their places.
+  clubs = measured.yards.keys().sorted_by(club => (not bag.has(club.stamp()), Int(club.stamp())))
+  for at, club in clubs {
+    invariant every i in 0..at { holds_name(bag, measured, clubs[i]) }
 
     spares = bag.clubs.filter(other => not other.is_putter() and not measured.yards.has(other))
     proof a_full_bag_has_a_spare(bag, measured)
