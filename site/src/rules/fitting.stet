@@ -85,7 +85,7 @@ pub fn Fitting.apply(edit self, change: Change) {
   // A measured distance changes only when the fitter enters or forgets that very club's.
   claim every club: Club {
     @measured.yards.get(club) == (old @measured).yards.get(club)
-      or change == :forget(club)
+      or (change == :forget(club) and not @measured.yards.has(club))
       or (change is :record(shot) and shot.club == club and @measured.yards.get(club) == shot.yards)
   }
 

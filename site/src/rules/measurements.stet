@@ -49,7 +49,12 @@ pub fn Measurements.record(edit self, shot: Shot) {
 pub fn Measurements.can_forget(self) -> Bool { @yards.size > fewest_measured }
 
 pub fn Measurements.forget(edit self, club: Club) {
-  claim if old @yards.size > fewest_measured { not @yards.has(club) }
+  claim if old @yards.size > fewest_measured {
+    not @yards.has(club)
+  } else {
+    identical(self, old self)
+  }
+
   claim every other: Club {
     other == club or @yards.get(other) == (old @yards).get(other)
   }
