@@ -19,6 +19,21 @@ stet prove --thorough            # proves the rules
 stet test --thorough --scripts   # runs the tests, some of them in Chromium
 ```
 
+## Open questions for the owner
+
+- **Should fittings outlast a crash?** A browser that's killed can lose up to a minute of changes.
+  Stet has storage that's safe from that, but the fittings would have to move to it, and an older
+  version of the page would then show them as they were before the move.
+- **Should one damaged fitting hide all the others?** Now the page shows the sample and says so, and
+  the next change saves over them. The browser keeps a copy as "fittings.unread", which the page
+  can't open. It could load those that it can read, or offer the copy as a file.
+- **Should Undo ask before it takes a new member away?** Now it doesn't. Redo brings them back only
+  until the next change or a reload.
+- **May a suggestion leave more yards uncovered in all?** Now it may open another gap, if that's
+  narrower than the one that it names, and its card doesn't say so. It could be dropped, or say so.
+- **Should a lower count spare the driver and the measured clubs?** Now only spacing counts. The
+  sample loses its measured 7-iron at 12 clubs and its driver at 3, and at 2 it has a lob wedge.
+
 ## The rules
 
 These are proved for every input, in site/src/rules.
@@ -28,8 +43,8 @@ These are proved for every input, in site/src/rules.
   leaves the rest as they were (bag.stet, fitting.stet).
 - **A measured distance is never overwritten by an estimate.** A distance that's recorded for any
   club but the putter is always taken, and that build then carries exactly that far. Of all the
-  changes to a fitting, only entering or forgetting that build's own measurement alters it
-  (player.stet, fitting.stet).
+  changes to a fitting, only entering that build's own measurement alters it, and only forgetting
+  that one removes it (player.stet, fitting.stet).
 - **Once an iron has been measured, recording or forgetting a fairway wood or a hybrid never changes
   an iron's or a wedge's carry.** In the same way, once a wood has been measured, no hybrid or iron
   changes a wood's or a driver's, and once a hybrid has, no wood or iron changes a hybrid's. Every
@@ -75,8 +90,8 @@ shows the answer that it was given.
 and the other rules on their types. If they break one, the page shows the sample and says so.
 
 **Only tested.** The values of flights, estimates and swing weights, the warning about measurements,
-which clubs a lower count takes out, which make way for the familiar ones, saving and loading, Undo,
-and all that the page draws, says and prints.
+which clubs a lower count takes out, which make way for the familiar ones, how an added club is
+built, saving and loading, Undo, and all that the page draws, says and prints.
 
 - Any three clubs from each of four whole bags give the rest to within a tenth. Drivers aside, they
   never have a stock club outcarry one of its family and kind of head that has less loft. Two of
@@ -138,6 +153,8 @@ holds.
   always keeps at least three measurements. Ones that don't fit together are kept, with a warning.
 - The club count is from 2 to 14. Lowering it takes out the clubs that will be missed least, and
   names them. A bag has at most one club of each name, such as one sand wedge.
+- A suggestion offers a bend in place of an untried head of the same name and loft, if the bend
+  narrows the gap too. Apply does nothing if its card moves while it's being pressed.
 - Undo goes back up to 200 steps. All that's done with one slider or field is one step, until the
   focus moves on.
 - Every tab shows the same member. A change in one tab clears Undo in the others, and a reload
