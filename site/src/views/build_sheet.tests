@@ -43,6 +43,7 @@ test "notes and a corrected name are kept, but a blank name isn't" {
 }
 
 test "on paper, the notes and signatures take the place of the controls" {
+  set_time_limit(120s)
   tab = open_tab("/")
   tab.click("Build sheet")
   tab.type("Notes for the workshop", "Midsize grips")

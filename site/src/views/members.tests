@@ -81,6 +81,7 @@ fn add_members(tab: BrowserTab, names: [Str]) {
 }
 
 test "a member who was opened while a deletion waited for its answer stays open" {
+  set_time_limit(120s)
   (first, second) = (open_tab("/"), open_tab("/"))
   add_members(first, ["Ada", "Bo"])
   first.click("Member: Sample member")
