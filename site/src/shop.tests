@@ -1,4 +1,5 @@
 import test_tabs { BrowserTab, css, open_tab }
+import ./helpers { choose, club_count, delete_shown, members, start_ada, start_bo }
 
 with test_tabs
 
@@ -76,4 +77,66 @@ test "each visit to a control is one step for Undo and Redo" {
     tab.click(button)
     expect tab.stored(:local, "fittings") == saved[at]
   }
+}
+
+test "one Undo too many doesn't take a new member away" {
+  tab = open_tab("/")
+  start_ada(tab)
+  tab.type("Loft slider", "1")
+  tab.click("Undo")
+  expect tab.value("Loft slider") == "0" and tab.is_disabled("Undo")
+  tab.press("ctrl+z")
+  tab.reload()
+  expect members(tab) == "Sample member, [Ada]"
+}
+
+test "going back to a member leaves nothing to undo or redo" {
+  tab = open_tab("/")
+  start_ada(tab)
+  start_bo(tab)
+  choose(tab, "Ada")
+  expect tab.is_disabled("Undo") and tab.is_disabled("Redo")
+  tab.press("ctrl+z")
+  expect members(tab) == "Sample member, [Ada], Bo"
+}
+
+test "Undo outlasts choosing the open member and an unused form, but not opening another" {
+  tab = open_tab("/")
+  start_ada(tab)
+  tab.click("Take out")
+  choose(tab, "Ada")
+  tab.click("New fitting")
+  tab.click("Cancel")
+  tab.click("Undo")
+  expect club_count(tab) == 14
+  tab.click("Redo")
+  expect club_count(tab) == 13
+  choose(tab, "Sample member")
+  expect tab.is_disabled("Undo") and tab.is_disabled("Redo") and club_count(tab) == 14
+  choose(tab, "Ada")
+  expect club_count(tab) == 13
+}
+
+test "Undo brings a deleted member back to their place, and Redo can't delete them again" {
+  tab = open_tab("/")
+  start_ada(tab)
+  start_bo(tab)
+  choose(tab, "Ada")
+  delete_shown(tab)
+  tab.click("Undo")
+  expect members(tab) == "Sample member, [Ada], Bo"
+  expect tab.value("Measured carry of 7-iron 31°") == "130"
+  expect tab.is_disabled("Redo")
+}
+
+test "Undo in a tab that missed another's save doesn't erase the member who was started there" {
+  other = open_tab("/", browser: "other")
+  start_ada(other)
+  tab = open_tab("/")
+  tab.click("Take out")
+  tab.store(:local, "fittings", other.stored(:local, "fittings"), is_heard: false)
+  tab.click("Undo")
+  tab.reload()
+  expect members(tab) == "Sample member, [Ada]"
+  expect tab.value("Measured carry of 7-iron 31°") == "130"
 }
