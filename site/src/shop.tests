@@ -1,5 +1,8 @@
+import json
+import random
 import test_tabs { BrowserTab, css, open_tab }
-import ./helpers { choose, club_count, delete_shown, members, start_ada, start_bo }
+import ./helpers { choose, club_count, delete_shown, members, start, start_ada, start_bo }
+import ./rules/book { Book }
 
 with test_tabs
 
@@ -139,4 +142,89 @@ test "Undo in a tab that missed another's save doesn't erase the member who was 
   tab.reload()
   expect members(tab) == "Sample member, [Ada]"
   expect tab.value("Measured carry of 7-iron 31°") == "130"
+}
+
+// A plain model of README.md's rules for Undo, which knows a fitting by its name and its size.
+data Listing { members: List<(Text, Int)>, open: Int }
+data Model { now: Listing, earlier: List<Listing> = [], later: List<Listing> = [] }
+
+fn Model.remember(edit self) {
+  @earlier.push(@now)
+  @later.clear()
+}
+
+type Move = start | open | take_out | delete | undo | redo
+
+// Makes one move both on the page and in the model.
+fn make_move(tab: BrowserTab, edit model: Model, move: Move, number: Int) {
+  var now = copy model.now
+  match move {
+    :start => {
+      start(tab, "Member {number}", [200, 130, 100])
+      now.members.push(("Member {number}", 14))
+      model = Model { now: Listing { ..now, open: now.members.size - 1 } }
+    }
+    :open => {
+      open = number % now.members.size
+      choose(tab, now.members[open].0)
+      if open != now.open { model = Model { now: Listing { ..now, open } } }
+    }
+    :take_out => if now.members[now.open].1 > 1 {
+      tab.click("Take out")
+      model.remember()
+      model.now.members[now.open].1 -= 1
+    }
+    :delete => if now.members.size > 1 {
+      delete_shown(tab)
+      model.remember()
+      _ = now.members.remove(now.open)
+      model.now = Listing { ..now, open: min(now.open, now.members.size - 1) }
+    }
+    :undo => {
+      tab.press("ctrl+z")
+      model.now = model.earlier.pop() else return
+      if model.now.members.size > now.members.size {
+        model.later.clear()
+      } else {
+        model.later.push(now)
+      }
+    }
+    :redo => {
+      tab.press("ctrl+shift+z")
+      model.now = model.later.pop() else return
+      model.earlier.push(now)
+    }
+  }
+}
+
+fn saved_listing(tab: BrowserTab) -> Listing {
+  saved = json.decode<Book>(tab.stored(:local, "fittings") else panic("nothing is saved"))
+  Listing { members: saved.fittings.map(it => (it.member, it.bag.clubs.size)), open: saved.open }
+}
+
+// Starting and opening are rare, since they end what there is to undo.
+const moves: List<Move> = [
+  :start, :open, :take_out, :take_out, :take_out, :delete, :delete, :undo, :undo, :undo, :undo,
+  :redo, :redo,
+]
+
+test "in any session, only a confirmed deletion takes a member away, and Undo keeps to the model" {
+  set_time_limit(120s)
+  var rng = random.new(each(0..6))
+  var model = Model { now: Listing { members: [("Sample member", 14)], open: 0 } }
+  tab = open_tab("/")
+  for number in 0..45 {
+    move = if number < 3 { Move.start } else { moves[rng.below(moves.size)] }
+    before = copy model.now
+    make_move(tab, edit model, move, number)
+    saved = saved_listing(tab)
+    if move is :undo | :redo {
+      expect saved.members.size >= before.members.size
+      for i, member in before.members { expect i == before.open or saved.members.has(member) }
+    }
+
+    expect saved == model.now
+    expect tab.is_disabled("Undo") == model.earlier.is_empty()
+    expect tab.is_disabled("Redo") == model.later.is_empty()
+  }
 }
