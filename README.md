@@ -9,7 +9,7 @@ experimental, and it has been tried only in Chromium.
    the sample member.
 2. Pick a club, and change its head, shaft, loft, length or weight. The fairway redraws, and the
    gauge shows how heavy the club will feel. If the member hits it, **Record** the distance.
-3. Point at a suggestion to preview it, and **Apply** it. Undo takes back any change.
+3. Point at a suggestion to preview it, and **Apply** it. Undo takes back any change to a fitting.
 4. Open the **Build sheet**, add any notes, and print it. Nothing else is printed while it's open,
    and long notes run on to more sheets.
 
@@ -27,8 +27,6 @@ stet test --thorough --scripts   # runs the tests, some of them in Chromium
 - **Should one damaged fitting hide all the others?** Now the page shows the sample and says so, and
   the next change saves over them. The browser keeps a copy as "fittings.unread", which the page
   can't open. It could load those that it can read, or offer the copy as a file.
-- **Should Undo ask before it takes a new member away?** Now it doesn't. Redo brings them back only
-  until the next change or a reload.
 - **May a suggestion leave more yards uncovered in all?** Now it may open another gap, if that's
   narrower than the one that it names, and its card doesn't say so. It could be dropped, or say so.
 - **Should a lower count spare the driver and the measured clubs?** Now only spacing counts. The
@@ -72,14 +70,18 @@ These are proved for every input, in site/src/rules.
 - A change goes to the open fitting, and to no other. Turning to a member opens that one, and
   changes no fitting. Deleting takes out just the fitting that was named, unless it's the only one
   or has since been changed, and if another member is open they stay open (book.stet).
+- **Taking a step back, as Undo and Redo do, never takes a member away, and changes no fitting but
+  the open one.** It changes that one only if it's just as the step left it. A deleted member comes
+  back to their old place, and is opened. Which steps are kept is only tested (book.stet).
 - Making a club longer always raises its swing weight (balance.stet).
 - When a club chooses among measured builds, no two ever tie. Its own build comes before any other
   of its name, and a stock club puts another name's stock build before any trial of that head
   (likeness.stet). That the estimates follow this ranking is only tested.
 
-One rule of the page itself is proved, given Stet's experimental model of pages: no handler calls
-`shop.delete_fitting` until a dialog has been confirmed (site/src/app.stet). Undo and Redo can
-still take a fitting away without asking.
+One rule of the page itself is proved, given Stet's experimental model of pages: **no handler deletes
+a member until a dialog has been confirmed** (site/src/app.stet), and no other change to the book
+shortens its list (book.stet). That the dialog names that member, and that no handler puts another
+book in this one's place, are only tested.
 
 **Where the proofs stop.** They don't cover a call that panics or never ends, and it's only tested
 that a flight always lands. They take each estimate as it comes, sensible or not. They end where a
@@ -91,7 +93,7 @@ and the other rules on their types. If they break one, the page shows the sample
 
 **Only tested.** The values of flights, estimates and swing weights, the warning about measurements,
 which clubs a lower count takes out, which make way for the familiar ones, how an added club is
-built, saving and loading, Undo, and all that the page draws, says and prints.
+built, saving and loading, the steps that Undo keeps, and all that the page draws, says and prints.
 
 - Any three clubs from each of four whole bags give the rest to within a tenth. Drivers aside, they
   never have a stock club outcarry one of its family and kind of head that has less loft. Two of
@@ -157,6 +159,10 @@ holds.
   narrows the gap too. Apply does nothing if its card moves while it's being pressed.
 - Undo goes back up to 200 steps. All that's done with one slider or field is one step, until the
   focus moves on.
+- Starting a fitting, or opening another member, leaves nothing to undo or redo. Choosing the member
+  who is already open, or closing the New fitting form unused, clears nothing.
+- A deletion is a step too. Undo brings that member back and opens them, and there's then nothing to
+  redo. It can go on to the steps that came before the deletion.
 - Every tab shows the same member. A change in one tab clears Undo in the others, and a reload
   clears it too.
 - A name and notes are saved as they're typed, but a name is never left blank. A carry counts once
@@ -167,6 +173,7 @@ holds.
 site/src/rules has no vars or views. site/src/shop.stet has the saved state and Undo, and
 site/src/views has a file for each part of the page, with its styles and tests beside it.
 
-The page uses Stet's look, data tables, dialogs, menus, tabs, toasts, tooltips, shortcuts, icons and
-undo. It leaves out the combobox, since a few dozen heads are quicker to pick from a grouped
-`<select>`, and extra/zoomable, since the fairway is redrawn to fit a phone.
+The page uses Stet's look, data tables, dialogs, menus, tabs, toasts, tooltips, shortcuts and
+icons. It leaves out the combobox, since a few dozen heads are quicker to pick from a grouped
+`<select>`, and extra/zoomable, since the fairway is redrawn to fit a phone. It leaves out
+extra/undo, which can't drop what there is to redo and keep what there is to undo.

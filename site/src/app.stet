@@ -2,6 +2,7 @@ import icons { Icon }
 import widgets/dialog
 import widgets/toasts
 import widgets/tooltips
+import ./rules/book { Book }
 import ./shop
 import ./views/bag_table { BagTable }
 import ./views/build_sheet { BuildSheet }
@@ -18,6 +19,7 @@ import ./views/workbench { Workbench }
 
 // No handler deletes a member's fitting without asking.
 claim before shop.delete_fitting(_) { dialog.confirm returned true }
+claim before Book.delete(_) { dialog.confirm returned true }
 
 var is_starting = false
 var shows_sheet = false

@@ -1,16 +1,14 @@
 // The fittings, which are saved in the browser, and all that follows from the one that's open.
 import storage
-import extra/undo
 import ./rules/book { Book }
 import ./rules/catalog { Stamp }
 import ./rules/coverage { Coverage }
 import ./rules/fitting { Change, Fitting }
+import ./rules/history { Direction, History }
 import ./rules/player { Player }
 import ./rules/sample
 
-pub type Direction = back | forward
-
-pub var history = undo.History<Book>.new(max_steps: 200)
+pub var history = History()
 
 // The slider or the text that made the latest change, if it was one of those.
 var last_control: Text? = none
@@ -40,49 +38,44 @@ pub fn select(stamp: Stamp) { @picked = stamp }
 
 // A run of changes from the same `control`, such as a drag of a slider, is undone as one.
 pub fn apply(change: Change, control: Text? = none) {
-  before = @book
-  @store.change(it => it.apply(change))
-  remember(before, control: control)
+  revision = @store.change(it => it.apply(change))
+  if revision.before == revision.after { return }
+  if control is not none and control == @last_control {
+    @history.extend(revision)
+  } else {
+    @history.record(:revision(revision))
+  }
+
+  @last_control = control
 }
 
 // The next change is a step of its own for Undo, whichever control it's from.
 pub fn end_run() { @last_control = none }
 
 pub fn add_fitting(added: Fitting) {
-  before = @book
   @store.change(it => it.add(added))
-  remember(before)
+  forget_history()
 }
 
 pub fn delete_fitting(deleted: Fitting) {
-  before = @book
-  @store.change(it => it.delete(deleted))
-  remember(before)
+  position = @store.change(it => it.delete(deleted)) else return
+  @history.record(:deletion(deleted, position))
+  end_run()
 }
 
 pub fn open_fitting(position: Size) {
+  if position != @book.open { forget_history() }
   @store.change(it => it.turn_to(position))
   end_run()
 }
 
-fn remember(before: Book, control: Text? = none) {
-  if before == @book { return }
-  if control is none or control != @last_control { @history.record(before) }
-  @last_control = control
-}
-
 pub fn step(direction: Direction) {
-  var restored = copy @book
-  has_moved = match direction {
-    :back => @history.undo(edit restored)
-    :forward => @history.redo(edit restored)
-  }
-
-  if has_moved { @store.set(restored) }
   end_run()
+  taken = @history.move(direction) else return
+  @store.change(it => it.take_back(taken))
 }
 
 fn forget_history() {
-  @history.clear()
+  @history = History()
   end_run()
 }

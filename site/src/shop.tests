@@ -228,3 +228,19 @@ test "in any session, only a confirmed deletion takes a member away, and Undo ke
     expect tab.is_disabled("Redo") == model.later.is_empty()
   }
 }
+
+test "Undo goes on back through deletions, to the changes that came before them" {
+  tab = open_tab("/")
+  start_ada(tab)
+  start_bo(tab)
+  for button in ["Take out", "Take out", "Undo"] { tab.click(button) }
+  for _ in 0..2 { delete_shown(tab) }
+  tab.click("Take out")
+  for _ in 0..3 { tab.click("Undo") }
+  expect members(tab) == "Sample member, Ada, [Bo]"
+  expect club_count(tab) == 13 and tab.is_disabled("Redo")
+  tab.click("Undo")
+  expect club_count(tab) == 14 and tab.is_disabled("Undo")
+  tab.click("Redo")
+  expect club_count(tab) == 13 and tab.is_disabled("Redo")
+}

@@ -4,8 +4,16 @@ import ./fitting { Change, Fitting }
 
 pub type Book { pub readonly fittings: List<Fitting>, pub readonly open: Size = 0 }
   claim @open < @fittings.size
+  // Only deleting shortens the list, and the page asks before it does that (app.stet).
+  claim every method except [delete] { @fittings.size >= old @fittings.size }
 
 pub Book is Json
+
+// One member's fitting, on either side of a change.
+pub data Revision { before: Fitting, after: Fitting }
+
+// What Undo can take back. Starting a fitting isn't a step, since that would take a member away.
+pub type Step = revision(Revision) | deletion(fitting: Fitting, position: Size)
 
 pub fn Book.new(first: Fitting) -> Book { Book { fittings: [first] } }
 
@@ -22,14 +30,17 @@ fn changed(fitting: Fitting, change: Change) -> Fitting {
   after
 }
 
-pub fn Book.apply(edit self, change: Change) {
+pub fn Book.apply(edit self, change: Change) -> Revision {
   claim @open == old @open and @fittings[@open] == changed((old @fittings)[@open], change)
+  claim result.before == (old @fittings)[@open] and result.after == @fittings[@open]
 
   // No other member's fitting is touched.
   claim @fittings.size == old @fittings.size
   claim every i in 0..@fittings.size { i == @open or identical(@fittings[i], (old @fittings)[i]) }
 
+  before = @current()
   @fittings[@open].apply(change)
+  Revision { before, after: @current() }
 }
 
 pub fn Book.add(edit self, fitting: Fitting) {
@@ -47,14 +58,16 @@ pub fn Book.turn_to(edit self, position: Size) {
 }
 
 // The last fitting that's left can't be deleted, and nor can one that has since been changed.
-pub fn Book.delete(edit self, fitting: Fitting) {
+// Returns the position that the fitting had, if it was deleted.
+pub fn Book.delete(edit self, fitting: Fitting) -> Size? {
   spec before = old @fittings
   claim if before.size > 1 and before.has(fitting) {
-    any at in 0..before.size {
-      before[at] == fitting and @fittings == before[..at] + before[at + 1..]
-    }
+    result is some(at)
+      and at < before.size
+      and before[at] == fitting
+      and @fittings == before[..at] + before[at + 1..]
   } else {
-    identical(self, old self)
+    result is none and identical(self, old self)
   }
 
   // Another tab may have opened someone else meanwhile, and that member stays open.
@@ -65,8 +78,43 @@ pub fn Book.delete(edit self, fitting: Fitting) {
     @fittings == before[..old @open] + before[old @open + 1..]
   }
 
-  if @fittings.size == 1 { return }
-  at = if @current() == fitting { @open } else { @fittings.find(fitting) else return }
+  if @fittings.size == 1 { return none }
+  at = if @current() == fitting { @open } else { try @fittings.find(fitting) }
   _ = @fittings.remove(at)
   if at < @open or @open == @fittings.size { @open -= 1 }
+  at
+}
+
+// Another tab may have saved since the step was made, so this takes nothing about the book on
+// trust.
+pub fn Book.take_back(edit self, step: Step) {
+  spec before = old @fittings
+
+  // Whatever the step, nobody leaves the list, and nobody changes but the member who was open.
+  claim @fittings.size >= before.size
+  claim every i in 0..before.size { i == old @open or @fittings.has(before[i]) }
+
+  // A revision is taken back only from the very fitting that it made.
+  claim if step is :revision(revision) {
+    if before[old @open] == revision.after {
+      @open == old @open and @fittings == before[..@open] + [revision.before] + before[@open + 1..]
+    } else {
+      identical(self, old self)
+    }
+  }
+
+  // A deleted member comes back to their old place, or to the end of a list that's now too short.
+  claim if step is :deletion(fitting, position) {
+    @open == min(position, before.size)
+      and @fittings == before[..@open] + [fitting] + before[@open..]
+  }
+
+  match step {
+    :revision(revision) => if @current() == revision.after { @fittings[@open] = revision.before }
+    :deletion(fitting, position) => {
+      at = min(position, @fittings.size)
+      @fittings.insert(at, fitting)
+      @open = at
+    }
+  }
 }

@@ -8,7 +8,7 @@ fn after_deleting(members: Str, open: Size, deleted: Str) -> Text {
   var book = Book(fittings[0])
   for fitting in fittings[1..] { book.add(fitting) }
   book.turn_to(open)
-  book.delete(fitting_for(deleted))
+  _ = book.delete(fitting_for(deleted))
   List
     .filled_by(book.fittings.size, i => {
       if i == book.open { "[{book.fittings[i].member}]" } else { book.fittings[i].member }

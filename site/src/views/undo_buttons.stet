@@ -1,7 +1,8 @@
 // Undo and Redo, by button and by key.
 import icons { Icon }
 import widgets/shortcuts { Command }
-import ../shop { Direction }
+import ../rules/history { Direction }
+import ../shop
 
 const commands: List<Command<Direction>> = [
   Command { id: :back, label: "Undo", keys: "mod+z" },
