@@ -1,6 +1,10 @@
 // What the page opens, and what it keeps, when the saved text is damaged.
+import json
+import random
 import test_tabs { BrowserTab, css, open_tab, role }
 import ./helpers { club_count, members, start_ada, start_bo }
+import ./rules/fitting { Fitting }
+import ./rules/sample
 
 with test_tabs
 
@@ -61,4 +65,58 @@ test "if no fitting can be read, the page shows the sample and keeps the text, e
   }
 
   expect tab.stored(:local, "fittings.unread") == whole.first_bytes(20)
+}
+
+type Damage = range | head | field | repeat | quote | brace | half | start | junk | null
+
+fn damaged(entry: Str, damage: Damage) -> Text {
+  match damage {
+    :range => entry.replace(`"limit":14`, `"limit":13`)
+    :head => entry.replace("wood_5", "spoon")
+    :field => entry.replace(`"bag"`, `"bog"`)
+    :repeat => entry.replace(`"ease":18`, `"ease":18,"ease":18`)
+    :quote => entry.replace(`"measured"`, `"measured`)
+    :brace => entry[..entry.size - 1]
+    :half => entry[..entry.size / 2]
+    :start => entry[1..]
+    :junk => "oops"
+    :null => "null"
+  }
+}
+
+test "whichever fittings are damaged, and however, the rest open and the damaged ones are kept" {
+  set_time_limit(120s)
+  var rng = random.new(each(0..24))
+  var entries = List<Text>(), readable = List<Text>(), unread = List<Text>()
+  (open, spared) = (rng.below(5), rng.below(5))
+  for i in 0..5 {
+    entry = json.encode(Fitting("Member {i}", sample.measured()))
+    if i == spared or rng.below(2) == 0 {
+      entries.push(entry)
+      readable.push("Member {i}")
+    } else {
+      // The last three kinds leave no sign of where a fitting starts, so no program could tell one
+      // of them from the rest of a damaged fitting before it.
+      kinds = if i == 0 or readable.has("Member {i - 1}") { 10 } else { 7 }
+      entries.push(damaged(entry, Damage.all[rng.below(kinds)]))
+      unread.push(entries[i])
+    }
+  }
+
+  shown = if readable.has("Member {open}") { "Member {open}" } else { readable[0] }
+  tab = open_tab("/")
+  reload_with(tab, `{"fittings":[` + entries.join(",") + `],"open":` + "{open}}")
+  for clubs in [14, 13] {
+    expect members(tab) == readable.join(", ").replace(shown, "[{shown}]")
+    expect club_count(tab) == clubs
+    expect tab.texts(role(:alert)) == match unread.size {
+      0 => []
+      1 => ["1 saved fitting couldn't be read."]
+      else => ["{unread.size} saved fittings couldn't be read."]
+    }
+
+    tab.click("Take out")
+    tab.reload()
+    expect json.parse(saved_text(tab)).at("unread").decode<List<Text>>() == unread
+  }
 }
