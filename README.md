@@ -24,9 +24,6 @@ stet test --thorough --scripts   # runs the tests, some of them in Chromium
 - **Should fittings outlast a crash?** A browser that's killed can lose up to a minute of changes.
   Stet has storage that's safe from that, but the fittings would have to move to it, and an older
   version of the page would then show them as they were before the move.
-- **Should one damaged fitting hide all the others?** Now the page shows the sample and says so, and
-  the next change saves over them. The browser keeps a copy as "fittings.unread", which the page
-  can't open. It could load those that it can read, or offer the copy as a file.
 - **May a suggestion leave more yards uncovered in all?** Now it may open another gap, if that's
   narrower than the one that it names, and its card doesn't say so. It could be dropped, or say so.
 - **Should a lower count spare the driver and the measured clubs?** Now only spacing counts. The
@@ -73,6 +70,10 @@ These are proved for every input, in site/src/rules.
 - **Taking a step back, as Undo and Redo do, never takes a member away, and changes no fitting but
   the open one.** It changes that one only if it's just as the step left it. A deleted member comes
   back to their old place, and is opened. Which steps are kept is only tested (book.stet).
+- **Of the saved fittings that are found, each that can be read is opened,** in the same order,
+  whatever the others are like. The member who was open stays open if theirs can be read, and
+  otherwise the first opens. If any can be read, the text of the others is kept in the book, and no
+  change to the book alters it (book.stet). Finding the fittings in a damaged text is only tested.
 - Making a club longer always raises its swing weight (balance.stet).
 - When a club chooses among measured builds, no two ever tie. Its own build comes before any other
   of its name, and a stock club puts another name's stock build before any trial of that head
@@ -89,7 +90,7 @@ view takes over, so it's only tested that a control asks for the right change, a
 shows the answer that it was given.
 
 **Checked at run time.** Saved fittings are checked as they're loaded, for the club count, the bends
-and the other rules on their types. If they break one, the page shows the sample and says so.
+and the other rules on their types. One that breaks a rule counts as damaged.
 
 **Only tested.** The values of flights, estimates and swing weights, the warning about measurements,
 which clubs a lower count takes out, which make way for the familiar ones, how an added club is
@@ -167,6 +168,21 @@ holds.
   clears it too.
 - A name and notes are saved as they're typed, but a name is never left blank. A carry counts once
   it's entered, and one that's half typed is dropped by a reload, or when another member is opened.
+
+## Saved fittings that are damaged
+
+The fittings are JSON in the browser's local storage, under the key `fittings`.
+
+- **If some can be read,** those open, and the page says how many couldn't, as in "1 saved fitting
+  couldn't be read." From the next save on, each damaged one is a string in that JSON's `unread`
+  list. Repair it there and reload, and it rejoins the members, at the end. The message stays until
+  every one has been repaired, or taken out of `unread` by hand.
+- **If none can,** the page shows the sample and says so. At the next save, the whole text is copied
+  to the key `fittings.unread`, or if that's taken to `fittings.unread.2`, and so on.
+
+If the JSON itself is broken or cut off, fittings are found by their start, `{"member":`, as the
+page writes it. So the count can be off, and another member may open, where damage hides or fakes
+the border between two of them.
 
 ## The code
 

@@ -55,6 +55,10 @@ view FittingRoom() {
         <p class="alert danger" role="alert">
           "The saved fittings couldn't be read, so this is the sample."
         </p>
+      } else if not shop.book.unread.is_empty() {
+        <p class="alert danger" role="alert">
+          "{shop.book.unread.size.with_noun("saved fitting", "saved fittings")} couldn't be read."
+        </p>
       }
       <Measured/>
       <Fairway/>

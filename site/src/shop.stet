@@ -5,6 +5,7 @@ import ./rules/catalog { Stamp }
 import ./rules/coverage { Coverage }
 import ./rules/fitting { Change, Fitting }
 import ./rules/history { Direction, History }
+import ./rules/loading
 import ./rules/player { Player }
 import ./rules/sample
 
@@ -14,7 +15,7 @@ pub var history = History()
 var last_control: Text? = none
 
 // Undo would erase what another tab has saved, so the history starts over when that happens.
-live store = storage.slot("fittings", Book(sample.member()), on.outside_change: forget_history())
+live store = storage.slot("fittings", Book(sample.member()), from_text: loading.read_book, on.outside_change: forget_history())
 
 var picked = Stamp.iron_7
 

@@ -2,10 +2,16 @@
 import json { Json }
 import ./fitting { Change, Fitting }
 
-pub type Book { pub readonly fittings: List<Fitting>, pub readonly open: Size = 0 }
+pub type Book {
+  pub readonly fittings: List<Fitting>,
+  pub readonly open: Size = 0,
+  // The saved text of each fitting that couldn't be read, for repair by hand.
+  pub readonly unread: List<Text> = [],
+}
   claim @open < @fittings.size
   // Only deleting shortens the list, and the page asks before it does that (app.stet).
   claim every method except [delete] { @fittings.size >= old @fittings.size }
+  claim every method { @unread == old @unread }
 
 pub Book is Json
 
@@ -16,6 +22,43 @@ pub data Revision { before: Fitting, after: Fitting }
 pub type Step = revision(Revision) | deletion(fitting: Fitting, position: Size)
 
 pub fn Book.new(first: Fitting) -> Book { Book { fittings: [first] } }
+
+pub fn read_fitting(entry: Str) -> Fitting? { json.try_decode<Fitting>(entry) }
+
+// Makes a book from each fitting's saved text. `open` is a position among all of those entries.
+pub fn Book.of(entries: [Text], open: Int?) -> Book? {
+  // A fitting that can be read is never hidden, whatever the others are like.
+  claim every entry in entries {
+    if read_fitting(entry) is some(fitting) { result is some(book) and book.fittings.has(fitting) }
+  }
+
+  claim if result is some(book) {
+    book.fittings == entries.filter_map(entry => read_fitting(entry))
+      and book.unread == entries.filter(entry => read_fitting(entry) is none)
+  }
+
+  // The member who was open stays open if theirs can be read, and otherwise the first one opens.
+  claim if result is some(book) {
+    if open is some(at) and 0 <= at < entries.size and read_fitting(entries[at]) is some(fitting) {
+      book.fittings[book.open] == fitting
+    } else {
+      book.open == 0
+    }
+  }
+
+  var fittings = List<Fitting>(), unread = List<Text>(), position: Size = 0
+  for at, entry in entries {
+    if read_fitting(entry) is some(fitting) {
+      if open == at { position = fittings.size }
+      fittings.push(fitting)
+    } else {
+      unread.push(entry)
+    }
+  }
+
+  if fittings.is_empty() { return none }
+  Book { fittings, open: position, unread }
+}
 
 pub fn Book.current(self) -> Fitting {
   claim identical(result, @fittings[@open])
