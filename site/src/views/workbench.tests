@@ -50,3 +50,22 @@ test "a double click takes out only one club" {
   tab.double_click("Take out")
   expect tab.texts(css(".label .mark")).join(" ") == "LW SW PW 9i 8i 6i 5i 4i 4H 5W 3W Dr"
 }
+
+test "Undo and Redo of a change of head keep that club on the workbench" {
+  tab = open_tab("/")
+  tab.click("5-wood")
+  tab.type("Head", "7-wood 21°, bonded")
+  tab.click("Undo")
+  expect tab.texts(css(".workbench h2")) == ["5-wood"]
+  tab.click("Redo")
+  expect tab.texts(css(".workbench h2")) == ["7-wood"]
+}
+
+test "Undo and Redo of a swap put the club that came in on the workbench" {
+  tab = open_tab("/")
+  tab.click("Apply: Gap wedge 50° in, 5-iron out")
+  tab.click("Undo")
+  expect tab.texts(css(".workbench h2")) == ["5-iron"]
+  tab.click("Redo")
+  expect tab.texts(css(".workbench h2")) == ["Gap wedge"]
+}
