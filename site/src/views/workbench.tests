@@ -1,4 +1,5 @@
-import test_tabs { css, open_tab }
+import test_tabs { BrowserTab, css, open_tab }
+import ../rules/bag { Bag }
 
 with test_tabs
 
@@ -68,4 +69,43 @@ test "Undo and Redo of a swap put the club that came in on the workbench" {
   expect tab.texts(css(".workbench h2")) == ["5-iron"]
   tab.click("Redo")
   expect tab.texts(css(".workbench h2")) == ["Gap wedge"]
+}
+
+fn club_on_workbench(tab: BrowserTab) -> Text { tab.texts(css(".workbench h2")).join("") }
+
+test "whichever club Undo or Redo exchanges, the workbench follows it only if it was there" {
+  set_time_limit(120s)
+  outgoing = Bag.standard().in_order()[each(0..13)].stamp().title
+  tab = open_tab("/")
+  tab.click(outgoing)
+  tab.type("Head", "7-wood 21°, bonded")
+  tab.type("Head", "3-iron 21°, forged")
+  for (button, shown) in [("Undo", "7-wood"), ("Undo", outgoing), ("Redo", "7-wood")] {
+    tab.click(button)
+    expect club_on_workbench(tab) == shown
+  }
+
+  bystander = if outgoing == "9-iron" { "8-iron" } else { "9-iron" }
+  tab.click(bystander)
+  for button in ["Redo", "Undo", "Undo"] {
+    tab.click(button)
+    expect club_on_workbench(tab) == bystander
+  }
+}
+
+test "the workbench follows an exchange of a club that only stood in for one that was gone" {
+  tab = open_tab("/")
+  for club in ["Driver", "3-wood", "5-wood"] {
+    tab.click(club)
+    tab.click("Take out")
+  }
+
+  tab.click("Lob wedge")
+  tab.type("Head", "7-wood 21°, bonded")
+  tab.click("Add a club")
+  tab.click(css("[role=menuitem]", text: "3-iron 21°, forged"))
+  tab.click("Undo")
+  expect club_on_workbench(tab) == "7-wood"
+  tab.click("Undo")
+  expect club_on_workbench(tab) == "Lob wedge"
 }
