@@ -164,6 +164,8 @@ holds.
   who is already open, or closing the New fitting form unused, clears nothing.
 - A deletion is a step too. Undo brings that member back and opens them, and there's then nothing to
   redo. It can go on to the steps that came before the deletion.
+- When Undo or Redo takes the workbench's club out of the bag and puts another in its place, the
+  workbench shows that other club.
 - Every tab shows the same member. A change in one tab clears Undo in the others, and a reload
   clears it too.
 - A name and notes are saved as they're typed, but a name is never left blank. A carry counts once

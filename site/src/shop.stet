@@ -73,7 +73,11 @@ pub fn open_fitting(position: Size) {
 pub fn step(direction: Direction) {
   end_run()
   taken = @history.move(direction) else return
+  (earlier, on_workbench) = (@bag, @selected.stamp())
   @store.change(it => it.take_back(taken))
+  if taken is :revision(_) and @bag.replacement(on_workbench, earlier) is some(club) {
+    select(club.stamp())
+  }
 }
 
 fn forget_history() {

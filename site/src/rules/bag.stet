@@ -42,6 +42,12 @@ pub fn Bag.has_room(self) -> Bool { @clubs.size < @limit }
 // Returns the clubs from the driver down to the putter.
 pub fn Bag.in_order(self) -> List<Club> { @clubs.sorted_by(club => Int(club.stamp())) }
 
+// If the `earlier` bag's club with this stamp has gone, returns the one that came in its place.
+pub fn Bag.replacement(self, stamp: Stamp, earlier: Bag) -> Club? {
+  if @has(stamp) { return none }
+  @clubs.first_where(club => not earlier.has(club.stamp()))
+}
+
 // Returns false if the bag is full, or already has a club with this stamp.
 pub fn Bag.add(edit self, club: Club) -> Bool {
   claim result == (old @clubs.size < @limit and not old @has(club.stamp()))
