@@ -19,16 +19,6 @@ stet prove --thorough            # proves the rules
 stet test --thorough --scripts   # runs the tests, some of them in Chromium
 ```
 
-## Open questions for the owner
-
-- **Should fittings outlast a crash?** A browser that's killed can lose up to a minute of changes.
-  Stet has storage that's safe from that, but the fittings would have to move to it, and an older
-  version of the page would then show them as they were before the move.
-- **May a suggestion leave more yards uncovered in all?** Now it may open another gap, if that's
-  narrower than the one that it names, and its card doesn't say so. It could be dropped, or say so.
-- **Should a lower count spare the driver and the measured clubs?** Now only spacing counts. The
-  sample loses its measured 7-iron at 12 clubs and its driver at 3, and at 2 it has a lob wedge.
-
 ## The rules
 
 These are proved for every input, in site/src/rules.
@@ -138,8 +128,8 @@ This rule has a limit too: a name that was measured in only one build speaks for
 even if that one was only tried.
 
 The order of entry never changes an estimate. It may still decide between equally good suggestions,
-which measured build is offered to go back to, and which of two familiar clubs of one name a new bag
-holds.
+and which measured build is offered to go back to. Of two familiar clubs of one name, a new bag
+holds the later.
 
 ## What the brief left open
 
@@ -155,7 +145,10 @@ holds.
   measurement applies again. The three familiar clubs are taken to be stock builds, and a fitting
   always keeps at least three measurements. Ones that don't fit together are kept, with a warning.
 - The club count is from 2 to 14. Lowering it takes out the clubs that will be missed least, and
-  names them. A bag has at most one club of each name, such as one sand wedge.
+  names them. It goes by spacing, and spares no club for being the driver or for being measured. A
+  bag has at most one club of each name, such as one sand wedge.
+- A suggestion may leave more yards uncovered in all, since it promises only to narrow the gap that
+  it names and to open none as wide.
 - A suggestion offers a bend in place of an untried head of the same name and loft, if the bend
   narrows the gap too. Apply does nothing if its card moves while it's being pressed.
 - Undo goes back up to 200 steps. All that's done with one slider or field is one step, until the
@@ -170,6 +163,8 @@ holds.
   clears it too.
 - A name and notes are saved as they're typed, but a name is never left blank. A carry counts once
   it's entered, and one that's half typed is dropped by a reload, or when another member is opened.
+- A browser that's killed may lose up to a minute of changes, since the fittings are kept in its
+  local storage.
 
 ## Saved fittings that are damaged
 
