@@ -173,7 +173,8 @@ The fittings are JSON in the browser's local storage, under the key `fittings`.
 - **If some can be read,** those open, and the page says how many couldn't, as in "1 saved fitting
   couldn't be read." From the next save on, each damaged one is a string in that JSON's `unread`
   list. Repair it there and reload, and it rejoins the members, at the end. The message stays until
-  every one has been repaired, or taken out of `unread` by hand.
+  every one has been repaired, or taken out of `unread` by hand. A version of the page from before
+  that list would drop it at its next save.
 - **If none can,** the page shows the sample and says so. At the next save, the whole text is copied
   to the key `fittings.unread`, or if that's taken to `fittings.unread.2`, and so on.
 

@@ -20,7 +20,9 @@ pub fn choose(tab: BrowserTab, item: Str) {
 }
 
 pub fn delete_shown(tab: BrowserTab) {
+  shown = shown_member(tab)
   choose(tab, "Delete this fitting")
+  expect tab.is_visible("Delete the fitting for {shown}?")
   tab.click("Delete")
 }
 

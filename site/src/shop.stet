@@ -14,8 +14,13 @@ pub var history = History()
 // The slider or the text that made the latest change, if it was one of those.
 var last_control: Text? = none
 
-// Undo would erase what another tab has saved, so the history starts over when that happens.
-live store = storage.slot("fittings", Book(sample.member()), from_text: loading.read_book, on.outside_change: forget_history())
+// Undo is for this tab's own changes, so the history starts over when another tab saves.
+live store = storage.slot(
+  "fittings",
+  Book(sample.member()),
+  from_text: loading.read_book,
+  on.outside_change: forget_history(),
+)
 
 var picked = Stamp.iron_7
 
