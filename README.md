@@ -94,6 +94,29 @@ built, saving and loading, the steps that Undo keeps, and all that the page draw
 - The sample's build sheet fits one sheet of A4 or Letter, even with every club adjusted. The tests
   measure its height in the print layout, and don't see where a browser breaks its pages.
 
+## Own clubs, prices and the budget
+
+**These are the member's clubs** records the bag as it stands as what the member owns, in place of
+any earlier record. Until then a fitting has no prices and no budget. Both belong to one member, are
+saved, and can be undone. Each club is compared with the own club that has the same head:
+
+| Job | When | Price |
+|-|-|-|
+| Keep | It's built just the same. | $0 |
+| Alter | It's built differently. | The sum of: loft $8, or free on an adjustable head; shaft $60; length $15, or free with a shaft; added weight $5 |
+| Buy | The member doesn't own that head. | Driver $450, fairway wood $280, hybrid $220, iron or pitching wedge $140, wedge $160, putter $200 |
+
+- An own club whose head isn't in the bag is left at home, at no charge. When its head comes back by
+  Add a club, the Head list or a suggestion, it has the member's own build, apart from a bend that
+  the card names. So another measured build of that head isn't suggested until the head is back.
+- Before is the own clubs and after is the bag, both with the current measurements and ease.
+- The budget is whole dollars, or blank for none. Any other entry is refused with "Enter whole
+  dollars from 0 to 9999.", and the old budget is kept. Recording the clubs again keeps it too. A
+  change by hand may go over it, and the page and the sheet then say by how much.
+- Once there are own clubs, suggestions pass over a swap that raises the total and leaves it above
+  the budget, and one that brings in a head that's neither owned nor in the bag to gain under 3
+  yards. The page blames the budget only if there's no card, and there would be one without it.
+
 ## Which measurements an estimate uses
 
 Of the three families fairway woods, hybrids and irons, an estimate draws on just one, as if the
