@@ -7,13 +7,17 @@ import ./club { Club }
 import ./gaps { Ease }
 import ./measurements { Measurements, Shot }
 import ./player { Player }
+import ./pricing { Pricing }
 import ./swaps { Suggestion, Swap }
 
+// loading.stet finds a fitting in damaged text by `member` coming first, and `notes` last.
 pub type Fitting {
   pub readonly member: Text,
   pub readonly measured: Measurements,
   pub readonly bag: Bag,
   pub readonly ease: Ease = 18,
+  // This is none until the member's own clubs have been recorded.
+  pub readonly pricing: Pricing? = none,
   pub readonly notes: Text = "",
 }
 
@@ -31,6 +35,7 @@ pub type Change =
   | rename(Text)
   | record(Shot)
   | forget(Club)
+  | mark_as_own
 
 // The bag has this club, or another of its name that was measured too.
 spec fn holds_name(bag: Bag, measured: Measurements, familiar: Club) -> Bool {
@@ -57,6 +62,7 @@ proof fn a_full_bag_has_a_spare(bag: Bag, measured: Measurements) {
 pub fn Fitting.new(member: Str, measured: Measurements) -> Fitting {
   claim identical(result.measured, measured) and result.member == member
   claim result.bag.clubs.size == 14 and result.bag.limit == 14
+  claim result.pricing is none
 
   // The three familiar clubs are in the bag. It has one club of each name, so where two of them
   // share a name, it holds one of those.
@@ -148,11 +154,20 @@ pub fn Fitting.apply(edit self, change: Change) {
       or (identical(@bag, old @bag) and not suggestion.is_sound(Player(@measured), @bag))
   }
 
+  // The own clubs change only when the bag is marked as them, which leaves nothing to pay.
+  claim @pricing?.own == if change == :mark_as_own { some(@bag) } else { (old @pricing)?.own }
+  claim if change == :mark_as_own { @pricing?.total(@bag) == 0 }
+
   // The member's name, ease and notes change just when they're set.
   claim @member == if change is :rename(member) { member } else { old @member }
   claim @ease == if change is :set_ease(ease) { ease } else { old @ease }
   claim @notes == if change is :set_notes(notes) { notes } else { old @notes }
-  claim if change is :rename(_) | :set_ease(_) | :set_notes(_) | :record(_) | :forget(_) {
+  claim if change is :rename(_)
+      | :set_ease(_)
+      | :set_notes(_)
+      | :record(_)
+      | :forget(_)
+      | :mark_as_own {
     identical(@bag, old @bag)
   }
 
@@ -168,6 +183,7 @@ pub fn Fitting.apply(edit self, change: Change) {
     :rename(member) => @member = member
     :record(shot) => @measured.record(shot)
     :forget(club) => @measured.forget(club)
+    :mark_as_own => @pricing = Pricing { own: @bag }
   }
 }
 

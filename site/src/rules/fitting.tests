@@ -98,3 +98,11 @@ test "a suggestion does nothing once it would miss the width that it promised" {
   fitting.apply(:accept(best))
   expect fitting.bag == sample.member().bag
 }
+
+test "own clubs are saved, and a fitting without them is saved as it always was" {
+  var fitting = sample.member()
+  expect json.encode(fitting).ends_with(`"limit":14},"ease":18,"notes":""}`)
+  fitting.apply(:mark_as_own)
+  fitting.apply(:remove(:driver))
+  expect json.decode<Fitting>(json.encode(fitting)).pricing?.own == Bag.standard()
+}

@@ -78,3 +78,10 @@ test "no slip at any one place in the text costs a fitting that it didn't touch"
     }
   }
 }
+
+test "a fitting with own clubs is found whole in a text that's cut off after it" {
+  var fitting = fitting_for("Ada")
+  fitting.apply(:mark_as_own)
+  book = read_book(`{"fittings":[` + json.encode(fitting) + `,{"mem`) else panic("unread")
+  expect book.fittings == [fitting] and book.unread == [`{"mem`]
+}
