@@ -5,6 +5,7 @@ import widgets/tooltips
 import ./rules/book { Book }
 import ./shop
 import ./views/bag_table { BagTable }
+import ./views/bill { Bill }
 import ./views/build_sheet { BuildSheet }
 import ./views/carry { CarryPanel }
 import ./views/fairway { Fairway }
@@ -62,6 +63,7 @@ view FittingRoom() {
       }
       <Measured/>
       <Fairway/>
+      <Bill/>
       <Suggestions/>
     </div>
     <aside id="workbench" aria-label="Workbench">

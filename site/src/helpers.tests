@@ -1,5 +1,5 @@
-// Steps and questions that the tests of Undo and of saving share.
-import test_tabs { BrowserTab, css }
+// Steps and questions that several files of page tests share.
+import test_tabs { BrowserTab, css, open_tab }
 
 pub fn start(tab: BrowserTab, member: Str, carries: [Int]) {
   tab.click("New fitting")
@@ -33,4 +33,24 @@ pub fn members(tab: BrowserTab) -> Text {
   names = tab.texts(css("[role=menuitemradio]"))
   tab.press("escape")
   names.map(name => if name == shown { "[{name}]" } else { name }).join(", ")
+}
+
+pub fn mark(tab: BrowserTab) { tab.click("These are the member's clubs") }
+
+pub fn open_marked() -> BrowserTab {
+  tab = open_tab("/")
+  mark(tab)
+  tab
+}
+
+pub fn total(tab: BrowserTab) -> Text { tab.texts(css(".bill .total strong")).join("") }
+pub fn at_home(tab: BrowserTab) -> Text { tab.texts(css(".bill .at-home")).join("") }
+pub fn workbench_job(tab: BrowserTab) -> Text { tab.texts(css(".workbench .job")).join("") }
+
+// Returns the club table's jobs and prices, apart from those that are Keep at $0.
+pub fn jobs(tab: BrowserTab) -> List<Text> {
+  (clubs, prices) = (tab.texts(css(".bag .link")), tab.texts(css(".bag .price")))
+  kinds = tab.texts(css(".bag .job"))
+  rows = List.filled_by(clubs.size, i => "{clubs[i]}: {kinds[i]} {prices[i]}")
+  rows.filter(row => not row.ends_with("Keep $0"))
 }

@@ -31,6 +31,8 @@ pub live measured = @fitting.measured
 pub live ease = @fitting.ease
 pub live player = Player(@measured)
 pub live coverage = Coverage(@player, @bag, @ease)
+pub live pricing = @fitting.pricing
+pub live own_coverage = @pricing.map(it => Coverage(@player, it.own, @ease))
 pub live is_unreadable = @store.is_unreadable
 
 // A field that has this key starts over for each member, so that what's half typed for one isn't

@@ -191,6 +191,8 @@ fn overlaps(landings: [Landing], ease: Ease) -> List<Overlap> {
   found
 }
 
+pub fn Coverage.uncovered_yards(self) -> Int { @uncovered.sum(stretch => stretch.width()) }
+
 // Returns the shorter and the longer club at the ends of one of this bag's gaps.
 pub fn Coverage.clubs_around(self, gap: Gap) -> (Club, Club)? {
   shorter = try @landings.last_where(landing => landing.carry.yards == gap.near)

@@ -24,6 +24,7 @@ small { color: var(--muted-foreground); }
 .note { margin-inline-end: 0.4rem; font-weight: 600; }
 .hole { color: var(--uncovered-text); }
 .twin { color: var(--doubled-text); }
+.due { font-weight: 700; color: var(--primary-text); }
 
 .beam {
   position: relative;

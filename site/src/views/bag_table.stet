@@ -19,6 +19,8 @@ data Row {
   weight: Points,
   hole: Text,
   twin: Text,
+  job: Text?,
+  price: Int?,
 }
 
 Row is fields.Fields
@@ -38,6 +40,8 @@ fn row_for(club: Club) -> Row {
     hole: shop.coverage.hole_below(club, shop.ease).map(it => "{it.near}–{it.far} uncovered")
       else "",
     twin: overlap.map(it => "Doubles the {it.shorter.stamp().mark}") else "",
+    job: shop.pricing.map(it => words.job(it.job(club))),
+    price: shop.pricing.map(it => it.price(club)),
   }
 }
 
@@ -49,7 +53,9 @@ pub view BagTable() {
     column("carry", "Carry", cell_class: "card-top"),
     column("step", "Gap below"),
     column("weight", "Swing weight"),
-  ]
+    column("job", "Job"),
+    column("price", "Price"),
+  ].filter(it => shop.pricing is not none or it.field is not ("job" | "price"))
   live rows = shop.bag.in_order().map(club => row_for(club))
   live table = data_table.table(@rows, row => row.stamp.name, @columns)
 
@@ -100,6 +106,10 @@ view Cell(row: Row, field: Str) {
       if row.twin != "" { <small class="note twin">{row.twin}</small> }
       <span class="step">"{yards} yd"</span>
     }
+    "job" => if row.job is some(job) {
+      <span class="job" class.due={job != words.job(:keep)}>{job}</span>
+    }
+    "price" => if row.price is some(price) { <span class="price">{words.dollars(price)}</span> }
     else => <Beam points={row.weight}/>
   }
 }

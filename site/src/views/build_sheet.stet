@@ -91,7 +91,7 @@ view Findings() {
     <section>
       <h3>"Measured"</h3>
       for shot in shop.measured.in_order() key words.identity(shot.club) {
-        <p>"{words.club(shot.club)} ({words.build(shot.club).lower_ascii()}): {shot.yards} yd"</p>
+        <p>"{words.club_and_build(shot.club)}: {shot.yards} yd"</p>
       }
     </section>
     <section>

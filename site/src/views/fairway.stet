@@ -67,7 +67,7 @@ view Scoreboard() {
     </div>
     <div class.uncovered={not shop.coverage.uncovered.is_empty()}>
       <dt>"Uncovered"</dt>
-      <dd>"{shop.coverage.uncovered.sum(stretch => stretch.width())} yd"</dd>
+      <dd>"{shop.coverage.uncovered_yards()} yd"</dd>
     </div>
     <div class.doubled={not shop.coverage.overlaps.is_empty()}>
       <dt>"Doubling up"</dt>

@@ -3,6 +3,7 @@ import ../rules/catalog { HalfDegrees, Head, QuarterInches }
 import ../rules/club { Club }
 import ../rules/coverage { Coverage }
 import ../rules/gaps { Gap }
+import ../rules/pricing { Dollars, Job }
 
 const quarters: List<Text> = ["", "¼", "½", "¾"]
 
@@ -38,6 +39,8 @@ pub fn build(club: Club) -> Text {
   parts.join(", ")
 }
 
+pub fn club_and_build(named: Club) -> Text { "{club(named)} ({build(named).lower_ascii()})" }
+
 // No two builds have the same one of these, so it can be a key.
 pub fn identity(club: Club) -> Text { "{club.head.name} {build(club)}" }
 
@@ -45,6 +48,16 @@ pub fn identity(club: Club) -> Text { "{club.head.name} {build(club)}" }
 pub fn gap(gap: Gap, coverage: Coverage) -> Text {
   (shorter, longer) = coverage.clubs_around(gap) else return "{gap.near} to {gap.far}"
   "{shorter.stamp().mark} to {longer.stamp().mark}"
+}
+
+pub fn dollars(amount: Dollars) -> Text { "${amount}" }
+
+pub fn job(job: Job) -> Text {
+  match job {
+    :keep => "Keep"
+    :alter(_) => "Alter"
+    :buy => "Buy"
+  }
 }
 
 expect degrees(21) == "10.5°" and degrees(62) == "31°"

@@ -1,5 +1,5 @@
 .workbench { display: grid; grid-template-columns: minmax(0, 1fr); gap: 0.35rem; outline: none; }
-header { display: flex; align-items: center; justify-content: space-between; min-height: 2rem; }
+header, footer { display: flex; align-items: center; justify-content: space-between; min-height: 2rem; }
 
 .part select { grid-area: 1 / 2; }
 .part, .slider { display: grid; align-items: center; gap: 0.5rem; font-weight: 500; }

@@ -2,6 +2,7 @@
 import icons { Icon }
 import ../rules/catalog { Family, Head, Shaft }
 import ../rules/club { AddedGrams, Club, Extension, max_added_grams, max_extension }
+import ../rules/pricing { Pricing }
 import ../shop
 import ./words
 
@@ -41,7 +42,16 @@ pub view Workbench(club: Club) {
         "Match all {club.family().plural.lower_ascii()} to this shaft and length"
       </button>
     }
+    if shop.pricing is some(pricing) { <JobLine club={club} pricing={pricing}/> }
   </section>
+}
+
+view JobLine(club: Club, pricing: Pricing) {
+  <footer>
+    <strong class="job">
+      "{words.job(pricing.job(club))}, {words.dollars(pricing.price(club))}"
+    </strong>
+  </footer>
 }
 
 view Parts(club: Club) {
