@@ -4,6 +4,7 @@ import ./catalog { Head }
 import ./club { Club }
 import ./gaps { Gap }
 import ./player { Player }
+import ./pricing { Pricing }
 import ./swaps { Suggestion, Swap }
 
 const most_new_clubs = 2
@@ -66,6 +67,11 @@ fn builds_to_try(player: Player, bag: Bag) -> List<Club> {
     head => bag.clubs.first_where(club => club.head == head) else built_to_match(bag, head)
   )
   player.measured.yards.keys() + clubs.flat_map(club => club.at_every_loft())
+}
+
+// Builds a head that isn't in the bag, unless the member has it at home.
+pub fn brought_in(bag: Bag, head: Head, pricing: Pricing?) -> Club {
+  pricing?.at_home(bag, head) else built_to_match(bag, head)
 }
 
 // Gives a head the shaft, length and weight of its nearest relative in the bag.

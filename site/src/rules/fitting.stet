@@ -126,6 +126,11 @@ pub fn Fitting.apply(edit self, change: Change) {
     }
   }
 
+  // A head that the member owns is added just as they have it.
+  claim if change is :add(head) and @bag != old @bag and @pricing is some(pricing) {
+    every own in pricing.own.clubs { own.head != head or @bag.clubs.has(own) }
+  }
+
   claim if change is :remove(stamp) {
     every club: Club {
       @bag.clubs.has(club)
@@ -172,7 +177,7 @@ pub fn Fitting.apply(edit self, change: Change) {
   }
 
   match change {
-    :add(head) => _ = @bag.add(advice.built_to_match(@bag, head))
+    :add(head) => _ = @bag.add(advice.brought_in(@bag, head, @pricing))
     :remove(stamp) => @bag.remove(stamp)
     :rebuild(stamp, club) => _ = @bag.exchange(stamp, club)
     :match_family(pattern) => match_family(edit @bag, pattern)

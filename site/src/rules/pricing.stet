@@ -91,6 +91,15 @@ pub proof fn steps_are_ignored(pricing: Pricing, a: Bag, b: Bag) {
   claim pricing.total(a) == pricing.total(b)
 }
 
+// Returns the member's own build of this head, if they have one and it's been left at home.
+pub fn Pricing.at_home(self, bag: Bag, head: Head) -> Club? {
+  claim every own: Club {
+    (result == own) == (@own.clubs.has(own) and own.head == head and not bag.has_head(head))
+  }
+
+  if bag.has_head(head) { none } else { @own_club(head) }
+}
+
 // Returns them from the driver down.
 pub fn Pricing.left_at_home(self, bag: Bag) -> List<Club> {
   claim every own: Club {

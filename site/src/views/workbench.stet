@@ -11,6 +11,10 @@ fn rebuild(before: Club, after: Club) {
   shop.select(after.stamp())
 }
 
+fn change_head(club: Club, head: Head) {
+  rebuild(club, shop.pricing?.at_home(shop.bag, head) else club.with_head(head))
+}
+
 fn slide(slider: Str, club: Club) {
   shop.apply(:rebuild(club.stamp(), club), control: "{slider} of {club.stamp().name}")
 }
@@ -51,6 +55,9 @@ view JobLine(club: Club, pricing: Pricing) {
     <strong class="job">
       "{words.job(pricing.job(club))}, {words.dollars(pricing.price(club))}"
     </strong>
+    if pricing.own.find(club.stamp()) is some(own) and own != club {
+      <button class="small" on.click={rebuild(club, own)}>"Back to the member's own"</button>
+    }
   </footer>
 }
 
@@ -59,7 +66,7 @@ view Parts(club: Club) {
 
   <label class="part">
     "Head"
-    <select value={club.head} on.change={rebuild(club, club.with_head(value))}>
+    <select value={club.head} on.change={change_head(club, value)}>
       <HeadOptions heads={@heads}/>
     </select>
   </label>

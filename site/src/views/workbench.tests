@@ -1,4 +1,5 @@
 import test_tabs { BrowserTab, css, open_tab }
+import ../helpers { at_home, jobs, mark, open_marked, total, workbench_job }
 import ../rules/bag { Bag }
 
 with test_tabs
@@ -108,4 +109,65 @@ test "the workbench follows an exchange of a club that only stood in for one tha
   expect club_on_workbench(tab) == "7-wood"
   tab.click("Undo")
   expect club_on_workbench(tab) == "Lob wedge"
+}
+
+const back = "Back to the member's own"
+
+test "alterations add up, another head is bought, and going back to the member's own is free" {
+  tab = open_marked()
+  expect not tab.is_visible(back)
+  tab.type("Loft slider", "-2")
+  tab.type("Length slider", "2")
+  tab.type("Weight slider", "2")
+  expect workbench_job(tab) == "Alter, $28" and tab.is_visible(back)
+  tab.type("Shaft", "Steel 120 g, stiff")
+  expect workbench_job(tab) == "Alter, $73" and jobs(tab) == ["7-iron: Alter $73"]
+  tab.type("Head", "7-iron 34°, forged")
+  expect workbench_job(tab) == "Buy, $140" and total(tab) == "$140"
+  expect at_home(tab) == "Left at home: 7-iron 31° (cast cavity)"
+  tab.click(back)
+  expect workbench_job(tab) == "Keep, $0" and total(tab) == "$0" and at_home(tab) == ""
+  expect tab.texts(css(".carry .verdict")) == ["150 yd measured"] and not tab.is_visible(back)
+  tab.click("Driver")
+  tab.type("Loft slider", "2")
+  expect workbench_job(tab) == "Alter, $0" and jobs(tab) == ["Driver: Alter $0"]
+}
+
+test "a club that's owned bent keeps its head's range, and is added back as it's owned" {
+  tab = open_tab("/")
+  tab.click("Sand wedge")
+  tab.type("Loft slider", "-4")
+  mark(tab)
+  expect workbench_job(tab) == "Keep, $0"
+  expect tab.attribute("Loft slider", "min") == "-4" and tab.attribute("Loft slider", "max") == "4"
+  tab.type("Loft slider", "4")
+  expect tab.texts(css(".reading strong"))[0] == "58°" and workbench_job(tab) == "Alter, $8"
+  tab.click("Take out")
+  expect total(tab) == "$0" and at_home(tab) == "Left at home: Sand wedge 54° (forged, 2° strong)"
+  tab.click("Add a club")
+  tab.click(css("[role=menuitem]", text: "Sand wedge 56°, forged"))
+  expect tab.texts(css(".reading strong"))[0] == "54°" and workbench_job(tab) == "Keep, $0"
+}
+
+test "the Head list brings an own head back in its own build, whatever club it replaces" {
+  tab = open_tab("/")
+  tab.type("Loft slider", "1")
+  tab.type("Shaft", "Steel 95 g, soft")
+  mark(tab)
+  tab.type("Head", each("7-iron 34°, forged", "7-wood 21°, bonded"))
+  tab.type("Length slider", "3")
+  tab.type("Head", "7-iron 31°, cast cavity")
+  expect tab.texts(css(".bag .build"))[7] == "Cast cavity, 0.5° weak, 95 g shaft"
+  expect workbench_job(tab) == "Keep, $0"
+}
+
+test "there's no going back for a name that isn't owned, but there is for the putter" {
+  tab = open_marked()
+  tab.type("Head", "7-wood 21°, bonded")
+  expect workbench_job(tab) == "Buy, $280" and not tab.is_visible(back)
+  tab.click("Putter")
+  tab.type("Length slider", "-4")
+  expect total(tab) == "$295"
+  tab.press_in(back, "enter")
+  expect total(tab) == "$280" and tab.count(css(".workbench:focus-within")) == 1
 }
