@@ -43,6 +43,17 @@ pub fn open_marked() -> BrowserTab {
   tab
 }
 
+pub fn type_budget(tab: BrowserTab, typed: Str) {
+  tab.type("Budget", typed)
+  tab.press("enter")
+}
+
+// This is $420 of work on the sample's own clubs.
+pub fn stiffen_irons(tab: BrowserTab) {
+  tab.type("Shaft", "Steel 120 g, stiff")
+  tab.click("Match all irons to this shaft and length")
+}
+
 pub fn total(tab: BrowserTab) -> Text { tab.texts(css(".bill .total strong")).join("") }
 pub fn at_home(tab: BrowserTab) -> Text { tab.texts(css(".bill .at-home")).join("") }
 pub fn workbench_job(tab: BrowserTab) -> Text { tab.texts(css(".workbench .job")).join("") }

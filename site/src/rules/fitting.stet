@@ -7,7 +7,7 @@ import ./club { Club }
 import ./gaps { Ease }
 import ./measurements { Measurements, Shot }
 import ./player { Player }
-import ./pricing { Pricing }
+import ./pricing { Budget, Pricing }
 import ./swaps { Suggestion, Swap }
 
 // loading.stet finds a fitting in damaged text by `member` coming first, and `notes` last.
@@ -36,6 +36,7 @@ pub type Change =
   | record(Shot)
   | forget(Club)
   | mark_as_own
+  | set_budget(Budget?)
 
 // The bag has this club, or another of its name that was measured too.
 spec fn holds_name(bag: Bag, measured: Measurements, familiar: Club) -> Bool {
@@ -163,16 +164,21 @@ pub fn Fitting.apply(edit self, change: Change) {
   claim @pricing?.own == if change == :mark_as_own { some(@bag) } else { (old @pricing)?.own }
   claim if change == :mark_as_own { @pricing?.total(@bag) == 0 }
 
+  // The budget changes just when it's set, which needs own clubs to price the bag against.
+  claim @pricing?.budget
+    == if change is :set_budget(budget) and @pricing is not none {
+      budget
+    } else {
+      (old @pricing)?.budget
+    }
+
+  claim if change is :mark_as_own | :set_budget(_) { identical(@bag, old @bag) }
+
   // The member's name, ease and notes change just when they're set.
   claim @member == if change is :rename(member) { member } else { old @member }
   claim @ease == if change is :set_ease(ease) { ease } else { old @ease }
   claim @notes == if change is :set_notes(notes) { notes } else { old @notes }
-  claim if change is :rename(_)
-      | :set_ease(_)
-      | :set_notes(_)
-      | :record(_)
-      | :forget(_)
-      | :mark_as_own {
+  claim if change is :rename(_) | :set_ease(_) | :set_notes(_) | :record(_) | :forget(_) {
     identical(@bag, old @bag)
   }
 
@@ -188,7 +194,8 @@ pub fn Fitting.apply(edit self, change: Change) {
     :rename(member) => @member = member
     :record(shot) => @measured.record(shot)
     :forget(club) => @measured.forget(club)
-    :mark_as_own => @pricing = Pricing { own: @bag }
+    :mark_as_own => @pricing = Pricing { own: @bag, budget: @pricing?.budget }
+    :set_budget(budget) => if edit @pricing is some(pricing) { pricing.budget = budget }
   }
 }
 

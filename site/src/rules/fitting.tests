@@ -103,6 +103,8 @@ test "own clubs are saved, and a fitting without them is saved as it always was"
   var fitting = sample.member()
   expect json.encode(fitting).ends_with(`"limit":14},"ease":18,"notes":""}`)
   fitting.apply(:mark_as_own)
+  fitting.apply(:set_budget(0))
   fitting.apply(:remove(:driver))
-  expect json.decode<Fitting>(json.encode(fitting)).pricing?.own == Bag.standard()
+  expect json.decode<Fitting>(json.encode(fitting)).pricing
+    == Pricing { own: Bag.standard(), budget: 0 }
 }

@@ -21,8 +21,12 @@ const shaft_price = 60
 const length_price = 15
 const weight_price = 5
 
+pub const largest_budget = 9999
+
+pub type Budget = Int where 0 <= it <= largest_budget
+
 // No price is stored, so a total can't depend on the steps that led to a bag.
-pub data Pricing { own: Bag }
+pub data Pricing { own: Bag, budget: Budget? = none }
 
 pub Pricing is Json
 
@@ -89,6 +93,15 @@ pub fn Pricing.total(self, bag: Bag) -> Dollars {
 pub proof fn steps_are_ignored(pricing: Pricing, a: Bag, b: Bag) {
   require is_permutation(a.clubs, b.clubs)
   claim pricing.total(a) == pricing.total(b)
+}
+
+// Returns how far the total is above the budget, if it is.
+pub fn Pricing.overrun(self, bag: Bag) -> Dollars? {
+  claim (result is not none) == (@budget is some(budget) and @total(bag) > budget)
+  claim if result is some(excess) and @budget is some(budget) { budget + excess == @total(bag) }
+
+  excess = @total(bag) - try @budget
+  if excess > 0 { excess } else { none }
 }
 
 // Returns the member's own build of this head, if they have one and it's been left at home.

@@ -16,8 +16,13 @@ dd { margin: 0; line-height: 1.5rem; }
 dd span { white-space: nowrap; }
 .total strong { font: 700 1.45rem/1 var(--font-heading); color: var(--primary-text); }
 
+label { display: flex; align-items: center; gap: 0.5rem; }
+.input { flex: none; width: 5.5rem; }
+input { min-width: 0; font-size: 1rem; }
+
 p { margin: 0; color: var(--muted-foreground); }
 .hint { flex: 1 1 16rem; }
+.overrun { flex-basis: 100%; font-weight: 700; color: var(--uncovered-text); }
 .at-home { flex-basis: 100%; }
 
 @media (max-width: 40rem) {

@@ -1,7 +1,10 @@
 // What the changes to a member's own clubs cost, and what they do for the gaps.
+import unicode
+import widgets/toasts
 import ../rules/coverage { Coverage }
-import ../rules/pricing { Pricing }
+import ../rules/pricing { Budget, Pricing, largest_budget }
 import ../shop
+import ./typed_yards
 import ./words
 
 pub view Bill() {
@@ -21,11 +24,17 @@ pub view Bill() {
           />
         }
       </dl>
+      <BudgetField budget={pricing.budget}/>
     } else {
       <p class="hint">"To price any changes, first make the bag match what the member owns."</p>
     }
     <button on.click={shop.apply(:mark_as_own)}>"These are the member's clubs"</button>
-    if shop.pricing is some(pricing) { <LeftAtHome pricing={pricing}/> }
+    if shop.pricing is some(pricing) {
+      if pricing.overrun(shop.bag) is some(excess) {
+        <p class="overrun" role="status">{words.overrun(excess)}</p>
+      }
+      <LeftAtHome pricing={pricing}/>
+    }
   </section>
 }
 
@@ -38,6 +47,32 @@ view Comparison(label: Str, before: Str, after: Str) {
     <dt>{label}</dt>
     <dd><span>"{before} before,"</span>" "<span><strong>{after}</strong>" after"</span></dd>
   </div>
+}
+
+fn set_budget(typed: Str) {
+  if unicode.trim(typed).is_empty() { return shop.apply(:set_budget(none)) }
+  if typed_yards.whole_number(typed) is some(dollars) and Budget.of(dollars) is some(budget) {
+    shop.apply(:set_budget(budget))
+  } else {
+    toasts.show("Enter whole dollars from 0 to {largest_budget}.", kind: :error)
+  }
+}
+
+view BudgetField(budget: Budget?) {
+  <label>
+    "Budget"
+    <span class="input">
+      <span aria-hidden="true">"$"</span>
+      <input
+        inputmode="numeric"
+        aria-label="Budget"
+        aria-description="In whole dollars, or blank for no budget"
+        placeholder="None"
+        value={budget.map(dollars => "{dollars}") else ""}
+        on.change={set_budget(value)}
+      />
+    </span>
+  </label>
 }
 
 view LeftAtHome(pricing: Pricing) {

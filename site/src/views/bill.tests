@@ -1,5 +1,8 @@
 import test_tabs { css, open_tab }
-import ../helpers { at_home, jobs, mark, open_marked, total, workbench_job }
+import ../helpers {
+  at_home, choose, jobs, mark, open_marked, start_ada, stiffen_irons, total, type_budget,
+  workbench_job,
+}
 
 with test_tabs
 
@@ -61,4 +64,62 @@ test "the club table still shows every club when the price that it's sorted by g
   expect tab.texts(css(".bag .link"))[0] == "Gap wedge"
   for _ in 0..2 { tab.click("Undo") }
   expect tab.count(css(".bag .link")) == 14 and not tab.is_visible("Price")
+}
+
+const typed_budgets: List<(Text, Text?)> = [
+  ("0", "0"), ("9999", "9999"), (" 0160 ", "160"), ("１６０", "160"), ("", ""), ("  ", ""),
+  ("12.50", none), ("-1", none), ("10000", none), ("1e3", none), ("1,000", none), ("$20", none),
+  ("99999999999999999999", none),
+]
+
+test "a budget is whole dollars or blank, and anything else leaves the old one" {
+  set_time_limit(120s)
+  (typed, taken) = typed_budgets[each(0..typed_budgets.size)]
+  tab = open_marked()
+  type_budget(tab, "7")
+  type_budget(tab, typed)
+  expect tab.is_visible("Enter whole dollars from 0 to 9999.") == (taken is none)
+  expect tab.value("Budget") == (taken else "7")
+  tab.reload()
+  expect tab.value("Budget") == (taken else "7")
+}
+
+test "changes by hand may go over the budget, and the page says by how much" {
+  tab = open_marked()
+  type_budget(tab, "400")
+  stiffen_irons(tab)
+  expect jobs(tab).size == 7 and jobs(tab).all(job => job.ends_with(": Alter $60"))
+  expect total(tab) == "$420" and tab.texts(css(".overrun")) == ["Over budget by $20"]
+  type_budget(tab, "420")
+  expect tab.count(css(".overrun")) == 0
+  tab.click("Undo")
+  expect tab.value("Budget") == "400" and tab.is_visible("Over budget by $20")
+}
+
+test "own clubs and the budget belong to one member, and marking again keeps the budget" {
+  tab = open_marked()
+  type_budget(tab, "200")
+  tab.click(gap_wedge)
+  mark(tab)
+  expect jobs(tab) == [] and total(tab) == "$0" and at_home(tab) == ""
+  expect tab.value("Budget") == "200"
+  tab.click("Undo")
+  expect total(tab) == "$160" and at_home(tab) == "Left at home: 5-iron 24° (cast cavity)"
+  start_ada(tab)
+  expect not tab.screen().contains("$") and not tab.is_visible("Budget")
+  mark(tab)
+  expect tab.value("Budget") == ""
+  choose(tab, "Sample member")
+  expect total(tab) == "$160" and tab.value("Budget") == "200"
+}
+
+test "a budget that's half typed for one member isn't saved for another" {
+  (tab, other) = (open_marked(), open_tab("/"))
+  start_ada(tab)
+  mark(tab)
+  tab.type("Budget", "12")
+  choose(other, "Sample member")
+  tab.press("enter")
+  tab.click("7-iron")
+  expect tab.value("Budget") == "" and other.value("Budget") == ""
 }

@@ -5,8 +5,10 @@ import ../rules/measurements { Yards, longest_carry, shortest_carry }
 
 pub const refusal: Text = "Enter whole yards from {shortest_carry} to {longest_carry}."
 
+pub fn parse(typed: Str) -> Yards? { Yards.of(try whole_number(typed)) }
+
 // The digits may be those of any keyboard.
-pub fn parse(typed: Str) -> Yards? {
+pub fn whole_number(typed: Str) -> Int? {
   var plain = ""
   for char in unicode.trim(typed).chars {
     if unicode.digit_value(char) is some(digit) {
@@ -16,5 +18,5 @@ pub fn parse(typed: Str) -> Yards? {
     }
   }
 
-  Yards.of(try plain.to_int())
+  plain.to_int()
 }

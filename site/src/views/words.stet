@@ -52,6 +52,8 @@ pub fn gap(gap: Gap, coverage: Coverage) -> Text {
 
 pub fn dollars(amount: Dollars) -> Text { "${amount}" }
 
+pub fn overrun(excess: Dollars) -> Text { "Over budget by {dollars(excess)}" }
+
 pub fn job(job: Job) -> Text {
   match job {
     :keep => "Keep"
