@@ -10,16 +10,23 @@ import ./swaps { Suggestion, Swap }
 const most_new_clubs = 2
 
 // Returns the best few swaps for a gap, which are new clubs to build, and a bend if one would help.
-pub fn suggest(player: Player, bag: Bag, gap: Gap) -> List<Suggestion> {
-  claim every found in result { found.gap == gap and found.is_sound(player, bag) }
+pub fn suggest(player: Player, bag: Bag, gap: Gap, pricing: Pricing? = none) -> List<Suggestion> {
+  claim every found in result { found.gap == gap and found.is_sound(player, bag, pricing) }
 
   var chosen = List<Suggestion>()
-  for swap in ranked_swaps(player, bag, gap) {
+  for swap in ranked_swaps(player, bag, gap, pricing) {
     if not adds_variety(swap, chosen) or is_needless(player, bag, gap, swap) { continue }
-    if swaps.check(player, bag, gap, swap) is some(found) { chosen.push(found) }
+    if swaps.check(player, bag, gap, swap, pricing: pricing) is some(found) { chosen.push(found) }
   }
 
   chosen
+}
+
+// Whether the gap would have a suggestion if the member had no budget.
+pub fn would_help_without_budget(player: Player, bag: Bag, gap: Gap, pricing: Pricing?) -> Bool {
+  pricing is some(terms)
+    and terms.budget is not none
+    and not suggest(player, bag, gap, pricing: Pricing { ..terms, budget: none }).is_empty()
 }
 
 fn adds_variety(swap: Swap, chosen: [Suggestion]) -> Bool {
@@ -31,13 +38,13 @@ fn adds_variety(swap: Swap, chosen: [Suggestion]) -> Bool {
 }
 
 // Pairs each build that lands inside the gap with each club that could make way, best first.
-fn ranked_swaps(player: Player, bag: Bag, gap: Gap) -> List<Swap> {
+fn ranked_swaps(player: Player, bag: Bag, gap: Gap, pricing: Pricing?) -> List<Swap> {
   var ways: List<(Club?, List<Int>)> = []
   if bag.has_room() { ways.push((none, player.carries(bag))) }
   for club in bag.clubs { ways.push((club, carries_without(player, bag, club))) }
 
   var scored = List<(Int, Swap)>()
-  for incoming in builds_to_try(player, bag) {
+  for incoming in builds_to_try(player, bag, pricing) {
     yards: Int = player.carry(incoming).yards
     if not (gap.near < yards < gap.far) { continue }
     for way in ways {
@@ -61,10 +68,10 @@ fn is_needless(player: Player, bag: Bag, gap: Gap, swap: Swap) -> Bool {
     and swaps.check(player, bag, gap, Swap { outgoing, incoming: bent }) is not none
 }
 
-fn builds_to_try(player: Player, bag: Bag) -> List<Club> {
+fn builds_to_try(player: Player, bag: Bag, pricing: Pricing?) -> List<Club> {
   heads = Head.all.filter(head => head != :putter)
   clubs = heads.map(
-    head => bag.clubs.first_where(club => club.head == head) else built_to_match(bag, head)
+    head => bag.clubs.first_where(club => club.head == head) else brought_in(bag, head, pricing)
   )
   player.measured.yards.keys() + clubs.flat_map(club => club.at_every_loft())
 }

@@ -156,8 +156,18 @@ pub fn Fitting.apply(edit self, change: Change) {
   // A fresh suggestion is always carried out. One that's out of date does nothing, unless it still
   // does all that it promised.
   claim if change is :accept(suggestion) {
-    suggestion.was_kept(Player(@measured), old @bag, @bag)
-      or (identical(@bag, old @bag) and not suggestion.is_sound(Player(@measured), @bag))
+    (suggestion.was_kept(Player(@measured), old @bag, @bag)
+        and suggestion.is_priced_right(@pricing, old @bag, @bag))
+      or (identical(@bag, old @bag) and not suggestion.is_sound(Player(@measured), @bag, @pricing))
+  }
+
+  // However stale its card is, no suggestion costs the member anything but what the card said, or
+  // takes them further over their budget.
+  claim if change is :accept(suggestion) and @pricing is some(pricing) and @bag != old @bag {
+    suggestion.charge == pricing.total(@bag) - pricing.total(old @bag)
+      and if pricing.budget is some(budget) {
+        pricing.total(@bag) <= max(budget, pricing.total(old @bag))
+      }
   }
 
   // The own clubs change only when the bag is marked as them, which leaves nothing to pay.
@@ -187,7 +197,7 @@ pub fn Fitting.apply(edit self, change: Change) {
     :remove(stamp) => @bag.remove(stamp)
     :rebuild(stamp, club) => _ = @bag.exchange(stamp, club)
     :match_family(pattern) => match_family(edit @bag, pattern)
-    :accept(suggestion) => accept(edit @bag, Player(@measured), suggestion)
+    :accept(suggestion) => accept(edit @bag, Player(@measured), @pricing, suggestion)
     :set_limit(limit) => set_limit(edit @bag, Player(@measured), limit)
     :set_ease(ease) => @ease = ease
     :set_notes(notes) => @notes = notes
@@ -220,12 +230,16 @@ fn match_family(edit bag: Bag, pattern: Club) {
 }
 
 // Another tab may have changed the fitting since the suggestion was drawn, so it's checked again.
-fn accept(edit bag: Bag, player: Player, suggestion: Suggestion) {
-  claim suggestion.was_kept(player, old bag, bag)
-    or (identical(bag, old bag) and not suggestion.is_sound(player, bag))
+fn accept(edit bag: Bag, player: Player, pricing: Pricing?, suggestion: Suggestion) {
+  claim (suggestion.was_kept(player, old bag, bag)
+      and suggestion.is_priced_right(pricing, old bag, bag))
+    or (identical(bag, old bag) and not suggestion.is_sound(player, bag, pricing))
 
-  checked = swaps.check(player, bag, suggestion.gap, suggestion.swap) else return
-  if checked.left.width() != suggestion.left.width() { return }
+  checked = swaps.check(player, bag, suggestion.gap, suggestion.swap, pricing: pricing) else return
+  if checked.left.width() != suggestion.left.width() or checked.charge != suggestion.charge {
+    return
+  }
+
   bag = suggestion.swap.made_in(bag) else return
 }
 

@@ -3,6 +3,10 @@ import ./bag { Bag }
 import ./club { Club }
 import ./gaps { Gap, is_gap }
 import ./player { Player }
+import ./pricing { Dollars, Pricing }
+
+// A new head has to narrow its gap by at least this many yards.
+pub const least_gain = 3
 
 // A swap with nothing `outgoing` fills a free place.
 pub data Swap { outgoing: Club?, incoming: Club }
@@ -93,16 +97,40 @@ pub fn remainder(gap: Gap, before: [Int], after: [Int]) -> Gap? {
   if widest.width() < gap.width() { widest } else { none }
 }
 
-// Only `check` can make one of these. `left` is the widest part of the gap that remains.
-pub type Suggestion { pub readonly gap: Gap, pub readonly swap: Swap, pub readonly left: Gap }
+// The total isn't raised to more than the budget, and a head that was left at home comes back as
+// the member has it, apart from its loft. A head that has to be bought gains three yards or more.
+pub spec fn suits(pricing: Pricing, incoming: Club, gain: Int, before: Bag, after: Bag) -> Bool {
+  (pricing.total(after) <= pricing.total(before) or pricing.overrun(after) is none)
+    and (before.has_head(incoming.head)
+      or ((gain >= 3 or pricing.own.has_head(incoming.head)) and every own in pricing.own.clubs {
+        own.head != incoming.head or own.with_bend(incoming.bend) == incoming
+      }))
+}
 
-pub spec fn Suggestion.is_sound(self, player: Player, bag: Bag) -> Bool {
+// Only `check` can make one of these. `left` is the widest part of the gap that remains, and
+// `charge` is what the swap adds to the total, if the fitting has prices.
+pub type Suggestion {
+  pub readonly gap: Gap,
+  pub readonly swap: Swap,
+  pub readonly left: Gap,
+  pub readonly charge: Dollars?,
+}
+
+pub spec fn Suggestion.is_sound(self, player: Player, bag: Bag, pricing: Pricing?) -> Bool {
   @swap.made_in(bag) is some(after)
     and improves(@gap, player.carries(bag), player.carries(after))
     and is_widest_left(@left, @gap, player.carries(after))
+    and @is_priced_right(pricing, bag, after)
 }
 
-// All that the suggestion's card said has come true.
+pub spec fn Suggestion.is_priced_right(self, pricing: Pricing?, before: Bag, after: Bag) -> Bool {
+  terms = pricing else return @charge is none
+  @charge is some(charge)
+    and terms.total(before) + charge == terms.total(after)
+    and suits(terms, @swap.incoming, @gap.width() - @left.width(), before, after)
+}
+
+// All that the suggestion's card said of the clubs and the gap has come true.
 pub spec fn Suggestion.was_kept(self, player: Player, before: Bag, after: Bag) -> Bool {
   @swap.was_made(before, after)
     and improves(@gap, player.carries(before), player.carries(after))
@@ -112,17 +140,44 @@ pub spec fn Suggestion.was_kept(self, player: Player, before: Bag, after: Bag) -
     }
 }
 
-// Tries the swap, and works out every distance afresh to see whether it helps.
-pub fn check(player: Player, bag: Bag, gap: Gap, swap: Swap) -> Suggestion? {
+// Tries the swap, and works out every distance and price afresh to see whether it helps.
+pub fn check(
+  player: Player,
+  bag: Bag,
+  gap: Gap,
+  swap: Swap,
+  pricing: Pricing? = none,
+) -> Suggestion? {
   claim if result is some(found) {
-    found.gap == gap and found.swap == swap and found.is_sound(player, bag)
+    found.gap == gap and found.swap == swap and found.is_sound(player, bag, pricing)
   }
 
+  // A swap that helps is passed over only if there are prices, and it doesn't suit them.
   claim if swap.made_in(bag) is some(after)
       and improves(gap, player.carries(bag), player.carries(after)) {
     result is not none
+      or (pricing is some(terms) and any left: Gap {
+        is_widest_left(left, gap, player.carries(after))
+          and not suits(terms, swap.incoming, gap.width() - left.width(), bag, after)
+      })
   }
 
-  after = try swap.made_in(bag)
-  Suggestion { gap, swap, left: try remainder(gap, player.carries(bag), player.carries(after)) }
+  (incoming, after) = (swap.incoming, try swap.made_in(bag))
+
+  // The prices come first, since they're much quicker to work out than the flights.
+  var charge: Dollars? = none, is_bought = false
+  if pricing is some(terms) {
+    added = terms.total(after) - terms.total(bag)
+    if added > 0 and terms.overrun(after) is not none { return none }
+    if terms.at_home(bag, incoming.head) is some(own) and own.with_bend(incoming.bend) != incoming {
+      return none
+    }
+
+    charge = added
+    is_bought = terms.job(incoming) == :buy and not bag.has_head(incoming.head)
+  }
+
+  left = try remainder(gap, player.carries(bag), player.carries(after))
+  if is_bought and gap.width() - left.width() < least_gain { return none }
+  Suggestion { gap, swap, left, charge }
 }

@@ -2,6 +2,7 @@
 import icons { Icon }
 import widgets/tabs
 import ../rules/advice
+import ../rules/club { Club }
 import ../rules/gaps { Gap }
 import ../rules/swaps { Suggestion, Swap }
 import ../shop
@@ -14,7 +15,12 @@ var pointed_at: Swap? = none
 
 live listed: List<Gap> = shop.coverage.gaps[..min(most_tabs, shop.coverage.gaps.size)]
 live target = @listed.first_where(gap => gap == @picked) else @listed.first()
-live found = if @target is some(gap) { advice.suggest(shop.player, shop.bag, gap) } else { [] }
+
+live found = if @target is some(gap) {
+  advice.suggest(shop.player, shop.bag, gap, pricing: shop.pricing)
+} else {
+  []
+}
 
 // The swap that the fairway previews. One that's no longer on offer doesn't count.
 pub live previewed = @found.first_where(suggestion => suggestion.swap == @pointed_at)?.swap
@@ -64,7 +70,14 @@ view Offers(gap: Gap) {
   </p>
   if @found.is_empty() {
     <p class="nothing">
-      "No single swap was found that narrows this gap without opening another as wide, or giving up the longest or shortest shot."
+      if advice.would_help_without_budget(shop.player, shop.bag, gap, shop.pricing) {
+        "Nothing within the budget narrows this gap."
+      } else {
+        "No single swap was found that narrows this gap without opening another as wide, or giving up the longest or shortest shot."
+        if shop.pricing is not none {
+          " A new head that gains under {swaps.least_gain} yards isn't offered."
+        }
+      }
     </p>
   }
   <ul>
@@ -90,6 +103,7 @@ view Offer(suggestion: Suggestion, is_best: Bool) {
       <span class="outcome">
         "Gap {suggestion.gap.width()} → " <strong>"{suggestion.left.width()} yd"</strong>
       </span>
+      if suggestion.charge is some(added) { <span class="charge">{words.charge(added)}</span> }
       // The next suggestion takes this one's place at once, and a double click mustn't accept it
       // too.
       <button
@@ -113,13 +127,24 @@ fn headline(swap: Swap) -> Text {
   } else if outgoing.head == incoming.head {
     "{title} back to its measured build"
   } else if outgoing.stamp() == incoming.stamp() {
-    "{title} with a new {words.degrees(incoming.head.loft)} head"
+    whose = if returning(incoming) is none { "a new" } else { "the member's own" }
+    "{title} with {whose} {words.degrees(incoming.head.loft)} head"
   } else {
     "{words.club(incoming)} in, {title} out"
   }
 }
 
+// The member's own club, if this is its head coming back into the bag.
+fn returning(incoming: Club) -> Club? { shop.pricing?.at_home(shop.bag, incoming.head) }
+
+// The member's club may already be bent, so a bend is named from the loft that it has now.
+fn provenance(incoming: Club) -> Text {
+  own = returning(incoming) else return ""
+  if own == incoming { return " The member's own." }
+  " The member's own, from {words.degrees(own.loft())} to {words.degrees(incoming.loft())}."
+}
+
 fn details(swap: Swap) -> Text {
   carry = shop.player.carry(swap.incoming)
-  "{words.build(swap.incoming)}. {if carry.is_measured { "Measured at" } else { "Carries about" }} {carry.yards} yd."
+  "{words.build(swap.incoming)}.{provenance(swap.incoming)} {if carry.is_measured { "Measured at" } else { "Carries about" }} {carry.yards} yd."
 }

@@ -1,4 +1,5 @@
-import test_tabs { css, open_tab }
+import test_tabs { BrowserTab, css, open_tab }
+import ../helpers { at_home, jobs, mark, open_marked, stiffen_irons, total, type_budget }
 
 with test_tabs
 
@@ -107,4 +108,107 @@ test "after a swap by keyboard, the focus stays among the suggestions" {
   tab = open_tab("/")
   tab.press_in(best, "enter")
   expect tab.is_visible("Gap wedge") and tab.count(css(".suggestions:focus-within")) == 1
+}
+
+fn cards(tab: BrowserTab) -> List<Text> {
+  (headlines, charges) = (tab.texts(css(".suggestions h3")), tab.texts(css(".charge")))
+  List.filled_by(headlines.size, i => "{headlines[i]}: {charges[i]}")
+}
+
+const first_cards: List<Text> = [
+  "Gap wedge 50° in, 5-iron out: +$160",
+  "Gap wedge 50° in, 4-iron out: +$160",
+  "Sand wedge from 56° to 54°: +$8",
+]
+
+const blame = "Nothing within the budget narrows this gap."
+
+test "each card has its price, and a budget passes over those that it can't meet" {
+  tab = open_marked()
+  expect cards(tab) == first_cards
+  type_budget(tab, "160")
+  expect cards(tab) == first_cards
+  type_budget(tab, "159")
+  expect cards(tab).has(first_cards[2]) and not tab.has_text(css(".suggestions"), "Gap wedge")
+  type_budget(tab, "7")
+  expect cards(tab) == [] and tab.texts(css(".nothing")) == [blame]
+  type_budget(tab, "")
+  expect cards(tab) == first_cards
+}
+
+test "over the budget no card raises the total, and a card counts the work that it saves" {
+  tab = open_marked()
+  type_budget(tab, "400")
+  stiffen_irons(tab)
+  expect cards(tab) == [] and tab.is_visible(blame)
+  type_budget(tab, "520")
+  expect cards(tab).has("Gap wedge 50° in, 5-iron out: +$100")
+  tab.click(best)
+  expect total(tab) == "$520" and tab.count(css(".overrun")) == 0
+}
+
+test "a club that a lower count left at home comes back at no charge" {
+  tab = open_marked()
+  type_budget(tab, "0")
+  tab.type("Club count", "Up to 12")
+  expect at_home(tab) == "Left at home: 5-iron 24° (cast cavity), 7-iron 31° (cast cavity)"
+  expect total(tab) == "$0"
+  tab.type("Club count", "Up to 14")
+  tab.click("8i to 6i · 20 yd")
+  expect cards(tab)[0] == "7-iron 31° in a free place: No charge"
+}
+
+test "a new head isn't offered for one yard, and the budget isn't blamed for that" {
+  tab = open_tab("/")
+  tab.click("3W to Dr · 18 yd")
+  expect tab.texts(css(".suggestions h3")) == ["3-wood with a new 15° head"]
+  expect tab.texts(css(".outcome")) == ["Gap 18 → 17 yd"]
+  mark(tab)
+  type_budget(tab, each("", "0", "9999"))
+  expect cards(tab) == [] and tab.has_text(css(".nothing"), "gains under 3 yards")
+  expect not tab.is_visible(blame)
+}
+
+test "a card that brings back an own head says so, and takes a bought one off the total" {
+  tab = open_tab("/")
+  tab.click("Sand wedge")
+  tab.type("Head", "Sand wedge 54°, forged")
+  tab.type("Loft slider", "-2")
+  tab.type("Weight slider", "2")
+  mark(tab)
+  tab.type("Head", "Sand wedge 56°, forged")
+
+  // The total is over this budget, and still will be, but the swap doesn't raise it.
+  type_budget(tab, "0")
+  headline = "Sand wedge with the member's own 54° head"
+  expect cards(tab)[1] == "{headline}: −$152"
+  expect tab.texts(css(".suggestions li small"))[1]
+    .starts_with("Forged, 2° strong, +2 g. The member's own, from 53° to 52°.")
+  tab.click("Apply: {headline}")
+  expect total(tab) == "$8" and jobs(tab) == ["Sand wedge: Alter $8"]
+}
+
+test "a card does nothing in a tab that missed a change to the prices" {
+  other = open_tab("/", browser: "other")
+  mark(other)
+  tab = open_tab("/")
+  match each("own clubs", "budget", "charge") {
+    "budget" => {
+      mark(tab)
+      type_budget(other, "159")
+    }
+    "charge" => {
+      mark(tab)
+      other.click("5-iron")
+      other.type("Weight slider", "1")
+      mark(other)
+      other.type("Weight slider", "0")
+    }
+    else => {}
+  }
+
+  tab.store(:local, "fittings", other.stored(:local, "fittings"), is_heard: false)
+  tab.click(best)
+  tab.reload()
+  expect total(tab) == total(other) and tab.is_visible("5-iron")
 }

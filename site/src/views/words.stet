@@ -52,6 +52,11 @@ pub fn gap(gap: Gap, coverage: Coverage) -> Text {
 
 pub fn dollars(amount: Dollars) -> Text { "${amount}" }
 
+pub fn charge(added: Dollars) -> Text {
+  if added == 0 { return "No charge" }
+  "{if added < 0 { "−" } else { "+" }}{dollars(added.abs())}"
+}
+
 pub fn overrun(excess: Dollars) -> Text { "Over budget by {dollars(excess)}" }
 
 pub fn job(job: Job) -> Text {
