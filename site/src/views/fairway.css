@@ -53,6 +53,10 @@ text { text-anchor: middle; font-size: 13px; fill: var(--chalk); }
 .trace.selected path { stroke-width: 3.5; opacity: 1; filter: drop-shadow(0 0 5px currentColor); }
 .trace.leaving { color: var(--coral); }
 
+.former { opacity: 0.7; }
+.former :is(circle, path) { fill: none; stroke: var(--chalk); stroke-width: 1.3; stroke-dasharray: 3 2; }
+.former text { font-style: italic; stroke: #0f241c; stroke-width: 3; paint-order: stroke; }
+
 .preview { color: #6dffc4; }
 .preview path { fill: none; stroke: currentColor; stroke-width: 3; stroke-dasharray: 8 5; transition: d 0.3s; }
 .preview circle { fill: currentColor; }
@@ -86,6 +90,7 @@ figcaption {
 .key::before { content: ""; width: 1.1rem; height: 0.6rem; }
 .key.measured::before { height: 3px; background: var(--gold); }
 .key.estimated::before { height: 1px; background: var(--chalk); }
+.key.own::before { width: 0.75rem; height: 0.75rem; border: 1px dashed var(--chalk); border-radius: 50%; }
 .key.covered::before { background: var(--grass); }
 .key.uncovered::before { background: var(--coral); }
 .key.doubled::before { background: repeating-linear-gradient(135deg, #a9b8ff 0 2px, #3f4fa8 2px 4px); }

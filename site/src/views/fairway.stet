@@ -20,12 +20,17 @@ task follow_window {
 }
 
 live landings = shop.coverage.landings
+
+// Where the member's own clubs land, of those that are altered or left at home.
+live former = (shop.own_coverage?.landings else []).filter(it => not shop.bag.clubs.has(it.club))
 live measured_yards = shop.measured.in_order().map(shot => Int(shot.yards))
 live clubs_to_fit = shop.measured.yards.keys() + @landings.map(landing => landing.club)
-live longest = @clubs_to_fit.map(club => shop.player.carry(club).yards).max() else 0
+live clubs_to_reach = @clubs_to_fit + @former.map(landing => landing.club)
+live longest = @clubs_to_reach.map(club => shop.player.carry(club).yards).max() else 0
 live highest = @clubs_to_fit.map(club => shop.player.flight(club).apex).max() else 0.0
 live scale = Scale(if @window_width < 700 { scene.narrow } else { scene.wide }, @longest, @highest)
 live label_places = scene.spread(@landings.map(it => @scale.x(it.carry.yards)), @scale.width)
+live former_places = scene.spread(@former.map(it => @scale.x(it.carry.yards)), @scale.width)
 
 pub view Fairway() {
   <figure class="fairway">
@@ -37,6 +42,9 @@ pub view Fairway() {
     >
       <Scenery scale={@scale}/>
       <Ruler/>
+      for i, landing in @former key landing.club.stamp().mark {
+        <Former landing={landing} x={@former_places[i]}/>
+      }
       for landing in @landings key landing.club.stamp().mark { <Trace landing={landing}/> }
       for i, yards in @measured_yards key i {
         <path class="flag" d="M{@scale.x(yards)} {ground} v-30 l15 6 l-15 6"/>
@@ -52,6 +60,9 @@ pub view Fairway() {
       <span class="key covered">"Covered"</span>
       <span class="key uncovered">"Uncovered"</span>
       <span class="key doubled">"Covered twice"</span>
+      if not @former.is_empty() {
+        <span class="key own">"Own club, altered or left at home"</span>
+      }
       <span class="units">"Carry in yards, with heights exaggerated"</span>
     </figcaption>
   </figure>
@@ -137,6 +148,14 @@ view Trace(landing: Landing) {
   >
     <path d={@path} pathLength="1"/>
     <circle cx={@scale.x(landing.carry.yards)} cy={ground} r="3.5"/>
+  </g>
+}
+
+view Former(landing: Landing, x: F64) {
+  <g class="former" data-stamp={landing.club.stamp()}>
+    <circle cx={@scale.x(landing.carry.yards)} cy={ground} r="6.5"/>
+    <path d="M{@scale.x(landing.carry.yards)} {ground - 6.5} v-22 L{x} {ground - 36.0}"/>
+    <text x={x} y={ground - 40.0}>{landing.club.stamp().mark}</text>
   </g>
 }
 

@@ -1,4 +1,5 @@
 import test_tabs { css, open_tab }
+import ../helpers { open_marked }
 
 with test_tabs
 
@@ -42,4 +43,34 @@ test "a flag stays at a measured distance after its club is taken out" {
   tab = open_tab("/")
   tab.click("Take out")
   expect tab.count(css(".flag")) == 3 and tab.count(css(".flag[d^='M594 ']")) == 1
+}
+
+test "own clubs are marked where they land, if they're altered or left at home" {
+  tab = open_marked()
+  legend = "Own club, altered or left at home"
+  expect tab.count(css(".former")) == 0 and not tab.is_visible(legend)
+  tab.click("Apply: Gap wedge 50° in, 4-iron out")
+  tab.click("7-iron")
+  tab.type("Loft slider", "-2")
+  tab.click("Putter")
+  tab.type("Length slider", "1")
+  expect tab.texts(css(".former")) == ["7i", "4i"] and tab.is_visible(legend)
+  expect tab.attribute(css(".former[data-stamp=iron_7] circle"), "cx") == "594"
+  expect tab.attribute(css(".former[data-stamp=iron_4] circle"), "cx") == "680.5"
+}
+
+test "the fairway is long enough for an own club that outcarries the bag" {
+  tab = open_tab("/")
+  tab.click("Sand wedge")
+  tab.type("Yards hit with this build", "85")
+  tab.click("Record")
+  tab.click("Forget Driver 10.5°")
+  helpers.mark(tab)
+  yardages = tab.texts(css(".yardage"))
+  for club in ["Driver", "3-wood", "5-wood", "4-hybrid"] {
+    tab.click(club)
+    tab.click("Take out")
+  }
+
+  expect tab.count(css(".former")) == 4 and tab.texts(css(".yardage")) == yardages
 }
