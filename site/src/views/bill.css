@@ -22,11 +22,15 @@ input { min-width: 0; font-size: 1rem; }
 
 p { margin: 0; color: var(--muted-foreground); }
 .hint { flex: 1 1 16rem; }
-.overrun { flex-basis: 100%; font-weight: 700; color: var(--uncovered-text); }
-.at-home { flex-basis: 100%; }
+.overrun { font-weight: 700; color: var(--uncovered-text); }
 
-@media (max-width: 40rem) {
+/* The button stays where it is when the total goes over the budget. */
+@media (min-width: 40rem) {
+  .bill > :is(.overrun, .at-home) { order: 1; flex-basis: 100%; }
+}
+
+@media screen and (max-width: 40rem) {
   dl { flex-basis: 100%; justify-content: space-between; column-gap: 0.75rem; }
   dd span { display: block; }
-  button { flex: 1 1 auto; }
+  button { flex-basis: 100%; }
 }

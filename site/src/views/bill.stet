@@ -10,32 +10,32 @@ import ./words
 pub view Bill() {
   <section class="bill" aria-label="Own clubs and prices">
     if shop.pricing is some(pricing) {
-      <dl>
-        <div class="total">
-          <dt>"Total"</dt>
-          <dd><strong>{words.dollars(pricing.total(shop.bag))}</strong></dd>
-        </div>
-        if shop.own_coverage is some(before) {
-          <Comparison label="Widest gap" before={widest(before)} after={widest(shop.coverage)}/>
-          <Comparison
-            label="Uncovered"
-            before="{before.uncovered_yards()} yd"
-            after="{shop.coverage.uncovered_yards()} yd"
-          />
-        }
-      </dl>
+      <Figures pricing={pricing}/>
       <BudgetField budget={pricing.budget}/>
+      <Overrun pricing={pricing}/>
     } else {
       <p class="hint">"To price any changes, first make the bag match what the member owns."</p>
     }
     <button on.click={shop.apply(:mark_as_own)}>"These are the member's clubs"</button>
-    if shop.pricing is some(pricing) {
-      if pricing.overrun(shop.bag) is some(excess) {
-        <p class="overrun" role="status">{words.overrun(excess)}</p>
-      }
-      <LeftAtHome pricing={pricing}/>
-    }
+    if shop.pricing is some(pricing) { <LeftAtHome pricing={pricing}/> }
   </section>
+}
+
+pub view Figures(pricing: Pricing) {
+  <dl>
+    <div class="total">
+      <dt>"Total"</dt>
+      <dd><strong>{words.dollars(pricing.total(shop.bag))}</strong></dd>
+    </div>
+    if shop.own_coverage is some(before) {
+      <Comparison label="Widest gap" before={widest(before)} after={widest(shop.coverage)}/>
+      <Comparison
+        label="Uncovered"
+        before="{before.uncovered_yards()} yd"
+        after="{shop.coverage.uncovered_yards()} yd"
+      />
+    }
+  </dl>
 }
 
 fn widest(coverage: Coverage) -> Text {
@@ -75,7 +75,13 @@ view BudgetField(budget: Budget?) {
   </label>
 }
 
-view LeftAtHome(pricing: Pricing) {
+pub view Overrun(pricing: Pricing) {
+  if pricing.overrun(shop.bag) is some(excess) {
+    <p class="overrun" role="status">"Over budget by {words.dollars(excess)}"</p>
+  }
+}
+
+pub view LeftAtHome(pricing: Pricing) {
   live clubs = pricing.left_at_home(shop.bag)
 
   if not @clubs.is_empty() {

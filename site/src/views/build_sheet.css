@@ -23,4 +23,12 @@ p { margin: 0; }
   .controls { display: none; }
   .build-sheet, .build-sheet :global(table) { font-size: 9pt; }
   .build-sheet :global(:is(th, td)) { min-width: 0; padding-inline: 0.3rem; line-height: 1.2; white-space: normal; }
+
+  /* The order has to share the page, so a sheet that has one is set closer. */
+  .priced, .priced :global(:is(table, th)) { font-size: 8pt; }
+  .priced :global(:is(th, td)) { height: auto; padding-block: 0.12rem; }
+  .priced .findings { display: grid; gap: 0.2rem; }
+  .priced .findings section { display: flex; flex-flow: row wrap; align-items: baseline; gap: 0 1.25rem; }
+  .priced h3 { margin: 0; font-size: 9pt; }
+  .priced .notes { min-height: 1.5rem; }
 }

@@ -8,6 +8,7 @@ import widgets/dialog
 import ../rules/balance
 import ../rules/club { Club }
 import ../shop
+import ./order { Order }
 import ./words
 
 data Line {
@@ -19,6 +20,7 @@ data Line {
   added: Text,
   weight: Text,
   carry: Text,
+  job: Text?,
 }
 
 Line is fields.Fields
@@ -34,6 +36,7 @@ fn line_for(club: Club) -> Line {
     added: if club.added_grams == 0 { "–" } else { "{club.added_grams} g" },
     weight: balance.on_scale(balance.swing_weight(club)),
     carry: carry_text(club),
+    job: shop.pricing.map(it => "{words.job(it.job(club))} {words.dollars(it.price(club))}"),
   }
 }
 
@@ -47,7 +50,7 @@ pub view BuildSheet(on.close) {
   var today = locale.local_date(Clock.now())
 
   <dialog.Dialog
-    class="build-sheet"
+    class={if shop.pricing is none { "build-sheet" } else { "build-sheet priced" }}
     aria-label="Build sheet for {shop.fitting.member}"
     on.close={on.close()}
   >
@@ -66,6 +69,7 @@ pub view BuildSheet(on.close) {
         </button>
       </div>
     </header>
+    if shop.pricing is some(pricing) { <Order pricing={pricing}/> }
     <Specifications/>
     <Findings/>
     <Remarks key={shop.member_key}/>
@@ -75,11 +79,12 @@ pub view BuildSheet(on.close) {
 const headings: List<(Text, Text)> = [
   ("club", "Club"), ("head", "Head"), ("loft", "Finished loft"), ("shaft", "Shaft"),
   ("length", "Length"), ("added", "Add to head"), ("weight", "Swing weight"),
-  ("carry", "Carry, yd"),
+  ("carry", "Carry, yd"), ("job", "Job"),
 ]
 
 view Specifications() {
-  live columns = headings.map(((field, label)) => column(field, label, sortable: false))
+  live shown = headings.filter(heading => heading.0 != "job" or shop.pricing is not none)
+  live columns = @shown.map(((field, label)) => column(field, label, sortable: false))
   live lines = shop.bag.in_order().map(club => line_for(club))
   live table = data_table.table(@lines, line => line.club, @columns)
 

@@ -57,14 +57,23 @@ pub fn charge(added: Dollars) -> Text {
   "{if added < 0 { "−" } else { "+" }}{dollars(added.abs())}"
 }
 
-pub fn overrun(excess: Dollars) -> Text { "Over budget by {dollars(excess)}" }
-
 pub fn job(job: Job) -> Text {
   match job {
     :keep => "Keep"
     :alter(_) => "Alter"
     :buy => "Buy"
   }
+}
+
+// Says what has to be done to the member's own club, from what to what.
+pub fn alterations(own: Club, club: Club) -> List<Text> {
+  settings: List<(Text, Text, Text)> = [
+    ("Loft", degrees(own.loft()), degrees(club.loft())),
+    ("Shaft", own.shaft.title, club.shaft.title),
+    ("Length", inches(own.length()), inches(club.length())),
+    ("Added weight", "{own.added_grams} g", "{club.added_grams} g"),
+  ]
+  settings.filter(it => it.1 != it.2).map(((name, from, to)) => "{name} {from} to {to}")
 }
 
 expect degrees(21) == "10.5°" and degrees(62) == "31°"
