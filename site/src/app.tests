@@ -1,6 +1,7 @@
 import json
 import random
 import test_tabs { BrowserTab, css, open_tab }
+import ./helpers { open_marked, stiffen_irons, type_budget }
 import ./rules/book { Book }
 import ./rules/fitting { Fitting }
 import ./rules/gaps { Ease }
@@ -32,6 +33,31 @@ test "random use never breaks the page" {
   set_time_limit(120s)
   tab = open_tab("/")
   tab.run_random_steps(150)
+  expect 2 <= tab.count(css(".place")) <= 14
+}
+
+test "a priced page fits a phone and a tablet, with every price in view" {
+  set_time_limit(120s)
+  tab = open_marked()
+  stiffen_irons(tab)
+  tab.type("Head", "7-wood 21°, bonded")
+  type_budget(tab, "400")
+  width = each(360, 820, 1130)
+  tab.resize(width, 800)
+  for part in ["html", ".fairway", ".bill", ".workbench"] {
+    expect not tab.overflows_horizontally(css(part))
+  }
+
+  (price, bag) =
+    (tab.bounding_box(css(".bag tr:first-child .price")), tab.bounding_box(css(".bag")))
+  expect price.x + price.width < bag.x + bag.width
+}
+
+test "random use never breaks a priced page" {
+  set_time_limit(120s)
+  tab = open_marked()
+  type_budget(tab, "200")
+  tab.run_random_steps(100)
   expect 2 <= tab.count(css(".place")) <= 14
 }
 

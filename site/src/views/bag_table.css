@@ -24,6 +24,7 @@ small { color: var(--muted-foreground); }
 .note { margin-inline-end: 0.4rem; font-weight: 600; }
 .hole { color: var(--uncovered-text); }
 .twin { color: var(--doubled-text); }
+.price { display: inline-block; min-width: 2.2rem; }
 .due { font-weight: 700; color: var(--primary-text); }
 
 .beam {
@@ -44,4 +45,17 @@ small { color: var(--muted-foreground); }
   border-radius: 50%;
   background: #c9a24b;
   translate: -50%;
+}
+
+/* Prices take a column, so where there's little room the others give some up. */
+.priced { container-type: inline-size; }
+
+@container (max-width: 56rem) {
+  .priced .beam { display: none; }
+  .priced :is(.build, .note) { display: block; margin: 0; }
+}
+
+@container (36rem < width <= 56rem) {
+  .priced .distance small { display: block; }
+  .priced :global(:is(th, td):not(:first-child)) { padding-inline-start: 0; }
 }

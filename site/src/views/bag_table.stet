@@ -53,13 +53,12 @@ pub view BagTable() {
     column("carry", "Carry", cell_class: "card-top"),
     column("step", "Gap below"),
     column("weight", "Swing weight"),
-    column("job", "Job"),
-    column("price", "Price"),
-  ].filter(it => shop.pricing is not none or it.field is not ("job" | "price"))
+    column("price", "Job and price"),
+  ].filter(it => shop.pricing is not none or it.field != "price")
   live rows = shop.bag.in_order().map(club => row_for(club))
   live table = data_table.table(@rows, row => row.stamp.name, @columns)
 
-  <section class="bag">
+  <section class="bag" class.priced={shop.pricing is not none}>
     <header>
       <h2>"Club by club"</h2>
       <label>
@@ -106,10 +105,11 @@ view Cell(row: Row, field: Str) {
       if row.twin != "" { <small class="note twin">{row.twin}</small> }
       <span class="step">"{yards} yd"</span>
     }
-    "job" => if row.job is some(job) {
-      <span class="job" class.due={job != words.job(:keep)}>{job}</span>
+    "price" => if row.job is some(job) and row.price is some(price) {
+      <span class.due={job != words.job(:keep)}>
+        <span class="job">{job}</span>" "<span class="price">{words.dollars(price)}</span>
+      </span>
     }
-    "price" => if row.price is some(price) { <span class="price">{words.dollars(price)}</span> }
     else => <Beam points={row.weight}/>
   }
 }

@@ -60,10 +60,10 @@ test "marking again replaces the own clubs, and is a step of its own for Undo" {
 test "the club table still shows every club when the price that it's sorted by goes" {
   tab = open_marked()
   tab.click(gap_wedge)
-  for _ in 0..2 { tab.click("Price") }
+  for _ in 0..2 { tab.click("Job and price") }
   expect tab.texts(css(".bag .link"))[0] == "Gap wedge"
   for _ in 0..2 { tab.click("Undo") }
-  expect tab.count(css(".bag .link")) == 14 and not tab.is_visible("Price")
+  expect tab.count(css(".bag .link")) == 14 and not tab.is_visible("Job and price")
 }
 
 const typed_budgets: List<(Text, Text?)> = [

@@ -27,6 +27,6 @@ li {
 li:hover, li:focus-within { border-color: var(--primary); }
 h3 { margin: 0; font: 600 0.95rem/1.3 var(--font-sans); }
 small { color: var(--muted-foreground); }
-footer { display: flex; align-items: center; justify-content: space-between; margin-top: auto; padding-top: 0.4rem; }
-.charge { margin-inline: auto 0.6rem; font-weight: 600; white-space: nowrap; }
+footer { display: flex; flex-wrap: wrap; align-items: center; justify-content: space-between; margin-top: auto; padding-top: 0.4rem; }
+.charge { margin-inline: auto 0.6rem; padding-inline-start: 0.4rem; font-weight: 600; white-space: nowrap; }
 .outcome strong { font: 700 1.3rem/1 var(--font-heading); color: var(--primary-text); }
