@@ -156,9 +156,10 @@ pub fn check(
   claim if swap.made_in(bag) is some(after)
       and improves(gap, player.carries(bag), player.carries(after)) {
     result is not none
-      or (pricing is some(terms) and any left: Gap {
-        is_widest_left(left, gap, player.carries(after))
-          and not suits(terms, swap.incoming, gap.width() - left.width(), bag, after)
+      or (pricing is some(terms) and every left: Gap {
+        if is_widest_left(left, gap, player.carries(after)) {
+          not suits(terms, swap.incoming, gap.width() - left.width(), bag, after)
+        }
       })
   }
 

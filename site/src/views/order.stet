@@ -19,7 +19,12 @@ fn line_for(club: Club, pricing: Pricing) -> Line? {
     :buy => [words.head(club.head)]
   }
 
-  Line { club: club.stamp().title, job: words.job(job), work, price: words.dollars(pricing.price(club)) }
+  Line {
+    club: club.stamp().title,
+    job: words.job(job),
+    work,
+    price: words.dollars(pricing.price(club)),
+  }
 }
 
 pub view Order(pricing: Pricing) {
@@ -40,7 +45,9 @@ pub view Order(pricing: Pricing) {
         view cell(line, field) {
           if field == "work" {
             for i, step in line.work key i {
-              <span class="step">{step} if i + 1 < line.work.size { ";" }</span>" "
+              <span class="step">
+                {step} if i + 1 < line.work.size { ";" }
+              </span>" "
             }
           } else {
             "{@table.cell_text(line, field)}"
