@@ -6,7 +6,8 @@ It has no server, and keeps its fittings in the browser. It's written in Stet, w
 experimental, and it has been tried only in Chromium.
 
 1. Choose **New fitting**, and enter how far the member carries three familiar clubs. Or play with
-   the sample member.
+   the sample member. To price what follows, make the bag match what the member owns, and press
+   **These are the member's clubs**.
 2. Pick a club, and change its head, shaft, loft, length or weight. The fairway redraws, and the
    gauge shows how heavy the club will feel. If the member hits it, **Record** the distance.
 3. Point at a suggestion to preview it, and **Apply** it. Undo takes back any change to a fitting.
@@ -18,6 +19,12 @@ stet run --watch                 # serves the page
 stet prove --thorough            # proves the rules
 stet test --thorough --scripts   # runs the tests, some of them in Chromium
 ```
+
+## Open question
+
+- A suggestion offers a bend in place of an unmeasured head of the same name and loft. Should it,
+  when the member owns that head? It still does, since the ranking was to stay as it was, though the
+  own head would cost less. The workbench offers "Back to the member's own" there.
 
 ## The rules
 
@@ -43,6 +50,18 @@ These are proved for every input, in site/src/rules.
   does all that or does nothing. A search proposes the swaps, and each is checked on every call by
   a proved check, which drops just those that fail. That the search finds any, or good ones, is
   only tested (swaps.stet, advice.stet, fitting.stet).
+- **Applying a suggestion changes the total by just its charge, and never raises it to more than the
+  budget,** even if its card has gone out of date. A head that it brings back has the member's own
+  build but for its loft, and a new one gains at least 3 yards. The same check sees to all this on
+  every call. That the card shows the charge, and when the budget is blamed, are only tested
+  (swaps.stet, fitting.stet).
+- **The total is the sum of the clubs' prices, and never includes buying a head that the member
+  owns.** It depends only on the own clubs and the clubs in the bag. Each club has the job, and each
+  alteration the price, that's listed below, and just the own clubs whose heads aren't in the bag
+  are left at home. The prices of new clubs are only tested (pricing.stet).
+- **Of all the changes to a fitting, only marking the bag changes the own clubs,** and only setting
+  the budget changes that. Adding an own head gives the member's build (fitting.stet). That the Head
+  list does too, and that Undo and Redo change the own clubs only for a marking, are only tested.
 - **No head is bent beyond its allowed range,** whether by hand or in a suggestion. That's never
   more than 2°, and a bonded wood isn't bent at all (club.stet).
 - **Just the right yards are found to be uncovered or covered twice,** as "What the brief left open"
@@ -92,7 +111,9 @@ built, saving and loading, the steps that Undo keeps, and all that the page draw
   made up, as the catalog is. Nothing has been compared with real fittings, so an estimate is a
   reason to try a club and not a promise.
 - The sample's build sheet fits one sheet of A4 or Letter, even with every club adjusted. The tests
-  measure its height in the print layout, and don't see where a browser breaks its pages.
+  measure its height in the print layout, and don't see where a browser breaks its pages. It still
+  fits with three jobs, whether every own club is adjusted or every one is measured. A sheet with
+  prices is set in smaller type for that, and a long enough list of measurements runs on.
 
 ## Own clubs, prices and the budget
 
@@ -116,6 +137,8 @@ saved, and can be undone. Each club is compared with the own club that has the s
 - Once there are own clubs, suggestions pass over a swap that raises the total and leaves it above
   the budget, and one that brings in a head that's neither owned nor in the bag to gain under 3
   yards. The page blames the budget only if there's no card, and there would be one without it.
+- A fitting with own clubs takes nearly twice the room in the browser's storage. A version of the
+  page from before prices opens it, but drops its own clubs and budget at the next save.
 
 ## Which measurements an estimate uses
 
@@ -184,8 +207,9 @@ holds the later.
   workbench shows that other club.
 - Every tab shows the same member. A change in one tab clears Undo in the others, and a reload
   clears it too.
-- A name and notes are saved as they're typed, but a name is never left blank. A carry counts once
-  it's entered, and one that's half typed is dropped by a reload, or when another member is opened.
+- A name and notes are saved as they're typed, but a name is never left blank. A carry or a budget
+  counts once it's entered, and one that's half typed is dropped by a reload, or when another member
+  is opened.
 - A browser that's killed may lose up to a minute of changes, since the fittings are kept in its
   local storage.
 
