@@ -50,11 +50,11 @@ These are proved for every input, in site/src/rules.
   does all that or does nothing. A search proposes the swaps, and each is checked on every call by
   a proved check, which drops just those that fail. That the search finds any, or good ones, is
   only tested (swaps.stet, advice.stet, fitting.stet).
-- **Applying a suggestion changes the total by just its charge, and never raises it to more than the
-  budget,** even if its card has gone out of date. A head that it brings back has the member's own
-  build but for its loft, and a new one gains at least 3 yards. The same check sees to all this on
-  every call. That the card shows the charge, and when the budget is blamed, are only tested
-  (swaps.stet, fitting.stet).
+- Once there are own clubs, **applying a suggestion changes the total by just its charge, and never
+  raises it to more than the budget,** even if its card has gone out of date. A head that it brings
+  back has the member's own build but for its loft, and a new one gains at least 3 yards. The same
+  check sees to all this on every call. That the card shows the charge, and when the budget is
+  blamed, are only tested (swaps.stet, fitting.stet).
 - **The total is the sum of the clubs' prices, and never includes buying a head that the member
   owns.** It depends only on the own clubs and the clubs in the bag. Each club has the job, and each
   alteration the price, that's listed below, and just the own clubs whose heads aren't in the bag
