@@ -20,12 +20,6 @@ stet prove --thorough            # proves the rules
 stet test --thorough --scripts   # runs the tests, some of them in Chromium
 ```
 
-## Open question
-
-- A suggestion offers a bend in place of an unmeasured head of the same name and loft. Should it,
-  when the member owns that head? It still does, since the ranking was to stay as it was, though the
-  own head would cost less. The workbench offers "Back to the member's own" there.
-
 ## The rules
 
 These are proved for every input, in site/src/rules.
@@ -140,6 +134,24 @@ saved, and can be undone. Each club is compared with the own club that has the s
 - A fitting with own clubs takes nearly twice the room in the browser's storage. A version of the
   page from before prices opens it, but drops its own clubs and budget at the next save.
 
+## Locked clubs
+
+**Lock this club** is on the workbench for every club but the putter. A locked club has a padlock in
+the rack, where a screen reader calls it "7-iron, locked". No suggestion, however out of date its
+card, and no change of count ever takes out or alters a locked club.
+
+- Suggestions pass over any swap that would take out, bend or rebuild a locked club, and the next
+  best take their places. If there's no card and some club is locked, the message ends with "Locked
+  clubs are left alone.", whether or not a lock is the reason.
+- A lower count takes out clubs only from among those that aren't locked. A count that's too low for
+  the locked clubs and the putter is refused: nothing changes, and the page says how many to unlock.
+- Changes by hand work on a locked club as on any other, including Take out and Match all. The lock
+  lasts while the bag has a club of that name, and a name that comes into the bag starts unlocked.
+- Locks belong to one member, are saved, and can be undone. The sample, new fittings and those saved
+  before there were locks start with none. A version of the page from back then drops them at its
+  next save.
+- A lock changes no estimate or price, and isn't on the build sheet.
+
 ## Which measurements an estimate uses
 
 Of the three families fairway woods, hybrids and irons, an estimate draws on just one, as if the
@@ -191,12 +203,14 @@ holds the later.
   measurement applies again. The three familiar clubs are taken to be stock builds, and a fitting
   always keeps at least three measurements. Ones that don't fit together are kept, with a warning.
 - The club count is from 2 to 14. Lowering it takes out the clubs that will be missed least, and
-  names them. It goes by spacing, and spares no club for being the driver or for being measured. A
-  bag has at most one club of each name, such as one sand wedge.
+  names them. It goes by spacing, and spares a club for being locked, but not for being the driver
+  or for being measured. A bag has at most one club of each name, such as one sand wedge.
 - A suggestion may leave more yards uncovered in all, since it promises only to narrow the gap that
   it names and to open none as wide.
 - A suggestion offers a bend in place of an untried head of the same name and loft, if the bend
-  narrows the gap too. Apply does nothing if its card moves while it's being pressed.
+  narrows the gap too. That's only to save a purchase, so a head that was left at home is never
+  passed over for it.
+- Apply does nothing if its card moves while it's being pressed.
 - Undo goes back up to 200 steps. All that's done with one slider or field is one step, until the
   focus moves on.
 - Starting a fitting, or opening another member, leaves nothing to undo or redo. Choosing the member
