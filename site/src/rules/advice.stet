@@ -15,7 +15,7 @@ pub fn suggest(player: Player, bag: Bag, gap: Gap, pricing: Pricing? = none) -> 
 
   var chosen = List<Suggestion>()
   for swap in ranked_swaps(player, bag, gap, pricing) {
-    if not adds_variety(swap, chosen) or is_needless(player, bag, gap, swap) { continue }
+    if not adds_variety(swap, chosen) or is_needless(player, bag, gap, swap, pricing) { continue }
     if swaps.check(player, bag, gap, swap, pricing: pricing) is some(found) { chosen.push(found) }
   }
 
@@ -58,13 +58,21 @@ fn ranked_swaps(player: Player, bag: Bag, gap: Gap, pricing: Pricing?) -> List<S
 }
 
 // There's no call to buy an untried head when bending the old one to the same loft narrows the gap.
-fn is_needless(player: Player, bag: Bag, gap: Gap, swap: Swap) -> Bool {
+// A head that was left at home doesn't have to be bought.
+fn is_needless(player: Player, bag: Bag, gap: Gap, swap: Swap, pricing: Pricing?) -> Bool {
+  claim if pricing is some(terms)
+      and terms.own.has_head(swap.incoming.head)
+      and not bag.has_head(swap.incoming.head) {
+    not result
+  }
+
   (outgoing, incoming) = (swap.outgoing else return false, swap.incoming)
   bent = outgoing.with_bend(incoming.loft() - outgoing.head.loft)
   outgoing.stamp() == incoming.stamp()
     and outgoing.head != incoming.head
     and bent.loft() == incoming.loft()
     and not player.measured.yards.has(incoming)
+    and pricing?.at_home(bag, incoming.head) is none
     and swaps.check(player, bag, gap, Swap { outgoing, incoming: bent }) is not none
 }
 

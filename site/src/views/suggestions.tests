@@ -188,6 +188,21 @@ test "a card that brings back an own head says so, and takes a bought one off th
   expect total(tab) == "$8" and jobs(tab) == ["Sand wedge: Alter $8"]
 }
 
+test "a head at home is offered, though the bought one bends to its loft" {
+  tab = open_marked()
+  tab.click(best)
+  tab.click("Sand wedge")
+  tab.type("Head", "Sand wedge 54°, forged")
+  expect total(tab) == "$320"
+  tab.click("LW to SW · 16 yd")
+  headline = "Sand wedge with the member's own 56° head"
+  expect cards(tab) == ["Sand wedge from 54° to 54.5°: No charge", "{headline}: −$152"]
+  expect tab.texts(css(".outcome"))[1] == "Gap 16 → 15 yd"
+  expect tab.texts(css(".suggestions li small"))[1].contains("The member's own, from 56° to 55.5°.")
+  tab.click("Apply: {headline}")
+  expect jobs(tab) == ["Gap wedge: Buy $160", "Sand wedge: Alter $8"]
+}
+
 test "a card does nothing in a tab that missed a change to the prices" {
   other = open_tab("/", browser: "other")
   mark(other)
