@@ -65,3 +65,13 @@ pub fn jobs(tab: BrowserTab) -> List<Text> {
   rows = List.filled_by(clubs.size, i => "{clubs[i]}: {kinds[i]} {prices[i]}")
   rows.filter(row => not row.ends_with("Keep $0"))
 }
+
+pub fn lock(tab: BrowserTab, club: Str) {
+  tab.click(club)
+  tab.click("Lock this club")
+}
+
+pub fn unlock(tab: BrowserTab, club: Str) { lock(tab, "{club}, locked") }
+
+// Returns the marks of the places that show a padlock.
+pub fn padlocks(tab: BrowserTab) -> Text { tab.texts(css(".place:has(.padlock)")).join(" ") }

@@ -32,6 +32,7 @@ pub live ease = @fitting.ease
 pub live player = Player(@measured)
 pub live coverage = Coverage(@player, @bag, @ease)
 pub live pricing = @fitting.pricing
+pub live locked = @fitting.locked
 pub live own_coverage = @pricing.map(it => Coverage(@player, it.own, @ease))
 pub live is_unreadable = @store.is_unreadable
 

@@ -18,8 +18,11 @@ pub type Fitting {
   pub readonly ease: Ease = 18,
   // This is none until the member's own clubs have been recorded.
   pub readonly pricing: Pricing? = none,
+  // The names of the clubs that the member won't part with.
+  pub readonly locked: Set<Stamp> = Set(),
   pub readonly notes: Text = "",
 }
+  claim every stamp in @locked { stamp != :putter and @bag.has(stamp) }
 
 pub Fitting is Json
 
@@ -37,6 +40,8 @@ pub type Change =
   | forget(Club)
   | mark_as_own
   | set_budget(Budget?)
+  | lock(Stamp)
+  | unlock(Stamp)
 
 // The bag has this club, or another of its name that was measured too.
 spec fn holds_name(bag: Bag, measured: Measurements, familiar: Club) -> Bool {
@@ -63,7 +68,7 @@ proof fn a_full_bag_has_a_spare(bag: Bag, measured: Measurements) {
 pub fn Fitting.new(member: Str, measured: Measurements) -> Fitting {
   claim identical(result.measured, measured) and result.member == member
   claim result.bag.clubs.size == 14 and result.bag.limit == 14
-  claim result.pricing is none
+  claim result.pricing is none and result.locked.is_empty()
 
   // The three familiar clubs are in the bag. It has one club of each name, so where two of them
   // share a name, it holds one of those.
@@ -182,7 +187,18 @@ pub fn Fitting.apply(edit self, change: Change) {
       (old @pricing)?.budget
     }
 
-  claim if change is :mark_as_own | :set_budget(_) { identical(@bag, old @bag) }
+  // A club is locked just when the fitter locks it, and until it's unlocked or its name leaves the
+  // bag. The putter never is.
+  claim every stamp: Stamp {
+    @locked.has(stamp)
+      == (((old @locked).has(stamp) or (change == :lock(stamp) and stamp != :putter))
+        and change != :unlock(stamp)
+        and @bag.has(stamp))
+  }
+
+  claim if change is :mark_as_own | :set_budget(_) | :lock(_) | :unlock(_) {
+    identical(@bag, old @bag)
+  }
 
   // The member's name, ease and notes change just when they're set.
   claim @member == if change is :rename(member) { member } else { old @member }
@@ -206,7 +222,11 @@ pub fn Fitting.apply(edit self, change: Change) {
     :forget(club) => @measured.forget(club)
     :mark_as_own => @pricing = Pricing { own: @bag, budget: @pricing?.budget }
     :set_budget(budget) => if edit @pricing is some(pricing) { pricing.budget = budget }
+    :lock(stamp) => if stamp != :putter { @locked.add(stamp) }
+    :unlock(stamp) => @locked.swap_remove(stamp)
   }
+
+  @locked.retain(stamp => @bag.has(stamp))
 }
 
 spec fn matched(club: Club, pattern: Club) -> Club {

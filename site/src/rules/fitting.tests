@@ -99,12 +99,26 @@ test "a suggestion does nothing once it would miss the width that it promised" {
   expect fitting.bag == sample.member().bag
 }
 
-test "own clubs are saved, and a fitting without them is saved as it always was" {
+test "own clubs are saved, and take no room in a fitting without them" {
   var fitting = sample.member()
-  expect json.encode(fitting).ends_with(`"limit":14},"ease":18,"notes":""}`)
+  expect json.encode(fitting).ends_with(`"limit":14},"ease":18,"locked":[],"notes":""}`)
   fitting.apply(:mark_as_own)
   fitting.apply(:set_budget(0))
   fitting.apply(:remove(:driver))
   expect json.decode<Fitting>(json.encode(fitting)).pricing
     == Pricing { own: Bag.standard(), budget: 0 }
+}
+
+test "a fitting that was saved before there were locks has none" {
+  saved = json.encode(sample.member()).replace(`"locked":[],`, "")
+  expect not saved.contains("locked") and json.try_decode<Fitting>(saved) == sample.member()
+}
+
+test "neither a change nor a saved text can lock the putter, or a club that isn't in the bag" {
+  (stamp, can_lock) = each((Stamp.iron_5, true), (Stamp.putter, false), (Stamp.gap, false))
+  var fitting = sample.member()
+  saved = json.encode(fitting).replace(`"locked":[]`, `"locked":["` + stamp.name + `"]`)
+  fitting.apply(:lock(stamp))
+  expect fitting.locked.has(stamp) == can_lock
+  expect json.try_decode<Fitting>(saved) == if can_lock { some(fitting) } else { none }
 }

@@ -8,6 +8,11 @@ select { width: auto; }
 .place.measured { border-color: var(--measured-edge); background: var(--measured-fill); }
 .place.free { border: 1px dashed var(--input); background: none; box-shadow: none; }
 
+/* The widest mark and its padlock have to fit side by side on a phone. */
+.place:has(.padlock) { gap: 1px; font-size: 0.8rem; }
+.padlock { display: flex; }
+.padlock :global(svg) { width: 0.65rem; height: 0.65rem; stroke-width: 3; }
+
 .place[aria-pressed="true"] {
   border-color: var(--primary);
   background: var(--primary);

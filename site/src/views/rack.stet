@@ -33,14 +33,16 @@ pub view Rack() {
     </header>
     <div class="places">
       for club in shop.bag.in_order() key club.stamp().mark {
+        is_locked = shop.locked.has(club.stamp())
         <button
           class="place"
           class.measured={shop.measured.yards.has(club)}
-          aria-label={club.stamp().title}
+          aria-label="{club.stamp().title}{if is_locked { ", locked" } else { "" }}"
           aria-pressed={club == shop.selected}
           on.click={shop.select(club.stamp())}
         >
           {club.stamp().mark}
+          if is_locked { <span class="padlock"><Icon name={icons.lock}/></span> }
         </button>
       }
       if shop.bag.has_room() { <AddMenu/> }

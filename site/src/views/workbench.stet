@@ -1,6 +1,6 @@
 // The controls for one club's head, shaft, loft, length and weight.
 import icons { Icon }
-import ../rules/catalog { Family, Head, Shaft }
+import ../rules/catalog { Family, Head, Shaft, Stamp }
 import ../rules/club { AddedGrams, Club, Extension, max_added_grams, max_extension }
 import ../rules/pricing { Pricing }
 import ../shop
@@ -35,6 +35,7 @@ pub view Workbench(club: Club) {
         </button>
       }
     </header>
+    if not club.is_putter() { <Lock stamp={club.stamp()}/> }
     <Parts club={club}/>
     <Adjustments club={club}/>
     if @relatives.size > 1 {
@@ -48,6 +49,17 @@ pub view Workbench(club: Club) {
     }
     if shop.pricing is some(pricing) { <JobLine club={club} pricing={pricing}/> }
   </section>
+}
+
+view Lock(stamp: Stamp) {
+  <label>
+    <input
+      type="checkbox"
+      checked={shop.locked.has(stamp)}
+      on.change={shop.apply(if checked { :lock(stamp) } else { :unlock(stamp) })}
+    />
+    "Lock this club"
+  </label>
 }
 
 view JobLine(club: Club, pricing: Pricing) {
