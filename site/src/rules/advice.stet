@@ -1,6 +1,6 @@
 // The search for good swaps. It only proposes them, and `swaps.check` decides.
 import ./bag { Bag }
-import ./catalog { Head }
+import ./catalog { Head, Stamp }
 import ./club { Club }
 import ./gaps { Gap }
 import ./player { Player }
@@ -10,23 +10,40 @@ import ./swaps { Suggestion, Swap }
 const most_new_clubs = 2
 
 // Returns the best few swaps for a gap, which are new clubs to build, and a bend if one would help.
-pub fn suggest(player: Player, bag: Bag, gap: Gap, pricing: Pricing? = none) -> List<Suggestion> {
-  claim every found in result { found.gap == gap and found.is_sound(player, bag, pricing) }
+pub fn suggest(
+  player: Player,
+  bag: Bag,
+  gap: Gap,
+  pricing: Pricing? = none,
+  locked: Set<Stamp> = Set(),
+) -> List<Suggestion> {
+  claim every found in result {
+    found.gap == gap and found.is_sound(player, bag, pricing, locked)
+  }
 
   var chosen = List<Suggestion>()
   for swap in ranked_swaps(player, bag, gap, pricing) {
     if not adds_variety(swap, chosen) or is_needless(player, bag, gap, swap, pricing) { continue }
-    if swaps.check(player, bag, gap, swap, pricing: pricing) is some(found) { chosen.push(found) }
+    if swaps.check(player, bag, gap, swap, pricing: pricing, locked: locked) is some(found) {
+      chosen.push(found)
+    }
   }
 
   chosen
 }
 
 // Whether the gap would have a suggestion if the member had no budget.
-pub fn would_help_without_budget(player: Player, bag: Bag, gap: Gap, pricing: Pricing?) -> Bool {
+pub fn would_help_without_budget(
+  player: Player,
+  bag: Bag,
+  gap: Gap,
+  pricing: Pricing?,
+  locked: Set<Stamp>,
+) -> Bool {
   pricing is some(terms)
     and terms.budget is not none
-    and not suggest(player, bag, gap, pricing: Pricing { ..terms, budget: none }).is_empty()
+    and not suggest(player, bag, gap, pricing: Pricing { ..terms, budget: none }, locked: locked)
+      .is_empty()
 }
 
 fn adds_variety(swap: Swap, chosen: [Suggestion]) -> Bool {

@@ -163,7 +163,13 @@ pub fn Fitting.apply(edit self, change: Change) {
   claim if change is :accept(suggestion) {
     (suggestion.was_kept(Player(@measured), old @bag, @bag)
         and suggestion.is_priced_right(@pricing, old @bag, @bag))
-      or (identical(@bag, old @bag) and not suggestion.is_sound(Player(@measured), @bag, @pricing))
+      or (identical(@bag, old @bag)
+        and not suggestion.is_sound(Player(@measured), @bag, @pricing, @locked))
+  }
+
+  // However stale its card is, no suggestion takes out or alters a locked club.
+  claim if change is :accept(_) {
+    every club in old @bag.clubs { not (old @locked).has(club.stamp()) or @bag.clubs.has(club) }
   }
 
   // However stale its card is, no suggestion costs the member anything but what the card said, or
@@ -213,7 +219,7 @@ pub fn Fitting.apply(edit self, change: Change) {
     :remove(stamp) => @bag.remove(stamp)
     :rebuild(stamp, club) => _ = @bag.exchange(stamp, club)
     :match_family(pattern) => match_family(edit @bag, pattern)
-    :accept(suggestion) => accept(edit @bag, Player(@measured), @pricing, suggestion)
+    :accept(suggestion) => accept(edit @bag, Player(@measured), @pricing, @locked, suggestion)
     :set_limit(limit) => set_limit(edit @bag, Player(@measured), limit)
     :set_ease(ease) => @ease = ease
     :set_notes(notes) => @notes = notes
@@ -250,12 +256,26 @@ fn match_family(edit bag: Bag, pattern: Club) {
 }
 
 // Another tab may have changed the fitting since the suggestion was drawn, so it's checked again.
-fn accept(edit bag: Bag, player: Player, pricing: Pricing?, suggestion: Suggestion) {
+fn accept(
+  edit bag: Bag,
+  player: Player,
+  pricing: Pricing?,
+  locked: Set<Stamp>,
+  suggestion: Suggestion,
+) {
+  claim swaps.spares(locked, old bag, bag)
   claim (suggestion.was_kept(player, old bag, bag)
       and suggestion.is_priced_right(pricing, old bag, bag))
-    or (identical(bag, old bag) and not suggestion.is_sound(player, bag, pricing))
+    or (identical(bag, old bag) and not suggestion.is_sound(player, bag, pricing, locked))
 
-  checked = swaps.check(player, bag, suggestion.gap, suggestion.swap, pricing: pricing) else return
+  checked = swaps.check(
+    player,
+    bag,
+    suggestion.gap,
+    suggestion.swap,
+    pricing: pricing,
+    locked: locked,
+  ) else return
   if checked.left.width() != suggestion.left.width() or checked.charge != suggestion.charge {
     return
   }

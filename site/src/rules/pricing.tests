@@ -147,7 +147,7 @@ test "in any session, the total and the cards keep to a plain model" (seed: u64)
   cheapest = cheapest_swap(fitting, owned, gap)
   expect cards.is_empty() != (cheapest is some(least) and least <= most)
   if cards.is_empty() {
-    expect advice.would_help_without_budget(player, bag, gap, fitting.pricing)
+    expect advice.would_help_without_budget(player, bag, gap, fitting.pricing, fitting.locked)
       == (cheapest is not none)
   }
 

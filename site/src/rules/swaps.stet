@@ -1,5 +1,6 @@
 // What a swap has to do before it may be suggested.
 import ./bag { Bag }
+import ./catalog { Stamp }
 import ./club { Club }
 import ./gaps { Gap, is_gap }
 import ./player { Player }
@@ -116,8 +117,20 @@ pub type Suggestion {
   pub readonly charge: Dollars?,
 }
 
-pub spec fn Suggestion.is_sound(self, player: Player, bag: Bag, pricing: Pricing?) -> Bool {
+// Each locked club is still in the bag, built just as it was.
+pub spec fn spares(locked: Set<Stamp>, before: Bag, after: Bag) -> Bool {
+  every club in before.clubs { not locked.has(club.stamp()) or after.clubs.has(club) }
+}
+
+pub spec fn Suggestion.is_sound(
+  self,
+  player: Player,
+  bag: Bag,
+  pricing: Pricing?,
+  locked: Set<Stamp>,
+) -> Bool {
   @swap.made_in(bag) is some(after)
+    and spares(locked, bag, after)
     and improves(@gap, player.carries(bag), player.carries(after))
     and is_widest_left(@left, @gap, player.carries(after))
     and @is_priced_right(pricing, bag, after)
@@ -147,13 +160,16 @@ pub fn check(
   gap: Gap,
   swap: Swap,
   pricing: Pricing? = none,
+  locked: Set<Stamp> = Set(),
 ) -> Suggestion? {
   claim if result is some(found) {
-    found.gap == gap and found.swap == swap and found.is_sound(player, bag, pricing)
+    found.gap == gap and found.swap == swap and found.is_sound(player, bag, pricing, locked)
   }
 
-  // A swap that helps is passed over only if there are prices, and it doesn't suit them.
+  // A swap that helps, and spares the locked clubs, is passed over only if there are prices and it
+  // doesn't suit them.
   claim if swap.made_in(bag) is some(after)
+      and spares(locked, bag, after)
       and improves(gap, player.carries(bag), player.carries(after)) {
     result is not none
       or (pricing is some(terms) and every left: Gap {
@@ -163,6 +179,7 @@ pub fn check(
       })
   }
 
+  if swap.outgoing is some(club) and locked.has(club.stamp()) { return none }
   (incoming, after) = (swap.incoming, try swap.made_in(bag))
 
   // The prices come first, since they're much quicker to work out than the flights.

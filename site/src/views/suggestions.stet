@@ -17,7 +17,7 @@ live listed: List<Gap> = shop.coverage.gaps[..min(most_tabs, shop.coverage.gaps.
 live target = @listed.first_where(gap => gap == @picked) else @listed.first()
 
 live found = if @target is some(gap) {
-  advice.suggest(shop.player, shop.bag, gap, pricing: shop.pricing)
+  advice.suggest(shop.player, shop.bag, gap, pricing: shop.pricing, locked: shop.locked)
 } else {
   []
 }
@@ -54,6 +54,7 @@ pub view Suggestions() {
     } else {
       <p class="nothing">
         "There's no gap until the bag has two clubs that carry different distances."
+        <LockNote/>
       </p>
     }
   </section>
@@ -70,7 +71,7 @@ view Offers(gap: Gap) {
   </p>
   if @found.is_empty() {
     <p class="nothing">
-      if advice.would_help_without_budget(shop.player, shop.bag, gap, shop.pricing) {
+      if advice.would_help_without_budget(shop.player, shop.bag, gap, shop.pricing, shop.locked) {
         "Nothing within the budget narrows this gap."
       } else {
         "No single swap was found that narrows this gap without opening another as wide, or giving up the longest or shortest shot."
@@ -78,6 +79,7 @@ view Offers(gap: Gap) {
           " A new head that gains under {swaps.least_gain} yards isn't offered."
         }
       }
+      <LockNote/>
     </p>
   }
   <ul>
@@ -86,6 +88,10 @@ view Offers(gap: Gap) {
       <Offer suggestion={suggestion} is_best={i == 0}/>
     }
   </ul>
+}
+
+view LockNote() {
+  if not shop.locked.is_empty() { " Locked clubs are left alone." }
 }
 
 view Offer(suggestion: Suggestion, is_best: Bool) {

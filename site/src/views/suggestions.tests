@@ -1,5 +1,8 @@
 import test_tabs { BrowserTab, css, open_tab }
-import ../helpers { at_home, jobs, mark, open_marked, stiffen_irons, total, type_budget }
+import ../helpers {
+  at_home, jobs, lock, mark, open_marked, padlocks, stiffen_irons, total, type_budget, unlock,
+}
+import ../rules/bag { Bag }
 
 with test_tabs
 
@@ -226,4 +229,70 @@ test "a card does nothing in a tab that missed a change to the prices" {
   tab.click(best)
   tab.reload()
   expect total(tab) == total(other) and tab.is_visible("5-iron")
+}
+
+fn headlines(tab: BrowserTab) -> List<Text> { tab.texts(css(".suggestions h3")) }
+fn message(tab: BrowserTab) -> Text { tab.texts(css(".nothing")).join("") }
+
+const lock_note = "Locked clubs are left alone."
+
+test "the next best swaps take the places of those that would take out a locked club" {
+  tab = open_tab("/")
+  lock(tab, "5-iron")
+  expect headlines(tab) == [
+    "Gap wedge 50° in, 4-iron out",
+    "Gap wedge 50° in, 6-iron out",
+    "Sand wedge from 56° to 54°",
+  ]
+  expect not tab.has_text(css(".suggestions"), lock_note)
+  lock(tab, "4-iron")
+  expect headlines(tab)[..2] == ["Gap wedge 50° in, 6-iron out", "Gap wedge 50° in, 8-iron out"]
+  for club in ["5-iron", "4-iron"] { unlock(tab, club) }
+  expect headlines(tab)[0] == "Gap wedge 50° in, 5-iron out"
+}
+
+test "a locked club isn't bent, and the next best bend keeps to the budget" {
+  tab = open_tab("/")
+  lock(tab, "Sand wedge")
+  expect headlines(tab)[2] == "Pitching wedge from 44° to 45°"
+  expect tab.texts(css(".outcome"))[2] == "Gap 33 → 30 yd"
+  mark(tab)
+  type_budget(tab, "100")
+  expect cards(tab) == ["Pitching wedge from 44° to 45°: +$8"]
+  lock(tab, "Pitching wedge")
+  expect cards(tab) == [] and message(tab) == "{blame} {lock_note}"
+}
+
+test "a locked club gets no new head, and the message says that it's left alone" {
+  tab = open_tab("/")
+  lock(tab, "3-wood")
+  tab.click("3W to Dr · 18 yd")
+  expect headlines(tab) == [] and message(tab).ends_with("shortest shot. {lock_note}")
+}
+
+test "the message that there's no gap mentions locks only while there's one" {
+  tab = open_tab("/")
+  tab.type("Club count", "Up to 2")
+  expect message(tab).ends_with("different distances.")
+  tab.click("Lock this club")
+  expect message(tab).ends_with("different distances. {lock_note}")
+}
+
+test "the budget isn't blamed when it's only a locked club that could be swapped" {
+  tab = open_marked()
+  type_budget(tab, "0")
+  expect message(tab) == blame
+  for club in Bag.standard().in_order()[..13] { lock(tab, club.stamp().title) }
+  expect message(tab).starts_with("No single swap") and message(tab).ends_with(lock_note)
+}
+
+test "a card does nothing in a tab that missed the locking of its club" {
+  (club, padlock, card) =
+    each(("5-iron", "5i", best), ("Sand wedge", "SW", "Apply: Sand wedge from 56° to 54°"))
+  (tab, other) = (open_tab("/"), open_tab("/", browser: "other"))
+  lock(other, club)
+  tab.store(:local, "fittings", other.stored(:local, "fittings"), is_heard: false)
+  tab.click(card)
+  expect tab.stored(:local, "fittings") == other.stored(:local, "fittings")
+  expect padlocks(tab) == padlock and headlines(tab) == headlines(other)
 }
