@@ -128,15 +128,18 @@ fn bother(player: Player, swap: Swap) -> Int {
   6 * swap.incoming.bend.abs() + (if loses_measured { 40 } else { 0 })
 }
 
-// Returns the club whose loss would leave the most even set, or none if there's only the putter.
-pub fn least_missed(player: Player, bag: Bag) -> Club? {
-  claim (result is none) == every club in bag.clubs { club.is_putter() }
-  claim if result is some(club) { bag.clubs.has(club) and not club.is_putter() }
+// Returns the club whose loss would leave the most even set, or none if there are only locked clubs
+// and the putter.
+pub fn least_missed(player: Player, bag: Bag, locked: Set<Stamp> = Set()) -> Club? {
+  claim (result is none) == every club in bag.clubs { club.is_putter() or locked.has(club.stamp()) }
+  claim if result is some(club) {
+    bag.clubs.has(club) and not club.is_putter() and not locked.has(club.stamp())
+  }
 
   carries = player.carries(bag)
 
   // Without a mark past each end of the set, the longest and shortest clubs would be free to lose.
   beyond = (try carries.max()) + (try carries.min())
-  clubs = bag.clubs.filter(club => not club.is_putter())
+  clubs = bag.clubs.filter(club => not club.is_putter() and not locked.has(club.stamp()))
   clubs.min_by(club => unevenness(carries_without(player, bag, club) + [0, beyond]))
 }

@@ -92,6 +92,9 @@ pub fn Fitting.new(member: Str, measured: Measurements) -> Fitting {
   Fitting { member, measured, bag }
 }
 
+// A count has to leave room for the locked clubs and the putter.
+pub fn Fitting.lowest_limit(self) -> Int { @locked.size + 1 }
+
 // A change that the bag can't take, such as a club too many, does nothing.
 pub fn Fitting.apply(edit self, change: Change) {
   // A measured distance changes only when the fitter enters or forgets that very club's.
@@ -113,11 +116,16 @@ pub fn Fitting.apply(edit self, change: Change) {
   // Nothing makes room for a club by raising the count.
   claim @bag.limit == old @bag.limit or change == :set_limit(@bag.limit)
 
-  // A count takes out no more clubs than it must, and leaves the rest as they were.
+  // A count takes out no more clubs than it must, and leaves the rest as they were. It's refused
+  // only if it has no room for the locked clubs and the putter.
   claim if change is :set_limit(limit) {
-    @bag.limit == limit
-      and @bag.clubs.size == min(limit, old @bag.clubs.size)
-      and every club in @bag.clubs { (old @bag).clubs.has(club) }
+    if old @locked.size + 1 <= limit {
+      @bag.limit == limit
+        and @bag.clubs.size == min(limit, old @bag.clubs.size)
+        and every club in @bag.clubs { (old @bag).clubs.has(club) }
+    } else {
+      identical(@bag, old @bag)
+    }
   }
 
   // Adding, taking out or rebuilding a club is done whenever the bag can take it, and no other club
@@ -167,8 +175,8 @@ pub fn Fitting.apply(edit self, change: Change) {
         and not suggestion.is_sound(Player(@measured), @bag, @pricing, @locked))
   }
 
-  // However stale its card is, no suggestion takes out or alters a locked club.
-  claim if change is :accept(_) {
+  // No suggestion, however stale its card is, and no count takes out or alters a locked club.
+  claim if change is :accept(_) | :set_limit(_) {
     every club in old @bag.clubs { not (old @locked).has(club.stamp()) or @bag.clubs.has(club) }
   }
 
@@ -220,7 +228,9 @@ pub fn Fitting.apply(edit self, change: Change) {
     :rebuild(stamp, club) => _ = @bag.exchange(stamp, club)
     :match_family(pattern) => match_family(edit @bag, pattern)
     :accept(suggestion) => accept(edit @bag, Player(@measured), @pricing, @locked, suggestion)
-    :set_limit(limit) => set_limit(edit @bag, Player(@measured), limit)
+    :set_limit(limit) => if limit >= @lowest_limit() {
+      set_limit(edit @bag, Player(@measured), @locked, limit)
+    }
     :set_ease(ease) => @ease = ease
     :set_notes(notes) => @notes = notes
     :rename(member) => @member = member
@@ -283,8 +293,10 @@ fn accept(
   bag = suggestion.swap.made_in(bag) else return
 }
 
-// Takes out the clubs that will be missed least, until the rest fit.
-fn set_limit(edit bag: Bag, player: Player, limit: ClubCount) {
+// Takes out the unlocked clubs that will be missed least, until the rest fit.
+fn set_limit(edit bag: Bag, player: Player, locked: Set<Stamp>, limit: ClubCount) {
+  require locked.size < limit
+  claim swaps.spares(locked, old bag, bag)
   claim bag.limit == limit and bag.clubs.size == min(limit, old bag.clubs.size)
   claim every club in bag.clubs { (old bag).clubs.has(club) }
 
@@ -292,7 +304,8 @@ fn set_limit(edit bag: Bag, player: Player, limit: ClubCount) {
     invariant min(limit, old bag.clubs.size) <= bag.clubs.size <= old bag.clubs.size
     decreases bag.clubs.size
 
-    spare = advice.least_missed(player, bag) else panic("a putter alone fits any limit")
+    spare = advice.least_missed(player, bag, locked: locked)
+      else panic("the locked clubs and the putter fit the limit")
     bag.remove(spare.stamp())
   }
 }

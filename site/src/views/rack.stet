@@ -10,6 +10,14 @@ import ./words
 fn set_limit(limit: ClubCount) {
   before = shop.bag.in_order()
   shop.apply(:set_limit(limit))
+  excess = shop.fitting.lowest_limit() - limit
+  if excess > 0 {
+    return toasts.show(
+      "A count of {limit} has no room for {shop.locked.size} locked clubs and the putter. Unlock {excess} first.",
+      kind: :error,
+    )
+  }
+
   dropped = before.map(club => club.stamp()).filter(stamp => not shop.bag.has(stamp))
   if not dropped.is_empty() {
     toasts.show("Taken out to leave {limit} clubs: {dropped.map(stamp => stamp.title).join(", ")}.")
