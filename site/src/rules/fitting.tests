@@ -1,4 +1,5 @@
 import json
+import random
 import ./sample
 
 fn marks(fitting: Fitting) -> Text {
@@ -121,4 +122,42 @@ test "neither a change nor a saved text can lock the putter, or a club that isn'
   fitting.apply(:lock(stamp))
   expect fitting.locked.has(stamp) == can_lock
   expect json.try_decode<Fitting>(saved) == if can_lock { some(fitting) } else { none }
+}
+
+// A plain model of a lower count, which tries the bag without each club that may go.
+fn thinned(player: Player, clubs: [Club], loved: [Club], limit: Int) -> List<Club> {
+  if clubs.size <= limit or loved.size >= limit { return clubs }
+  hit = clubs.filter(club => not club.is_putter())
+  all = hit.map(club => Int(player.carry(club).yards)).sorted()
+  spare = hit.filter(club => not loved.has(club)).min_by(club => {
+    rest = hit.filter(other => other != club).map(other => Int(player.carry(other).yards))
+    yards = (rest + [0, all[0] + all[all.size - 1]]).sorted()
+    List.filled_by(yards.size - 1, i => (yards[i + 1] - yards[i]).pow(2)).sum()
+  })
+
+  thinned(player, clubs.filter(club => club != spare), loved, limit)
+}
+
+test "whichever clubs are locked, a count keeps to a plain model and an old card spares them" (
+  seed: u64,
+) {
+  set_time_limit(120s)
+  var rng = random.new(seed), fitting = sample.member()
+  (player, clubs) = (Player(fitting.measured), copy fitting.bag.clubs)
+  found = gaps.widest_first(gaps.between(player.carries(fitting.bag)))
+  cards = advice.suggest(player, fitting.bag, found[rng.below(4)])
+  tenths = rng.below(11)
+  loved = clubs.filter(club => not club.is_putter() and rng.below(10) < tenths)
+  for club in loved { fitting.apply(:lock(club.stamp())) }
+  for card in cards {
+    var after = copy fitting
+    after.apply(:accept(card))
+    expect (after == fitting) == loved.any(club => club == card.swap.outgoing)
+  }
+
+  limit = ClubCount.of(2 + rng.below(13)) else panic("out of range")
+  fitting.apply(:set_limit(limit))
+  expect fitting.bag.clubs == thinned(player, clubs, loved, limit)
+  expect fitting.bag.limit == if loved.size < limit { limit } else { 14 }
+  expect fitting.locked == Set.of(loved.map(club => club.stamp()))
 }

@@ -85,7 +85,7 @@ fn draw_change(edit rng: random.Rng, fitting: Fitting) -> Change {
   club = fitting.bag.clubs[rng.below(fitting.bag.clubs.size)]
   head = Head.all[rng.below(Head.all.size)]
   yards = Player(fitting.measured).carry(club).yards + rng.below(15) - 7
-  match rng.below(12) {
+  match rng.below(15) {
     0 => :mark_as_own
     1 => :set_budget(Budget.of([0, 7, 8, 60, 159, 160, 300, -1][rng.below(8)]))
     2 => :add(head)
@@ -96,6 +96,8 @@ fn draw_change(edit rng: random.Rng, fitting: Fitting) -> Change {
     8 => :rebuild(club.stamp(), club.with_added_grams(AddedGrams.of(rng.below(3)) else 0))
     9 => :match_family(club.with_extension(Extension.of(rng.below(3) - 1) else 0))
     10 => :set_limit(ClubCount.of(6 + rng.below(9)) else 14)
+    11 | 12 => :lock(club.stamp())
+    13 => :unlock(club.stamp())
     else => :record(Shot { club, yards: Yards.of(yards) else 15 })
   }
 }
@@ -115,6 +117,7 @@ fn cheapest_swap(fitting: Fitting, owned: [Club], gap: Gap) -> Int? {
 
     for incoming in builds.filter(it => gap.near < player.carry(it).yards < gap.far) {
       for outgoing in bag.clubs.map(club => some(club)) + [none] {
+        if outgoing is some(club) and fitting.locked.has(club.stamp()) { continue }
         found = swaps.check(player, bag, gap, Swap { outgoing, incoming }) else continue
         if held is none and own is none and found.left.width() > gap.width() - 3 { continue }
         totals.push(model_total(owned, bag.clubs.filter(it => it != outgoing) + [incoming]))
@@ -143,7 +146,7 @@ test "in any session, the total and the cards keep to a plain model" (seed: u64)
   gap = found.get(rng.below(4)) else return
   total = model_total(owned, bag.clubs)
   most = max(total, budget else Int.max_value())
-  cards = advice.suggest(player, bag, gap, pricing: fitting.pricing)
+  cards = advice.suggest(player, bag, gap, pricing: fitting.pricing, locked: fitting.locked)
   cheapest = cheapest_swap(fitting, owned, gap)
   expect cards.is_empty() != (cheapest is some(least) and least <= most)
   if cards.is_empty() {
@@ -154,7 +157,7 @@ test "in any session, the total and the cards keep to a plain model" (seed: u64)
   for card in cards {
     var after = copy fitting
     after.apply(:accept(card))
-    expect after.bag != bag and after.pricing == fitting.pricing
+    expect after.bag != bag and after.pricing == fitting.pricing and after.locked == fitting.locked
     expect card.charge == model_total(owned, after.bag.clubs) - total
     expect model_total(owned, after.bag.clubs) <= most
   }
