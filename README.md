@@ -9,7 +9,8 @@ experimental, and it has been tried only in Chromium.
    the sample member. To price what follows, make the bag match what the member owns, and press
    **These are the member's clubs**.
 2. Pick a club, and change its head, shaft, loft, length or weight. The fairway redraws, and the
-   gauge shows how heavy the club will feel. If the member hits it, **Record** the distance.
+   gauge shows how heavy the club will feel. If the member hits it, **Record** the distance. If
+   they won't part with it, tick **Lock this club**.
 3. Point at a suggestion to preview it, and **Apply** it. Undo takes back any change to a fitting.
 4. Open the **Build sheet**, add any notes, and print it. Nothing else is printed while it's open,
    and long notes run on to more sheets.
@@ -26,7 +27,14 @@ These are proved for every input, in site/src/rules.
 
 - **The bag never exceeds the chosen club count,** and one of its clubs is always the putter.
   Only choosing a count changes the count. A lower one takes out no more clubs than it must, and
-  leaves the rest as they were (bag.stet, fitting.stet).
+  leaves the rest as they were. A count is refused just when it has no room for the locked clubs and
+  the putter (bag.stet, fitting.stet).
+- **No suggestion, however out of date its card, and no change of count ever takes out or alters a
+  locked club.** A club becomes locked just when it's locked by hand, and stays so until it's
+  unlocked or its name leaves the bag. The putter is never locked, and locking changes no club,
+  measurement, own club or budget. The check on a swap passes over it for a lock only if it would
+  take out or alter that club (fitting.stet, swaps.stet). That the next best take its place, that
+  the cards heed the locks, and that Undo and a reload restore them are only tested.
 - **A measured distance is never overwritten by an estimate.** A distance that's recorded for any
   club but the putter is always taken, and that build then carries exactly that far. Of all the
   changes to a fitting, only entering that build's own measurement alters it, and only forgetting
@@ -56,6 +64,8 @@ These are proved for every input, in site/src/rules.
 - **Of all the changes to a fitting, only marking the bag changes the own clubs,** and only setting
   the budget changes that. Adding an own head gives the member's build (fitting.stet). That the Head
   list does too, and that Undo and Redo change the own clubs only for a marking, are only tested.
+- The rule that prefers a bend to an untried head never applies to a head that was left at home.
+  That such a head then gets a card is only tested (advice.stet).
 - **No head is bent beyond its allowed range,** whether by hand or in a suggestion. That's never
   more than 2°, and a bonded wood isn't bent at all (club.stet).
 - **Just the right yards are found to be uncovered or covered twice,** as "What the brief left open"
@@ -96,8 +106,9 @@ shows the answer that it was given.
 and the other rules on their types. One that breaks a rule counts as damaged.
 
 **Only tested.** The values of flights, estimates and swing weights, the warning about measurements,
-which clubs a lower count takes out, which make way for the familiar ones, how an added club is
-built, saving and loading, the steps that Undo keeps, and all that the page draws, says and prints.
+which unlocked clubs a lower count takes out, which make way for the familiar ones, how an added
+club is built, saving and loading, the steps that Undo keeps, and all that the page draws, says and
+prints.
 
 - Any three clubs from each of four whole bags give the rest to within a tenth. Drivers aside, they
   never have a stock club outcarry one of its family and kind of head that has less loft. Two of
