@@ -23,22 +23,38 @@ stet test --thorough --scripts   # runs the tests, some of them in Chromium
 
 ## The rules
 
-These are proved for every input, in site/src/rules.
+These are proved for every input, in site/src/rules, apart from what each says is only tested.
+
+**The bag**
 
 - **The bag never exceeds the chosen club count,** and one of its clubs is always the putter.
   Only choosing a count changes the count. A lower one takes out no more clubs than it must, and
   leaves the rest as they were. A count is refused just when it has no room for the locked clubs and
   the putter (bag.stet, fitting.stet).
+- **No head is bent beyond its allowed range,** whether by hand or in a suggestion. That's never
+  more than 2° from its stock loft, and a bonded wood isn't bent at all (club.stet).
+- A new bag has 14 clubs, and holds the three familiar ones. If some of them share a name, it holds
+  one of those (fitting.stet).
+- Adding, taking out, rebuilding or matching clubs is done whenever the bag can take it, and
+  touches no other club. The member's name, ease and notes change just when they're set
+  (fitting.stet).
+- Making a club longer always raises its swing weight (balance.stet).
+
+**Locks**
+
 - **No suggestion, however out of date its card, and no change of count ever takes out or alters a
-  locked club.** A club becomes locked just when it's locked by hand, and stays so until it's
-  unlocked or its name leaves the bag. The putter is never locked, and locking changes no club,
-  measurement, own club or budget. The check on a swap passes over it for a lock only if it would
-  take out or alter that club (fitting.stet, swaps.stet). That the next best take its place, that
-  the cards heed the locks, and that Undo and a reload restore them are only tested.
+  locked club** (fitting.stet).
+- A club is locked only by hand, and stays so until it's unlocked or its name leaves the bag. The
+  putter is never locked. Locking changes no club, measurement, own club or budget (fitting.stet).
+- A lock rules out only the swaps that would take out or alter that club (swaps.stet). That the next
+  best cards take their places is only tested.
+
+**Distances**
+
 - **A measured distance is never overwritten by an estimate.** A distance that's recorded for any
-  club but the putter is always taken, and that build then carries exactly that far. Of all the
-  changes to a fitting, only entering that build's own measurement alters it, and only forgetting
-  that one removes it (player.stet, fitting.stet).
+  club but the putter is always taken, and that build then carries exactly that far. Only entering
+  another distance for that build alters it, and only forgetting it removes it (player.stet,
+  fitting.stet).
 - **Once an iron has been measured, recording or forgetting a fairway wood or a hybrid never changes
   an iron's or a wedge's carry.** In the same way, once a wood has been measured, no hybrid or iron
   changes a wood's or a driver's, and once a hybrid has, no wood or iron changes a hybrid's. Every
@@ -46,61 +62,68 @@ These are proved for every input, in site/src/rules.
   count are blended, are only tested (player.stet, fitting.stet).
 - **The same measurements give the same estimates,** in whatever order they were entered
   (player.stet).
+- Where several builds of one club have been measured, they're ranked for each estimate with no
+  ties. The very build that's being estimated comes first. For a stock club of another name, a
+  head's stock build comes before any trial of that head (likeness.stet). That the estimates follow
+  this ranking is only tested.
+- **Just the right yards are found to be uncovered or covered twice,** as "What the brief left open"
+  defines those. Every club but the putter lands once, at its own carry. No yard is in two uncovered
+  stretches. Clubs that are said to double up really do, and the count of such pairs is right. The
+  list of gaps misses none, makes none up, and starts with the widest (gaps.stet, coverage.stet).
+  Adding up the uncovered yards, naming the clubs at a gap's ends, and each club's "Gap below" are
+  only tested.
+
+**Suggestions**
+
+A search proposes swaps, and a proved check is run on each, both before it's offered and when it's
+applied. Of the swaps that the bag can take, it drops just those that break a rule here or touch a
+locked club (swaps.stet, advice.stet, fitting.stet). That the search finds any, or good ones, is
+only tested.
+
 - **A suggested swap narrows the gap that it names,** to just the width that it promises. It opens
   no new gap as wide, gives up neither the longest shot nor the shortest, and touches no other club.
-  Accepting a fresh suggestion always does all that. One that has gone out of date either still
-  does all that or does nothing. A search proposes the swaps, and each is checked on every call by
-  a proved check, which drops just those that fail. That the search finds any, or good ones, is
-  only tested (swaps.stet, advice.stet, fitting.stet).
+  Applying a fresh card always does all that. One that has gone out of date either still does all
+  that or does nothing.
 - Once there are own clubs, **applying a suggestion changes the total by just its charge, and never
-  raises it to more than the budget,** even if its card has gone out of date. A head that it brings
-  back has the member's own build but for its loft, and a new one gains at least 3 yards. The same
-  check sees to all this on every call. That the card shows the charge, and when the budget is
-  blamed, are only tested (swaps.stet, fitting.stet).
-- **The total is the sum of the clubs' prices, and never includes buying a head that the member
-  owns.** It depends only on the own clubs and the clubs in the bag. Each club has the job, and each
-  alteration the price, that's listed below, and just the own clubs whose heads aren't in the bag
-  are left at home. The prices of new clubs are only tested (pricing.stet).
-- **Of all the changes to a fitting, only marking the bag changes the own clubs,** and only setting
-  the budget changes that. Adding an own head gives the member's build (fitting.stet). That the Head
-  list does too, and that Undo and Redo change the own clubs only for a marking, are only tested.
-- The rule that prefers a bend to an untried head never applies to a head that was left at home.
-  That such a head then gets a card is only tested (advice.stet).
-- **No head is bent beyond its allowed range,** whether by hand or in a suggestion. That's never
-  more than 2°, and a bonded wood isn't bent at all (club.stet).
-- **Just the right yards are found to be uncovered or covered twice,** as "What the brief left open"
-  defines those. Every club but the putter lands once, at its own carry. No uncovered yard is
-  counted twice, each overlap names two clubs that do double up, and there's one overlap for each
-  such pair of neighbors. The list of gaps misses none, makes none up, and starts with the widest
-  (gaps.stet, coverage.stet).
-- A new bag has 14 clubs, and holds the three familiar ones. If some of them share a name, it holds
-  one of those (fitting.stet).
-- Adding, taking out, rebuilding or matching clubs is done whenever the bag can take it, and
-  touches no other club. A name, an ease and notes change just when they're set (fitting.stet).
-- A change goes to the open fitting, and to no other. Turning to a member opens that one, and
-  changes no fitting. Deleting takes out just the fitting that was named, unless it's the only one
-  or has since been changed, and if another member is open they stay open (book.stet).
-- **Taking a step back, as Undo and Redo do, never takes a member away, and changes no fitting but
-  the open one.** It changes that one only if it's just as the step left it. A deleted member comes
-  back to their old place, and is opened. Which steps are kept is only tested (book.stet).
-- **Of the saved fittings that are found, each that can be read is opened,** in the same order,
-  whatever the others are like. The member who was open stays open if theirs can be read, and
-  otherwise the first opens. If any can be read, the text of the others is kept in the book, and no
-  change to the book alters it (book.stet). Finding the fittings in a damaged text is only tested.
-- Making a club longer always raises its swing weight (balance.stet).
-- When a club chooses among measured builds, no two ever tie. Its own build comes before any other
-  of its name, and a stock club puts another name's stock build before any trial of that head
-  (likeness.stet). That the estimates follow this ranking is only tested.
+  raises it to more than the budget,** even if its card has gone out of date. A new head that it brings
+  in gains at least 3 yards. When the page blames the budget is only tested.
+- A head that a suggestion brings back from home is the member's own club, bent to the card's loft.
+  That bending leaves its shaft, length and weight alone is only tested.
 
-One rule of the page itself is proved, given Stet's experimental model of pages: **no handler deletes
-a member until a dialog has been confirmed** (site/src/app.stet), and no other change to the book
-shortens its list (book.stet). That the dialog names that member, and that no handler puts another
-book in this one's place, are only tested.
+**Prices**
+
+- **The total is the sum of the clubs' prices, and never includes buying a head that the member
+  owns.** It depends only on the own clubs and the clubs in the bag. Jobs and the prices of
+  alterations are as listed below, and an own club is left at home just when its head isn't in the
+  bag (pricing.stet). The prices of new clubs are only tested.
+- **Only pressing "These are the member's clubs" changes the own clubs,** and only setting the
+  budget changes the budget. Add a club brings an own head back in the member's build
+  (fitting.stet). That the Head list does too is only tested.
+- A head that was left at home is never passed over because another could be bent to its loft
+  (advice.stet). That it then gets a card is only tested.
+
+**Members**
+
+- A change goes to the open fitting, and to no other. Choosing a member opens that one, and changes
+  no fitting. Deleting takes out just the fitting that was named, unless it's the only one or has
+  since been changed, and if another member is open they stay open (book.stet).
+- **No member is deleted until a dialog has been confirmed** (site/src/app.stet), and no other
+  change shortens the list of members (book.stet). This proof rests on Stet's experimental model of
+  pages. That the dialog names that member, and that the page never replaces the whole list, are
+  only tested.
+- **Undo and Redo never take a member away, and change no fitting but the open one.** They change
+  that one only if it's just as the step left it. A deleted member comes back to their old place,
+  and is opened (book.stet).
+- **One damaged fitting hides no other.** What's proved is the last step: once the saved fittings
+  have been found and read, all the good ones open, in the same order. The member who was open stays
+  open if theirs is good, and otherwise the first opens. If any is good, the text of the damaged
+  ones is kept, and no later change alters it (book.stet). Finding and reading them is only tested.
 
 **Where the proofs stop.** They don't cover a call that panics or never ends, and it's only tested
 that a flight always lands. They take each estimate as it comes, sensible or not. They end where a
 view takes over, so it's only tested that a control asks for the right change, and that the page
-shows the answer that it was given.
+shows the answer that it was given. The rules on what may change a fitting leave out Undo, Redo and
+a reload: that those bring back the right clubs, locks, measurements and prices is only tested.
 
 **Checked at run time.** Saved fittings are checked as they're loaded, for the club count, the bends
 and the other rules on their types. One that breaks a rule counts as damaged.
