@@ -1,6 +1,12 @@
 // When what's typed for a carry or a budget counts, and when it's dropped.
+import json
+import random
 import test_tabs { BrowserTab, css, open_tab, wait }
-import ./helpers { choose, mark, start_ada, start_bo, type_budget }
+import ./helpers { choose, mark, shown_member, start, start_ada, start_bo, type_budget }
+import ./rules/book { Book }
+import ./rules/club { Club }
+import ./rules/fitting { Fitting }
+import ./rules/sample
 
 with test_tabs
 
@@ -51,4 +57,107 @@ test "a half-typed budget is dropped on the way to another member, and entered b
   tab.press("tab")
   for member in ["Sample member", "Ada"] { choose(tab, member) }
   expect tab.value("Budget") == "600" and not tab.is_visible(dropped)
+}
+
+table Field | label: Str {
+  driver    | "Measured carry of Driver 10.5°"
+  iron      | "Measured carry of 7-iron 31°"
+  budget    | "Budget"
+}
+
+// A member's entries, in the order of the fields.
+type Entries = List<Text>
+
+// A plain model of README.md's rules on when an entry counts.
+data Model { members: List<Entries>, open: Int = 0 }
+
+fn Model.enter(edit self, field: Field, typed: Str) { @members[@open][Int(field)] = typed }
+
+// What the fitter does straight after typing.
+type Way =
+  | enter
+  | tab
+  | click_elsewhere
+  | tap_elsewhere
+  | click_menu
+  | tap_menu
+  | click_new
+  | tap_new
+  | other_tab
+  | reload
+
+fn press(tab: BrowserTab, target: Str, is_tap: Bool) {
+  if is_tap { tab.tap(target) } else { tab.click(target) }
+}
+
+// Types in a field and goes on in that way, both on the page and in the model.
+fn make_move(tab: BrowserTab, edit model: Model, field: Field, typed: Str, way: Way) {
+  tab.type(field.label, typed)
+  match way {
+    :enter | :tab => {
+      tab.press(if way == :enter { "enter" } else { "tab" })
+      model.enter(field, typed)
+    }
+    :click_elsewhere | :tap_elsewhere => {
+      press(tab, "7-iron", way == :tap_elsewhere)
+      model.enter(field, typed)
+    }
+    :click_menu | :tap_menu => {
+      press(tab, "Member: {shown_member(tab)}", way == :tap_menu)
+      model.open = 1 - model.open
+      tab.click(names[model.open])
+    }
+    :click_new | :tap_new => {
+      press(tab, "New fitting", way == :tap_new)
+      tab.click("Cancel")
+    }
+    :other_tab => {
+      var book = saved_book(tab)
+      model.open = 1 - model.open
+      book.turn_to(model.open)
+      tab.store(:local, "fittings", json.encode(book))
+      tab.click("Member: {shown_member(tab)}")
+      tab.press("escape")
+    }
+    :reload => tab.reload()
+  }
+}
+
+const names: List<Text> = ["Ada", "Bo"]
+
+fn marked(member: Str) -> Fitting {
+  var fitting = Fitting(member, sample.measured())
+  fitting.apply(:mark_as_own)
+  fitting
+}
+
+fn saved_book(tab: BrowserTab) -> Book {
+  json.decode<Book>(tab.stored(:local, "fittings") else panic("nothing is saved"))
+}
+
+fn entries_of(fitting: Fitting) -> Entries {
+  carries = fitting.measured.in_order()[..2].map(shot => "{shot.yards}")
+  carries + [fitting.pricing?.budget.map(dollars => "{dollars}") else ""]
+}
+
+test "in any session, a carry or a budget changes just when the fitter enters it" {
+  set_time_limit(120s)
+  var rng = random.new(each(0..2)), book = Book(marked(names[0]))
+  book.add(marked(names[1]))
+  var model = Model { members: book.fittings.map(entries_of), open: book.open }
+  tab = open_in_chromium()
+  tab.store(:local, "fittings", json.encode(book))
+  var ways = Way.all[..] + Way.all
+  rng.shuffle(edit ways)
+  for way in ways {
+    field = Field.all[rng.below(Field.all.size)]
+    typed = ["15", "150", "155", "225"][rng.below(4)]
+    is_told = typed != model.members[model.open][Int(field)]
+      and way is :click_menu | :tap_menu | :click_new | :tap_new
+    make_move(tab, edit model, field, typed, way)
+    expect saved_book(tab).fittings.map(entries_of) == model.members
+    expect Field.all.map(it => tab.value(it.label)) == model.members[model.open]
+    expect tab.is_visible(dropped) == is_told
+    if is_told { tab.click(css(".toast button")) }
+  }
 }
