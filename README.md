@@ -168,6 +168,19 @@ saved, and can be undone. Each club is compared with the own club that has the s
 - A fitting with own clubs takes nearly twice the room in the browser's storage. A version of the
   page from before prices opens it, but drops its own clubs and budget at the next save.
 
+## Entering a carry or a budget
+
+A measured carry or a budget changes only when the fitter enters it, forgets it, or undoes or redoes
+that very step.
+
+- Enter, Tab or a click elsewhere enters what's typed in a measured carry or the budget. So does
+  leaving the browser's window or tab. The Record field is entered only by Enter or its button.
+- Clicking or tapping the member menu or **New fitting** drops it instead. The field shows its old
+  value, and the page says "An unfinished entry was dropped." Text that's the same as the old value
+  isn't an unfinished entry.
+- A reload drops it without a word, and so does another tab's opening another member, or changing
+  that very value.
+
 ## Locked clubs
 
 **Lock this club** is on the workbench for every club but the putter. A locked club has a padlock in
@@ -255,9 +268,7 @@ holds the later.
   workbench shows that other club.
 - Every tab shows the same member. A change in one tab clears Undo in the others, and a reload
   clears it too.
-- A name and notes are saved as they're typed, but a name is never left blank. A carry or a budget
-  counts once it's entered, and one that's half typed is dropped by a reload, or when another member
-  is opened.
+- A name and notes are saved as they're typed, but a name is never left blank.
 - A browser that's killed may lose up to a minute of changes, since the fittings are kept in its
   local storage.
 

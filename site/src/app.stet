@@ -8,6 +8,7 @@ import ./views/bag_table { BagTable }
 import ./views/bill { Bill }
 import ./views/build_sheet { BuildSheet }
 import ./views/carry { CarryPanel }
+import ./views/entry
 import ./views/fairway { Fairway }
 import ./views/gauge { Gauge }
 import ./views/measured { Measured }
@@ -42,7 +43,7 @@ view Masthead() {
     <h1><Icon name={icons.land_plot}/>"Golf Bag Gap Finder"</h1>
     <UndoButtons/>
     <MemberMenu/>
-    <button class="start" on.click={@is_starting = true}>
+    <button class="start" on.mousedown={entry.drop_unfinished()} on.click={@is_starting = true}>
       <Icon name={icons.user_plus}/>"New fitting"
     </button>
     <button on.click={@shows_sheet = true}><Icon name={icons.printer}/>"Build sheet"</button>

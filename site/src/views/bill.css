@@ -18,7 +18,7 @@ dd span { white-space: nowrap; }
 
 label { display: flex; align-items: center; gap: 0.5rem; }
 .input { flex: none; width: 5.5rem; }
-input { min-width: 0; font-size: 1rem; }
+.input :global(input) { min-width: 0; font-size: 1rem; }
 
 p { margin: 0; color: var(--muted-foreground); }
 .hint { flex: 1 1 16rem; }

@@ -4,6 +4,7 @@ import widgets/toasts
 import ../rules/coverage { Coverage }
 import ../rules/pricing { Budget, Pricing, largest_budget }
 import ../shop
+import ./entry { EntryField }
 import ./typed_yards
 import ./words
 
@@ -63,13 +64,12 @@ view BudgetField(budget: Budget?) {
     "Budget"
     <span class="input">
       <span aria-hidden="true">"$"</span>
-      <input
-        inputmode="numeric"
+      <EntryField
         aria-label="Budget"
         aria-description="In whole dollars, or blank for no budget"
         placeholder="None"
-        value={budget.map(dollars => "{dollars}") else ""}
-        on.change={set_budget(value)}
+        entered={budget.map(dollars => "{dollars}") else ""}
+        on.enter={set_budget(value)}
       />
     </span>
   </label>

@@ -22,4 +22,4 @@ li {
 li div { display: grid; flex: 1; line-height: 1.25; }
 small { color: var(--muted-foreground); }
 .input { flex: none; width: 5.25rem; padding-inline-end: 0.5rem; }
-input { min-width: 0; padding-inline-end: 0.1rem; font-size: 1rem; font-weight: 700; text-align: end; }
+.input :global(input) { min-width: 0; padding-inline-end: 0.1rem; font-size: 1rem; font-weight: 700; text-align: end; }

@@ -3,6 +3,7 @@ import icons { Icon }
 import widgets/toasts
 import ../rules/measurements { Shot }
 import ../shop
+import ./entry { EntryField }
 import ./typed_yards
 import ./words
 
@@ -37,12 +38,11 @@ view Measurement(shot: Shot) {
       <small>{words.build(shot.club)}</small>
     </div>
     <span class="input">
-      <input
-        inputmode="numeric"
+      <EntryField
         aria-label="Measured carry of {words.club(shot.club)}"
         aria-description={words.build(shot.club)}
-        value="{shot.yards}"
-        on.change={record(value)}
+        entered="{shot.yards}"
+        on.enter={record(value)}
       />
       <span>"yd"</span>
     </span>

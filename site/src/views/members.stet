@@ -4,6 +4,7 @@ import widgets/dialog
 import widgets/menus
 import ../rules/fitting { Fitting }
 import ../shop
+import ./entry
 
 action delete(fitting: Fitting) {
   skip if running
@@ -20,7 +21,11 @@ action delete(fitting: Fitting) {
 }
 
 pub view MemberMenu() {
-  <menus.Menu class="ghost" aria-label="Member: {shop.fitting.member}">
+  <menus.Menu
+    class="ghost"
+    aria-label="Member: {shop.fitting.member}"
+    on.mousedown={entry.drop_unfinished()}
+  >
     view label() {
       <Icon name={icons.user}/>
       <span class="member">{shop.fitting.member}</span>
