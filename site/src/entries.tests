@@ -11,6 +11,7 @@ import ./rules/sample
 with test_tabs
 
 const iron = "Measured carry of 7-iron 31°"
+const record_field = "Yards hit with this build"
 const dropped = "An unfinished entry was dropped."
 
 // Only a real browser has these events in their real order. Asking for a layout moves a test there.
@@ -57,6 +58,49 @@ test "a half-typed budget is dropped on the way to another member, and entered b
   tab.press("tab")
   for member in ["Sample member", "Ada"] { choose(tab, member) }
   expect tab.value("Budget") == "600" and not tab.is_visible(dropped)
+}
+
+fn measured(tab: BrowserTab) -> Text { tab.texts(css(".label.measured text")).join(" ") }
+
+fn record_5_iron(tab: BrowserTab) {
+  tab.click("5-iron")
+  tab.type(record_field, "170")
+  tab.press("enter")
+}
+
+test "in a field, Ctrl+Z takes back the latest entry, unless there's something typed to drop" {
+  set_time_limit(120s)
+  tab = open_in_chromium()
+  tab.type(iron, "155")
+  tab.press("enter")
+  record_5_iron(tab)
+  for (key, yards, five_iron) in [
+    ("ctrl+z", "155", ""),
+    ("ctrl+z", "150", ""),
+    ("ctrl+z", "150", ""),
+    ("ctrl+shift+z", "155", ""),
+    ("ctrl+shift+z", "155", " 5i 170"),
+  ] {
+    tab.press(key)
+    expect measured(tab) == "PW 118 7i {yards}{five_iron} Dr 225" and tab.value(iron) == yards
+    expect tab.is_focused(record_field) and tab.value(record_field) == ""
+  }
+
+  tab.type(record_field, "18")
+  tab.press("ctrl+z")
+  expect tab.value(record_field) == "" and measured(tab) == "PW 118 7i 155 5i 170 Dr 225"
+}
+
+test "Ctrl+Z after recording a carry takes that back, and leaves the budget" {
+  set_time_limit(120s)
+  tab = open_in_chromium()
+  mark(tab)
+  type_budget(tab, "100")
+  record_5_iron(tab)
+  tab.press("ctrl+z")
+  tab.click("Driver")
+  tab.reload()
+  expect tab.value("Budget") == "100" and measured(tab) == "PW 118 7i 150 Dr 225"
 }
 
 table Field | label: Str {
