@@ -167,6 +167,7 @@ fn make_move(tab: BrowserTab, edit model: Model, field: Field, typed: Str, way: 
   }
 }
 
+const carries: List<Text> = ["15", "150", "155", "225"]
 const names: List<Text> = ["Ada", "Bo"]
 
 fn marked(member: Str) -> Fitting {
@@ -180,8 +181,8 @@ fn saved_book(tab: BrowserTab) -> Book {
 }
 
 fn entries_of(fitting: Fitting) -> Entries {
-  carries = fitting.measured.in_order()[..2].map(shot => "{shot.yards}")
-  carries + [fitting.pricing?.budget.map(dollars => "{dollars}") else ""]
+  yards = fitting.measured.in_order()[..2].map(shot => "{shot.yards}")
+  yards + [fitting.pricing?.budget.map(dollars => "{dollars}") else ""]
 }
 
 test "in any session, a carry or a budget changes just when the fitter enters it" {
@@ -195,7 +196,7 @@ test "in any session, a carry or a budget changes just when the fitter enters it
   rng.shuffle(edit ways)
   for way in ways {
     field = Field.all[rng.below(Field.all.size)]
-    typed = ["15", "150", "155", "225"][rng.below(4)]
+    typed = carries[rng.below(carries.size)]
     is_told = typed != model.members[model.open][Int(field)]
       and way is :click_menu | :tap_menu | :click_new | :tap_new
     make_move(tab, edit model, field, typed, way)
@@ -203,5 +204,116 @@ test "in any session, a carry or a budget changes just when the fitter enters it
     expect Field.all.map(it => tab.value(it.label)) == model.members[model.open]
     expect tab.is_visible(dropped) == is_told
     if is_told { tab.click(css(".toast button")) }
+  }
+}
+
+// A plain model of README.md's rules on Undo in the fields. `shown` is what each field holds. The
+// Record field comes after the others, and records the 7-iron.
+data Desk {
+  entered: Entries,
+  shown: List<Text>,
+  earlier: List<Entries> = [],
+  later: List<Entries> = [],
+}
+
+const record_at = 3
+
+fn Desk.go_to(edit self, entries: Entries) {
+  for at, text in entries {
+    if text != @entered[at] { @shown[at] = text }
+  }
+
+  @entered = entries
+}
+
+fn Desk.at_rest(self, at: Int) -> Text {
+  if at == record_at { "" } else { @entered[at] }
+}
+
+fn Desk.enter(edit self, at: Int) {
+  var entries = copy @entered
+  if @shown[at] != @at_rest(at) {
+    entries[if at == record_at { Int(Field.iron) } else { at }] = @shown[at]
+  }
+
+  if at == record_at { @shown[at] = "" }
+  if entries == @entered { return }
+  @earlier.push(@entered)
+  @later.clear()
+  @go_to(entries)
+}
+
+fn Desk.leave(edit self, at: Int) {
+  if at != record_at { @enter(at) }
+}
+
+fn Desk.undo(edit self, at: Int) {
+  if @shown[at] != @at_rest(at) {
+    @shown[at] = @at_rest(at)
+  } else if @earlier.pop() is some(entries) {
+    @later.push(@entered)
+    @go_to(entries)
+  }
+}
+
+fn Desk.redo(edit self) {
+  entries = @later.pop() else return
+  @earlier.push(@entered)
+  @go_to(entries)
+}
+
+// The last two set off the browser's own Undo and Redo, whose history runs across every field.
+type Keystroke = type_over | type_and_enter | undo | redo | next_field | undo_in_dialog | ctrl_y
+
+const keystrokes: List<Keystroke> = [
+  :type_over, :type_over, :type_and_enter, :type_and_enter, :type_and_enter, :undo, :undo, :undo,
+  :undo, :redo, :redo, :redo, :next_field, :next_field, :undo_in_dialog, :ctrl_y,
+]
+
+test "in any session, undoing in a field drops its text or takes back a step, and does no more" {
+  set_time_limit(120s)
+  var rng = random.new(each(0..3)), at = rng.below(4)
+  fitting = marked("Ada")
+  var desk = Desk { entered: entries_of(fitting), shown: entries_of(fitting) + [""] }
+  labels = Field.all.map(field => Text(field.label)) + [record_field]
+  tab = open_in_chromium()
+  tab.store(:local, "fittings", json.encode(Book(fitting)))
+  tab.focus(labels[at])
+  for _ in 0..50 {
+    keystroke = keystrokes[rng.below(keystrokes.size)]
+    match keystroke {
+      :type_over | :type_and_enter => {
+        desk.shown[at] = carries[rng.below(carries.size)]
+        tab.type(labels[at], desk.shown[at])
+        if keystroke == :type_and_enter {
+          tab.press("enter")
+          desk.enter(at)
+        }
+      }
+      :undo => {
+        tab.press("ctrl+z")
+        desk.undo(at)
+      }
+      :redo => {
+        tab.press("ctrl+shift+z")
+        desk.redo()
+      }
+      :next_field => {
+        desk.leave(at)
+        at = (at + 1 + rng.below(3)) % 4
+        tab.click(labels[at])
+      }
+      :undo_in_dialog => {
+        desk.leave(at)
+        tab.click("Build sheet")
+        tab.press_in("Notes for the workshop", "ctrl+z")
+        tab.click("Close")
+        tab.click(labels[at])
+      }
+      :ctrl_y => tab.press("ctrl+y")
+    }
+
+    expect entries_of(saved_book(tab).current()) == desk.entered
+    expect labels.map(label => tab.value(label)) == desk.shown and tab.is_focused(labels[at])
   }
 }
