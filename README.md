@@ -180,6 +180,10 @@ that very step.
   isn't an unfinished entry.
 - A reload drops it without a word, and so does another tab's opening another member, or changing
   that very value.
+- In a measured carry, the Record field or the budget, Ctrl+Z drops what's typed there and not yet
+  entered, and does no more. With nothing to drop, it does what Undo does. Ctrl+Shift+Z does what
+  Redo does, and leaves what's typed, unless it changes that very value. The browser's own Undo and
+  Redo, as in its Edit menu, never change these fields.
 
 ## Locked clubs
 

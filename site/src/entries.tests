@@ -103,6 +103,19 @@ test "Ctrl+Z after recording a carry takes that back, and leaves the budget" {
   expect tab.value("Budget") == "100" and measured(tab) == "PW 118 7i 150 Dr 225"
 }
 
+test "a carry that's typed after a drop and a Redo is entered, though the field once held it" {
+  set_time_limit(120s)
+  tab = open_in_chromium()
+  tab.type(iron, "155")
+  for key in ["enter", "ctrl+z"] { tab.press(key) }
+  tab.type(iron, "15")
+  for key in ["ctrl+z", "ctrl+shift+z"] { tab.press(key) }
+  expect tab.value(iron) == "155"
+  tab.type(iron, "150")
+  tab.press(each("enter", "tab"))
+  expect measured(tab) == "PW 118 7i 150 Dr 225"
+}
+
 table Field | label: Str {
   driver    | "Measured carry of Driver 10.5°"
   iron      | "Measured carry of 7-iron 31°"

@@ -4,6 +4,7 @@ import ../rules/club { Club }
 import ../rules/measurements { Shot }
 import ../shop
 import ./typed_yards
+import ./undo_buttons
 import ./words
 
 pub view CarryPanel(club: Club) {
@@ -51,6 +52,8 @@ view RecordForm(club: Club) {
       aria-label="Yards hit with this build"
       placeholder="yd"
       value={edit @typed}
+      on.keydown={undo_buttons.hear_in_field(event, @typed != "", () => @typed = "")}
+      on.beforeinput={undo_buttons.refuse_browser_history(event)}
     />
     <button>"Record"</button>
   </form>
