@@ -296,3 +296,55 @@ test "a card does nothing in a tab that missed the locking of its club" {
   expect tab.stored(:local, "fittings") == other.stored(:local, "fittings")
   expect padlocks(tab) == padlock and headlines(tab) == headlines(other)
 }
+
+// The member has this gap wedge in place of the 5-iron, and it's on the workbench.
+fn open_with_gap_wedge(degrees: Int) -> BrowserTab {
+  tab = open_tab("/")
+  tab.click("5-iron")
+  tab.type("Head", "Gap wedge {degrees}°, forged")
+  tab
+}
+
+fn outcomes(tab: BrowserTab) -> List<Text> { tab.texts(css(".outcome")) }
+
+test "an own wedge in the bag is bent, where a new head would do no better" {
+  tab = open_with_gap_wedge(52)
+  expect headlines(tab)[0] == "Gap wedge with a new 50° head"
+  expect outcomes(tab)[0] == "Gap 22 → 18 yd"
+  mark(tab)
+  expect cards(tab)
+    == ["Gap wedge from 52° to 50°: +$8", "Pitching wedge with a new 46° head: +$140"]
+  expect outcomes(tab)[0] == "Gap 22 → 17 yd"
+}
+
+test "an own wedge at home is brought back and bent, where a new head would do no better" {
+  degrees = each(52, 48)
+  tab = open_with_gap_wedge(degrees)
+  mark(tab)
+  tab.click("Take out")
+  for budget in ["", "500"] {
+    type_budget(tab, budget)
+    expect cards(tab) == [
+      "Gap wedge 50° in a free place: +$8",
+      "Gap wedge 50° in, 8-iron out: +$8",
+      "Sand wedge from 56° to 54°: +$8",
+    ]
+    expect outcomes(tab)[0] == "Gap 33 → 17 yd"
+    expect tab.texts(css(".suggestions li small"))[0]
+      .ends_with("The member's own, from {degrees}° to 50°. Carries about 101 yd.")
+  }
+
+  tab.click("Apply: Gap wedge 50° in a free place")
+  expect jobs(tab) == ["Gap wedge: Alter $8"]
+}
+
+test "a new head that the member has hit is still offered" {
+  tab = open_with_gap_wedge(52)
+  mark(tab)
+  tab.type("Head", "Gap wedge 50°, forged")
+  tab.type("Yards hit with this build", "101")
+  tab.click("Record")
+  tab.click("Take out")
+  expect cards(tab)[0] == "Gap wedge 50° in a free place: +$160"
+  expect tab.texts(css(".suggestions li small"))[0] == "Forged. Measured at 101 yd."
+}
