@@ -21,6 +21,8 @@ pub fn suggest(
     found.gap == gap and found.is_sound(player, bag, pricing, locked)
   }
 
+  claim every found in result { not found.is_needless_sale(player, bag, pricing, locked) }
+
   var chosen = List<Suggestion>()
   for swap in ranked_swaps(player, bag, gap, pricing) {
     if not adds_variety(swap, chosen) or is_needless(player, bag, gap, swap, pricing) { continue }

@@ -189,6 +189,11 @@ pub fn Fitting.apply(edit self, change: Change) {
       }
   }
 
+  // Nor does one sell them a build that they haven't hit, where a bend of their own does as well.
+  claim if change is :accept(suggestion) and @bag != old @bag {
+    not suggestion.is_needless_sale(Player(@measured), old @bag, @pricing, @locked)
+  }
+
   // The own clubs change only when the bag is marked as them, which leaves nothing to pay.
   claim @pricing?.own == if change == :mark_as_own { some(@bag) } else { (old @pricing)?.own }
   claim if change == :mark_as_own { @pricing?.total(@bag) == 0 }

@@ -160,6 +160,69 @@ test "in any session, the total and the cards keep to a plain model" (seed: u64)
     expect after.bag != bag and after.pricing == fitting.pricing and after.locked == fitting.locked
     expect card.charge == model_total(owned, after.bag.clubs) - total
     expect model_total(owned, after.bag.clubs) <= most
+    expect not (left_by_bending(fitting, card) is some(left) and left <= card.left.width())
+  }
+}
+
+// The member owns heads that have rivals in the catalog. Some are bent, and some are left at home.
+fn draw_owner(edit rng: random.Rng) -> Fitting {
+  var fitting = sample.member()
+  heads = Head.all.filter(head => Head.all.count(other => other.stamp == head.stamp) > 1)
+  fitting.apply(:remove(:hybrid_4))
+  for _ in 0..12 {
+    club = Club.stock(heads[rng.below(heads.size)]).with_bend(rng.below(5) - 2)
+    fitting.apply(:add(club.head))
+    fitting.apply(:rebuild(club.stamp(), club))
+  }
+
+  fitting.apply(:mark_as_own)
+  for _ in 0..rng.below(4) { fitting.apply(:remove(heads[rng.below(heads.size)].stamp)) }
+  for _ in 0..rng.below(4) { fitting.apply(:lock(heads[rng.below(heads.size)].stamp)) }
+
+  fitting
+}
+
+// Returns the least that a bend of the member's own would leave of the card's gap, if the card
+// sells an untried build of that name.
+fn left_by_bending(fitting: Fitting, card: swaps.Suggestion) -> Int? {
+  (player, bag, sold) = (Player(fitting.measured), fitting.bag, card.swap.incoming)
+  own = try (try fitting.pricing).own.find(sold.stamp())
+  if own.head == sold.head or bag.has_head(sold.head) or player.carry(sold).is_measured {
+    return none
+  }
+
+  club = bag.clubs.first_where(it => it.head == own.head) else own
+  bends = List.filled_by(9, i => Swap { ..card.swap, incoming: club.with_bend(i - 4) })
+  bends.filter_map(swap => swaps.check(player, bag, card.gap, swap)?.left.width()).min()
+}
+
+test "whatever the member owns, a bend that does as well takes the place of a sale" (seed: u64) {
+  set_time_limit(120s)
+  var rng = random.new(seed)
+  fitting = draw_owner(edit rng)
+  (player, bag, locked) = (Player(fitting.measured), fitting.bag, fitting.locked)
+  gap = gaps.widest_first(gaps.between(player.carries(bag)))[rng.below(2)]
+  cards = advice.suggest(player, bag, gap, pricing: fitting.pricing, locked: locked)
+  for card in cards {
+    expect not (left_by_bending(fitting, card) is some(left) and left <= card.left.width())
+    expect cards.count(it => it.swap == card.swap) == 1
+  }
+
+  // These own clubs are stock but for their lofts, so the search ranks the swaps just as it does
+  // without prices. Those cards show which sales it would have made.
+  for unpriced in advice.suggest(player, bag, gap, locked: locked) {
+    sale = swaps.check(player, bag, gap, unpriced.swap, pricing: fitting.pricing) else continue
+    if left_by_bending(fitting, sale) is some(left) and left <= sale.left.width() {
+      expect cards.any(card => {
+        card.swap.outgoing == sale.swap.outgoing
+          and card.swap.incoming.head == fitting.pricing?.own.find(sale.swap.incoming.stamp())?.head
+          and card.left.width() <= sale.left.width()
+      })
+
+      var after = copy fitting
+      after.apply(:accept(sale))
+      expect after == fitting
+    }
   }
 }
 

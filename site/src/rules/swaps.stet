@@ -143,6 +143,44 @@ pub spec fn Suggestion.is_priced_right(self, pricing: Pricing?, before: Bag, aft
     and suits(terms, @swap.incoming, @gap.width() - @left.width(), before, after)
 }
 
+// It's the member's own head at some loft, and otherwise just as it is in the bag, or else at home.
+spec fn is_own_bend(club: Club, pricing: Pricing, bag: Bag) -> Bool {
+  pricing.own.has_head(club.head)
+    and if bag.has_head(club.head) {
+      any held in bag.clubs { held.with_bend(club.bend) == club }
+    } else {
+      any own in pricing.own.clubs { own.with_bend(club.bend) == club }
+    }
+}
+
+// The other leaves the gap no wider by bending the member's own head of this name, with the same
+// club making way.
+pub spec fn Suggestion.is_matched_by(self, other: Suggestion, pricing: Pricing, bag: Bag) -> Bool {
+  other.gap == @gap
+    and other.swap.outgoing == @swap.outgoing
+    and other.swap.incoming.stamp() == @swap.incoming.stamp()
+    and is_own_bend(other.swap.incoming, pricing, bag)
+    and other.left.far - other.left.near <= @left.far - @left.near
+}
+
+// It brings in a head that has to be bought, in a build that hasn't been hit, though a bend that
+// could itself be suggested does as well.
+pub spec fn Suggestion.is_needless_sale(
+  self,
+  player: Player,
+  bag: Bag,
+  pricing: Pricing?,
+  locked: Set<Stamp>,
+) -> Bool {
+  pricing is some(terms)
+    and not terms.own.has_head(@swap.incoming.head)
+    and not bag.has_head(@swap.incoming.head)
+    and not player.measured.yards.has(@swap.incoming)
+    and any bend: Suggestion {
+      @is_matched_by(bend, terms, bag) and bend.is_sound(player, bag, pricing, locked)
+    }
+}
+
 // All that the suggestion's card said of the clubs and the gap has come true.
 pub spec fn Suggestion.was_kept(self, player: Player, before: Bag, after: Bag) -> Bool {
   @swap.was_made(before, after)
