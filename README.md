@@ -87,6 +87,9 @@ only tested.
 - Once there are own clubs, **applying a suggestion changes the total by just its charge, and never
   raises it to more than the budget,** even if its card has gone out of date. A new head that it brings
   in gains at least 3 yards. When the page blames the budget is only tested.
+- **No card brings in a head that has to be bought, in a build that hasn't been hit, where a bend of
+  the member's own head of that name does as well,** as "Own clubs, prices and the budget" defines
+  that. A stale card that would does nothing. That the own head gets the card instead is only tested.
 - A head that a suggestion brings back from home is the member's own club, bent to the card's loft.
   That bending leaves its shaft, length and weight alone is only tested.
 
@@ -165,6 +168,12 @@ saved, and can be undone. Each club is compared with the own club that has the s
 - Once there are own clubs, suggestions pass over a swap that raises the total and leaves it above
   the budget, and one that brings in a head that's neither owned nor in the bag to gain under 3
   yards. The page blames the budget only if there's no card, and there would be one without it.
+- No card brings in a head that has to be bought, if bending the member's own head of that name
+  would leave the gap no wider and could itself be suggested. That goes for an own head in the bag or
+  at home, at any loft in its range, with the same club making way. The card offers the own head
+  instead, at the loft that leaves the narrowest gap. If another card already bends that club, only
+  the better of the two is shown. A build that the member has hit may still be offered, and so may a
+  bend of a new head that's already in the bag.
 - A fitting with own clubs takes nearly twice the room in the browser's storage. A version of the
   page from before prices opens it, but drops its own clubs and budget at the next save.
 
@@ -258,9 +267,9 @@ holds the later.
   or for being measured. A bag has at most one club of each name, such as one sand wedge.
 - A suggestion may leave more yards uncovered in all, since it promises only to narrow the gap that
   it names and to open none as wide.
-- A suggestion offers a bend in place of an untried head of the same name and loft, if the bend
-  narrows the gap too. That's only to save a purchase, so a head that was left at home is never
-  passed over for it.
+- With or without own clubs, an untried head is passed over if the bag's club of that name bends to
+  the same loft, and that narrows the gap too. That's only to save a purchase, so a head that was
+  left at home is never passed over for it.
 - Apply does nothing if its card moves while it's being pressed.
 - Undo goes back up to 200 steps. All that's done with one slider or field is one step, until the
   focus moves on.

@@ -10,6 +10,7 @@ import ./swaps { Suggestion, Swap }
 const most_new_clubs = 2
 
 // Returns the best few swaps for a gap, which are new clubs to build, and a bend if one would help.
+// The member's own head stands in for a new one wherever it does as well.
 pub fn suggest(
   player: Player,
   bag: Bag,
@@ -31,7 +32,28 @@ pub fn suggest(
     }
   }
 
-  chosen
+  one_bend_each(
+    chosen.map(found => found.own_bend_instead(player, bag, pricing, locked) else found)
+  )
+}
+
+// A bend that has taken a sale's place may be of a club that already has a card. The better of the
+// two is kept, in the earlier place.
+fn one_bend_each(cards: [Suggestion]) -> List<Suggestion> {
+  claim every card in result { cards.has(card) }
+
+  var kept = List<Suggestion>()
+  for card in cards {
+    twin = kept.find_where(
+      it => it.swap.is_bend() and card.swap.is_bend() and it.swap.outgoing == card.swap.outgoing
+    )
+    match twin {
+      some(at) => if card.left.width() < kept[at].left.width() { kept[at] = card }
+      none => kept.push(card)
+    }
+  }
+
+  kept
 }
 
 // Whether the gap would have a suggestion if the member had no budget.

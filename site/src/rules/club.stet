@@ -69,6 +69,8 @@ pub fn Club.with_head(self, head: Head) -> Club {
 
 // Returns this club at each loft that its head allows.
 pub fn Club.at_every_loft(self) -> List<Club> {
+  claim every club: Club { result.has(club) == (@with_bend(club.bend) == club) }
+
   limit = @head.model.bend_limit
   List.filled_by(2 * limit + 1, step => @with_bend(step - limit))
 }

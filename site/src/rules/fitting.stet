@@ -172,7 +172,8 @@ pub fn Fitting.apply(edit self, change: Change) {
     (suggestion.was_kept(Player(@measured), old @bag, @bag)
         and suggestion.is_priced_right(@pricing, old @bag, @bag))
       or (identical(@bag, old @bag)
-        and not suggestion.is_sound(Player(@measured), @bag, @pricing, @locked))
+        and (not suggestion.is_sound(Player(@measured), @bag, @pricing, @locked)
+          or suggestion.is_needless_sale(Player(@measured), old @bag, @pricing, old @locked)))
   }
 
   // No suggestion, however stale its card is, and no count takes out or alters a locked club.
@@ -191,7 +192,7 @@ pub fn Fitting.apply(edit self, change: Change) {
 
   // Nor does one sell them a build that they haven't hit, where a bend of their own does as well.
   claim if change is :accept(suggestion) and @bag != old @bag {
-    not suggestion.is_needless_sale(Player(@measured), old @bag, @pricing, @locked)
+    not suggestion.is_needless_sale(Player(@measured), old @bag, @pricing, old @locked)
   }
 
   // The own clubs change only when the bag is marked as them, which leaves nothing to pay.
@@ -281,7 +282,10 @@ fn accept(
   claim swaps.spares(locked, old bag, bag)
   claim (suggestion.was_kept(player, old bag, bag)
       and suggestion.is_priced_right(pricing, old bag, bag))
-    or (identical(bag, old bag) and not suggestion.is_sound(player, bag, pricing, locked))
+    or (identical(bag, old bag)
+      and (not suggestion.is_sound(player, bag, pricing, locked)
+        or suggestion.is_needless_sale(player, old bag, pricing, locked)))
+  claim identical(bag, old bag) or not suggestion.is_needless_sale(player, old bag, pricing, locked)
 
   checked = swaps.check(
     player,
@@ -295,6 +299,7 @@ fn accept(
     return
   }
 
+  if suggestion.own_bend_instead(player, bag, pricing, locked) is not none { return }
   bag = suggestion.swap.made_in(bag) else return
 }
 

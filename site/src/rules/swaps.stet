@@ -237,3 +237,58 @@ pub fn check(
   if is_bought and gap.width() - left.width() < least_gain { return none }
   Suggestion { gap, swap, left, charge }
 }
+
+// If the suggestion is a needless sale, returns the best bend of the member's own head.
+pub fn Suggestion.own_bend_instead(
+  self,
+  player: Player,
+  bag: Bag,
+  pricing: Pricing?,
+  locked: Set<Stamp>,
+) -> Suggestion? {
+  claim (result is not none) == @is_needless_sale(player, bag, pricing, locked)
+  claim if result is some(bend) {
+    pricing is some(terms)
+      and @is_matched_by(bend, terms, bag)
+      and bend.is_sound(player, bag, pricing, locked)
+  }
+
+  (sold, terms) = (@swap.incoming, try pricing)
+  own = try terms.own.find(sold.stamp())
+  if own.head == sold.head or bag.has_head(sold.head) or player.measured.yards.has(sold) {
+    return none
+  }
+
+  unbent = bag.clubs.first_where(club => club.head == own.head) else own
+  lofts = unbent.at_every_loft()
+  prove every bend: Suggestion {
+    not @is_matched_by(bend, terms, bag) or lofts.has(bend.swap.incoming)
+  }
+
+  var bends = List<Suggestion>()
+  for at, incoming in lofts {
+    invariant every found in bends {
+      found.gap == @gap
+        and found.swap.outgoing == @swap.outgoing
+        and lofts.has(found.swap.incoming)
+        and found.is_sound(player, bag, pricing, locked)
+    }
+
+    invariant every bend: Suggestion {
+      if @is_matched_by(bend, terms, bag)
+          and lofts[..at].has(bend.swap.incoming)
+          and bend.is_sound(player, bag, pricing, locked) {
+        any found in bends { found.left.width() <= @left.width() }
+      }
+    }
+
+    swap = Swap { ..@swap, incoming }
+    if check(player, bag, @gap, swap, pricing: pricing, locked: locked) is some(found) {
+      bends.push(found)
+    }
+  }
+
+  // Of two that leave the same gap, the one that's bent less may be no job at all.
+  best = try bends.min_by(it => (it.left.width(), (it.swap.incoming.bend - unbent.bend).abs()))
+  if best.left.width() <= @left.width() { best } else { none }
+}
