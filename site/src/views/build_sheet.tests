@@ -308,3 +308,25 @@ test "the order fits a phone" {
   expect order.x + order.width < sheet.x + sheet.width
     and not tab.overflows_horizontally(css(".order .summary"))
 }
+
+// Returns what the specifications give for a club, under this heading.
+fn specified(tab: BrowserTab, club: Str, heading: Str) -> Text? {
+  table = "dialog table:not(.order *)"
+  at = try tab.texts(css("{table} th")).find(heading)
+  cells = tab.texts(css("{table} td"))
+  cells[(try cells.find(club)) + at]
+}
+
+test "the sheet gives a head's added weight as it's to be when finished, and not as more to add" {
+  tab = open_tab("/")
+  tab.type("Weight slider", "6")
+  mark(tab)
+  tab.click("Build sheet")
+  expect specified(tab, "7-iron", "Finished added weight") == "6 g"
+  expect specified(tab, "7-iron", "Job") == "Keep $0" and not tab.screen().contains("Add to head")
+  tab.click("Close")
+  tab.type("Weight slider", "8")
+  tab.click("Build sheet")
+  expect specified(tab, "7-iron", "Finished added weight") == "8 g"
+  expect tab.texts(css(".order td")) == ["7-iron", "Alter", "Added weight 6 g to 8 g", "$5"]
+}
