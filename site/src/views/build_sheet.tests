@@ -1,8 +1,11 @@
 import json
+import random
 import test_tabs { BrowserTab, css, open_tab, role }
 import ../helpers { mark, open_marked, stiffen_irons, type_budget }
 import ../rules/book { Book }
 import ../rules/catalog { Head }
+import ../rules/club { AddedGrams, Extension }
+import ../rules/fitting { Fitting }
 import ../rules/measurements { Shot, Yards }
 import ../rules/player { Player }
 import ../rules/sample
@@ -329,4 +332,30 @@ test "the sheet gives a head's added weight as it's to be when finished, and not
   tab.click("Build sheet")
   expect specified(tab, "7-iron", "Finished added weight") == "8 g"
   expect tab.texts(css(".order td")) == ["7-iron", "Alter", "Added weight 6 g to 8 g", "$5"]
+}
+
+fn draw_settings(edit rng: random.Rng, edit fitting: Fitting) {
+  for club in fitting.bag.in_order() {
+    extension = Extension.of(rng.below(2)) else panic("out of range")
+    grams = AddedGrams.of(2 * rng.below(3)) else panic("out of range")
+    drawn = club.with_bend(rng.below(2)).with_extension(extension).with_added_grams(grams)
+    fitting.apply(:rebuild(club.stamp(), drawn))
+  }
+}
+
+test "whatever the member's club had, each setting is headed and given as the finished club's" {
+  var rng = random.new(each(0..3)), fitting = sample.member()
+  draw_settings(edit rng, edit fitting)
+  fitting.apply(:mark_as_own)
+  draw_settings(edit rng, edit fitting)
+  tab = open_tab("/")
+  tab.store(:local, "fittings", json.encode(Book(fitting)))
+  tab.click("Build sheet")
+  for club in fitting.bag.clubs {
+    (title, grams) = (club.stamp().title, club.added_grams)
+    expect specified(tab, title, "Finished loft")?.starts_with(words.degrees(club.loft())) == true
+    expect specified(tab, title, "Length")?.starts_with(words.inches(club.length())) == true
+    expect specified(tab, title, "Finished added weight")
+      == if grams == 0 { "–" } else { "{grams} g" }
+  }
 }
