@@ -161,6 +161,8 @@ saved, and can be undone. Each club is compared with the own club that has the s
 - An own club whose head isn't in the bag is left at home, at no charge. When its head comes back by
   Add a club, the Head list or a suggestion, it has the member's own build, apart from a bend that
   the card names. So another measured build of that head isn't suggested until the head is back.
+- The build sheet's table gives each club as it's to be when finished, so "Finished added weight"
+  includes any that the head already has. The jobs above it say what's to change, from what to what.
 - Before is the own clubs and after is the bag, both with the current measurements and ease.
 - The budget is whole dollars, or blank for none. Any other entry is refused with "Enter whole
   dollars from 0 to 9999.", and the old budget is kept. Recording the clubs again keeps it too. A

@@ -16,13 +16,17 @@ p { margin: 0; }
 
 @media screen {
   .build-sheet { width: min(66rem, 100vw - 1.5rem); max-width: none; }
+  .build-sheet :global(th) { line-height: 1.2; white-space: normal; }
   .on-paper { display: none; }
 }
 
 @media print {
   .controls { display: none; }
   .build-sheet, .build-sheet :global(table) { font-size: 9pt; }
-  .build-sheet :global(:is(th, td)) { min-width: 0; padding-inline: 0.3rem; line-height: 1.2; white-space: normal; }
+  .build-sheet :global(:is(th, td)) { min-width: 0; padding-inline: 0.2rem; line-height: 1.2; white-space: normal; }
+
+  /* "Finished added weight" takes two lines, since on one it would make every club's row wrap. */
+  .build-sheet :global(th:nth-child(6)) { width: calc(6em + 0.4rem); }
 
   /* The order has to share the page, so a sheet that has one is set closer. */
   .priced, .priced :global(:is(table, th)) { font-size: 8pt; }
@@ -31,4 +35,5 @@ p { margin: 0; }
   .priced .findings section { display: flex; flex-flow: row wrap; align-items: baseline; gap: 0 1.25rem; }
   .priced h3 { margin: 0; font-size: 9pt; }
   .priced .notes { min-height: 1.5rem; }
+  .priced .signatures { margin-top: 1.2rem; }
 }

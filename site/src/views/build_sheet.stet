@@ -78,7 +78,7 @@ pub view BuildSheet(on.close) {
 
 const headings: List<(Text, Text)> = [
   ("club", "Club"), ("head", "Head"), ("loft", "Finished loft"), ("shaft", "Shaft"),
-  ("length", "Length"), ("added", "Add to head"), ("weight", "Swing weight"),
+  ("length", "Length"), ("added", "Finished added weight"), ("weight", "Swing weight"),
   ("carry", "Carry, yd"), ("job", "Job"),
 ]
 

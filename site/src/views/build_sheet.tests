@@ -302,6 +302,28 @@ test "three jobs fit one sheet, even if every own club is adjusted, or every one
   }
 }
 
+test "the table fits the dialog, and leaves room on one sheet for a good many notes" {
+  set_time_limit(120s)
+  (is_priced, paper, lines) = each(
+    (false, Paper.a4, 12),
+    (false, Paper.letter, 8),
+    (true, Paper.a4, 16),
+    (true, Paper.letter, 11),
+  )
+  tab = open_tab("/")
+  for (slider, setting) in [("Loft", -1), ("Length", 2), ("Weight", 6)] {
+    tab.type("{slider} slider", "{setting}")
+  }
+
+  if is_priced { mark(tab) }
+  tab.click("Build sheet")
+  tab.paste("Notes for the workshop", "A line\n".repeat(lines))
+  expect tab.bounding_box(role(:table, "Specifications")).width
+    <= tab.bounding_box(css("dialog")).width
+  lay_out_on(tab, paper)
+  expect sheets_used(tab, paper) == 1.0
+}
+
 test "the order fits a phone" {
   tab = open_marked()
   stiffen_irons(tab)
