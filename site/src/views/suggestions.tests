@@ -348,3 +348,21 @@ test "a new head that the member has hit is still offered" {
   expect cards(tab)[0] == "Gap wedge 50° in a free place: +$160"
   expect tab.texts(css(".suggestions li small"))[0] == "Forged. Measured at 101 yd."
 }
+
+test "the budget's message leaves open that a change by hand may narrow the gap" {
+  tab = open_tab("/")
+  tab.click("3-wood")
+  tab.click("Take out")
+  mark(tab)
+  type_budget(tab, "100")
+  tab.click("5W to Dr · 24 yd")
+  expect cards(tab) == []
+  expect message(tab)
+    == "No swap within the budget was found. Changing a length, shaft or weight by hand may still narrow this gap."
+  unlocked = message(tab)
+  lock(tab, "Lob wedge")
+  expect message(tab) == "{unlocked} {lock_note}"
+  tab.click("5-wood")
+  tab.type("Length slider", "4")
+  expect total(tab) == "$15" and tab.is_visible("5W to Dr · 20 yd")
+}
