@@ -366,3 +366,21 @@ test "the budget's message leaves open that a change by hand may narrow the gap"
   tab.type("Length slider", "4")
   expect total(tab) == "$15" and tab.is_visible("5W to Dr · 20 yd")
 }
+
+// The search tries only some changes, so it can't know that none would help.
+test "whenever a gap has no card, the page says only that no swap was found" {
+  tab = open_tab("/")
+  tab.click(each("3-wood", "4-hybrid", "8-iron"))
+  tab.click("Take out")
+  budget = each(none, some("0"), some("100"))
+  if budget is some(dollars) {
+    mark(tab)
+    type_budget(tab, dollars)
+  }
+
+  for gap in tab.texts(css("[role=tab]")) {
+    tab.click(gap)
+    said = message(tab).cut('.').0
+    expect headlines(tab).is_empty() == (said.contains(" swap ") and said.contains(" was found"))
+  }
+}
