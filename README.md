@@ -169,7 +169,9 @@ saved, and can be undone. Each club is compared with the own club that has the s
   change by hand may go over it, and the page and the sheet then say by how much.
 - Once there are own clubs, suggestions pass over a swap that raises the total and leaves it above
   the budget, and one that brings in a head that's neither owned nor in the bag to gain under 3
-  yards. The page blames the budget only if there's no card, and there would be one without it.
+  yards. The page blames the budget only if there's no card, and there would be one without it. It
+  then says "No swap within the budget was found. Changing a length, shaft or weight by hand may
+  still narrow this gap."
 - No card brings in a head that has to be bought, if bending the member's own head of that name
   would leave the gap no wider and could itself be suggested. That goes for an own head in the bag or
   at home, at any loft in its range, with the same club making way. The card offers the own head

@@ -72,7 +72,7 @@ view Offers(gap: Gap) {
   if @found.is_empty() {
     <p class="nothing">
       if advice.would_help_without_budget(shop.player, shop.bag, gap, shop.pricing, shop.locked) {
-        "Nothing within the budget narrows this gap."
+        "No swap within the budget was found. Changing a length, shaft or weight by hand may still narrow this gap."
       } else {
         "No single swap was found that narrows this gap without opening another as wide, or giving up the longest or shortest shot."
         if shop.pricing is not none {

@@ -124,7 +124,7 @@ const first_cards: List<Text> = [
   "Sand wedge from 56° to 54°: +$8",
 ]
 
-const blame = "Nothing within the budget narrows this gap."
+const blame = "No swap within the budget was found. Changing a length, shaft or weight by hand may still narrow this gap."
 
 test "each card has its price, and a budget passes over those that it can't meet" {
   tab = open_marked()
@@ -356,12 +356,9 @@ test "the budget's message leaves open that a change by hand may narrow the gap"
   mark(tab)
   type_budget(tab, "100")
   tab.click("5W to Dr · 24 yd")
-  expect cards(tab) == []
-  expect message(tab)
-    == "No swap within the budget was found. Changing a length, shaft or weight by hand may still narrow this gap."
-  unlocked = message(tab)
+  expect cards(tab) == [] and message(tab) == blame
   lock(tab, "Lob wedge")
-  expect message(tab) == "{unlocked} {lock_note}"
+  expect message(tab) == "{blame} {lock_note}"
   tab.click("5-wood")
   tab.type("Length slider", "4")
   expect total(tab) == "$15" and tab.is_visible("5W to Dr · 20 yd")
