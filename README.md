@@ -133,8 +133,8 @@ and the other rules on their types. One that breaks a rule counts as damaged.
 
 **Only tested.** The values of flights, estimates and swing weights, the warning about measurements,
 which unlocked clubs a lower count takes out, which make way for the familiar ones, how an added
-club is built, saving and loading, the steps that Undo keeps, and all that the page draws, says and
-prints.
+club is built, saving and loading, the steps that Undo keeps, when what's typed in a field is entered
+or dropped, what Ctrl+Z does there, and all that the page draws, says and prints.
 
 - Any three clubs from each of four whole bags give the rest to within a tenth. Drivers aside, they
   never have a stock club outcarry one of its family and kind of head that has less loft. Two of
@@ -211,6 +211,8 @@ card, and no change of count ever takes out or alters a locked club.
   the locked clubs and the putter is refused: nothing changes, and the page says how many to unlock.
 - Changes by hand work on a locked club as on any other, including Take out and Match all. The lock
   lasts while the bag has a club of that name, and a name that comes into the bag starts unlocked.
+  So stepping through the Head list past another name, as with the arrow keys, drops the lock, even
+  if it ends on a head of the same name.
 - Locks belong to one member, are saved, and can be undone. The sample, new fittings and those saved
   before there were locks start with none. A version of the page from back then drops them at its
   next save.
