@@ -85,11 +85,12 @@ only tested.
   Applying a fresh card always does all that. One that has gone out of date either still does all
   that or does nothing.
 - Once there are own clubs, **applying a suggestion changes the total by just its charge, and never
-  raises it to more than the budget,** even if its card has gone out of date. A new head that it brings
-  in gains at least 3 yards. When the page blames the budget is only tested.
+  raises it to more than the budget,** even if its card has gone out of date. A new head that it
+  brings in gains at least 3 yards. When the page blames the budget is only tested.
 - **No card brings in a head that has to be bought, in a build that hasn't been hit, where a bend of
   the member's own head of that name does as well,** as "Own clubs, prices and the budget" defines
-  that. A stale card that would does nothing. That the own head gets the card instead is only tested.
+  that. A stale card that would does nothing. That the own head gets the card instead is only
+  tested.
 - A head that a suggestion brings back from home is the member's own club, bent to the card's loft.
   That bending leaves its shaft, length and weight alone is only tested.
 
@@ -133,8 +134,8 @@ and the other rules on their types. One that breaks a rule counts as damaged.
 
 **Only tested.** The values of flights, estimates and swing weights, the warning about measurements,
 which unlocked clubs a lower count takes out, which make way for the familiar ones, how an added
-club is built, saving and loading, the steps that Undo keeps, when what's typed in a field is entered
-or dropped, what Ctrl+Z does there, and all that the page draws, says and prints.
+club is built, saving and loading, the steps that Undo keeps, when what's typed in a field is
+entered or dropped, what Ctrl+Z does there, and all that the page draws, says and prints.
 
 - Any three clubs from each of four whole bags give the rest to within a tenth. Drivers aside, they
   never have a stock club outcarry one of its family and kind of head that has less loft. Two of
@@ -173,8 +174,8 @@ saved, and can be undone. Each club is compared with the own club that has the s
   then says "No swap within the budget was found. Changing a length, shaft or weight by hand may
   still narrow this gap."
 - No card brings in a head that has to be bought, if bending the member's own head of that name
-  would leave the gap no wider and could itself be suggested. That goes for an own head in the bag or
-  at home, at any loft in its range, with the same club making way. The card offers the own head
+  would leave the gap no wider and could itself be suggested. That goes for an own head in the bag
+  or at home, at any loft in its range, with the same club making way. The card offers the own head
   instead, at the loft that leaves the narrowest gap. If another card already bends that club, only
   the better of the two is shown. A build that the member has hit may still be offered, and so may a
   bend of a new head that's already in the bag.
