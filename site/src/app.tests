@@ -1,7 +1,7 @@
 import json
 import random
 import test_tabs { BrowserTab, css, open_tab }
-import ./helpers { open_marked, stiffen_irons, type_budget }
+import ./helpers { mark, open_marked, start_ada, stiffen_irons, type_budget }
 import ./rules/book { Book }
 import ./rules/fitting { Fitting }
 import ./rules/gaps { Ease }
@@ -12,6 +12,25 @@ with test_tabs
 
 test "the page opens on the sample member's flights" {
   expect open_tab("/").count(css(".trace")) == 13
+}
+
+test "README.md's example runs as shown, from a new fitting to its build sheet" {
+  tab = open_tab("/")
+  start_ada(tab)
+  mark(tab)
+  type_budget(tab, "200")
+  expect tab.texts(css(".diagnosis"))
+    == ["No club lands between 71 and 100 yards, which leaves 71 to 82 uncovered."]
+  expect tab.texts(css(".suggestions h3"))[0] == "Gap wedge 50° in, 5-iron out"
+  expect tab.texts(css(".suggestions li small"))[0] == "Forged. Carries about 85 yd."
+  expect tab.texts(css(".outcome"))[0] == "Gap 29 → 15 yd"
+  expect tab.texts(css(".charge"))[0] == "+$160"
+  tab.click("Apply: Gap wedge 50° in, 5-iron out")
+  tab.click("Build sheet")
+  expect tab.texts(css(".order td")) == ["Gap wedge", "Buy", "Gap wedge 50°, forged", "$160"]
+  expect tab.texts(css(".order dd"))
+    == ["$160", "29 yd before, 17 yd after", "11 yd before, 0 yd after"]
+  expect tab.texts(css(".order p")) == ["Left at home: 5-iron 24° (cast cavity)"]
 }
 
 test "damaged storage gives the sample, and says so" {

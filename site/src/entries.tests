@@ -60,6 +60,25 @@ test "a half-typed budget is dropped on the way to another member, and entered b
   expect tab.value("Budget") == "600" and not tab.is_visible(dropped)
 }
 
+test "Record says nothing of an empty field, and leaves a refused carry there to be corrected" {
+  tab = open_in_chromium()
+  tab.click("Record")
+  expect tab.count(css(".toast")) == 0 and tab.is_disabled("Undo") and tab.is_focused(record_field)
+  tab.type(record_field, "14")
+  tab.click("Record")
+  expect tab.count(css(".toast")) == 1 and tab.is_visible("Enter whole yards from 15 to 350.")
+  expect tab.value(record_field) == "14" and tab.is_focused(record_field)
+}
+
+test "the member menu neither drops nor enters what's typed in the Record field" {
+  tab = open_in_chromium()
+  tab.type(record_field, "155")
+  tab.click("Member: Sample member")
+  expect not tab.is_visible(dropped) and tab.is_disabled("Delete this fitting")
+  tab.press("escape")
+  expect tab.value(record_field) == "155" and tab.value(iron) == "150"
+}
+
 fn measured(tab: BrowserTab) -> Text { tab.texts(css(".label.measured text")).join(" ") }
 
 fn record_5_iron(tab: BrowserTab) {

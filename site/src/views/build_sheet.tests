@@ -72,6 +72,16 @@ test "the sheet counts the clubs that are there, and says when nothing is uncove
   expect tab.is_visible("Nothing between clubs")
 }
 
+test "the sheet lists each uncovered stretch, and says when no clubs double up" {
+  tab = open_tab("/")
+  tab.type("The member can ease off by", "12 yd")
+  tab.click("Build sheet")
+  expect tab.texts(css(".findings section:not(:first-child) :is(h3, p)")) == [
+    "Left uncovered", "85 to 106 yd", "183 to 189 yd", "207 to 213 yd", "Covered twice",
+    "No clubs double up",
+  ]
+}
+
 // What's left to print on, in pixels, inside Chromium's usual margins of 0.4 inches.
 table Paper | width: Int | height: Int {
   a4        | 717        | 1046

@@ -338,6 +338,38 @@ test "an own wedge at home is brought back and bent, where a new head would do n
   expect jobs(tab) == ["Gap wedge: Alter $8"]
 }
 
+test "an own wedge at home comes back unbent when the budget doesn't run to a bend" {
+  tab = open_with_gap_wedge(52)
+  mark(tab)
+  tab.click("Take out")
+  type_budget(tab, "7")
+  expect cards(tab)
+    == ["Gap wedge 52° in a free place: No charge", "Gap wedge 52° in, 8-iron out: No charge"]
+  expect tab.texts(css(".suggestions li small"))
+    == List.filled(2, "Forged. The member's own. Carries about 96 yd.")
+  expect outcomes(tab) == List.filled(2, "Gap 33 → 22 yd")
+}
+
+test "an own wedge that's locked is neither bent nor replaced" {
+  tab = open_with_gap_wedge(52)
+  mark(tab)
+  lock(tab, "Gap wedge")
+  expect cards(tab)
+    == ["Pitching wedge with a new 46° head: +$140", "Pitching wedge from 44° to 45°: +$8"]
+  expect outcomes(tab) == ["Gap 22 → 18 yd", "Gap 22 → 19 yd"]
+}
+
+test "an own wedge is offered, bent, in place of a bought one that's in the bag" {
+  tab = open_with_gap_wedge(52)
+  mark(tab)
+  tab.type("Head", "Gap wedge 48°, forged")
+  expect total(tab) == "$160"
+  expect cards(tab)
+    == ["Sand wedge from 56° to 54°: +$8", "Gap wedge with the member's own 52° head: −$152"]
+  expect outcomes(tab) == ["Gap 21 → 16 yd", "Gap 21 → 17 yd"]
+  expect tab.texts(css(".suggestions li small"))[1].contains("The member's own, from 52° to 50°.")
+}
+
 test "a new head that the member has hit is still offered" {
   tab = open_with_gap_wedge(52)
   mark(tab)
