@@ -1,5 +1,6 @@
 // The search for good swaps. It only proposes them, and `swaps.check` decides.
 import ./bag { Bag }
+import ./builds
 import ./catalog { Head, Stamp }
 import ./club { Club }
 import ./gaps { Gap }
@@ -119,22 +120,8 @@ fn is_needless(player: Player, bag: Bag, gap: Gap, swap: Swap, pricing: Pricing?
 
 fn builds_to_try(player: Player, bag: Bag, pricing: Pricing?) -> List<Club> {
   heads = Head.all.filter(head => head != :putter)
-  clubs = heads.map(
-    head => bag.clubs.first_where(club => club.head == head) else brought_in(bag, head, pricing)
-  )
+  clubs = heads.map(head => builds.for_head(bag, head, pricing))
   player.measured.yards.keys() + clubs.flat_map(club => club.at_every_loft())
-}
-
-// Builds a head that isn't in the bag, unless the member has it at home.
-pub fn brought_in(bag: Bag, head: Head, pricing: Pricing?) -> Club {
-  pricing?.at_home(bag, head) else built_to_match(bag, head)
-}
-
-// Gives a head the shaft, length and weight of its nearest relative in the bag.
-pub fn built_to_match(bag: Bag, head: Head) -> Club {
-  family = bag.clubs.filter(club => club.family() == head.stamp.family)
-  nearest = family.min_by(club => (club.head.loft - head.loft).abs()) else return Club.stock(head)
-  nearest.with_head(head)
 }
 
 fn carries_without(player: Player, bag: Bag, club: Club) -> List<Int> {

@@ -23,15 +23,6 @@ test "a free place is filled before any club is given up" {
   expect suggest(player, bag, widest(player, bag))[0].swap.outgoing is none
 }
 
-test "a new club is built like its neighbor" {
-  var bag = Bag.putter_only(5)
-  iron = Club.stock(:cavity_7).with_shaft(:graphite_60).with_extension(2)
-  expect bag.add(iron)
-  expect built_to_match(bag, :cavity_9)
-    == Club.stock(:cavity_9).with_shaft(:graphite_60).with_extension(2)
-  expect built_to_match(bag, :wood_3) == Club.stock(:wood_3)
-}
-
 test "a crowded long club is missed least, and the putter is never offered" {
   player = Player(sample.measured())
   expect least_missed(player, Bag.standard())?.stamp() == :iron_5
@@ -88,8 +79,8 @@ test "in any bag, a suggestion leaves just the gap that it promises" (
 // This tries every stock head at every loft in every place, as the search doesn't.
 fn can_be_narrowed(player: Player, bag: Bag, gap: Gap) -> Bool {
   places = bag.clubs.map(club => some(club)) + [none]
-  builds = Head.all.flat_map(head => Club.stock(head).at_every_loft())
-  builds.any(incoming => {
+  clubs = Head.all.flat_map(head => Club.stock(head).at_every_loft())
+  clubs.any(incoming => {
     gap.near < player.carry(incoming).yards < gap.far
       and places.any(
         outgoing => swaps.check(player, bag, gap, Swap { outgoing, incoming }) is not none

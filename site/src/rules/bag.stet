@@ -36,6 +36,7 @@ pub fn Bag.standard() -> Bag {
 }
 
 pub fn Bag.find(self, stamp: Stamp) -> Club? { @clubs.first_where(club => club.stamp() == stamp) }
+pub fn Bag.find_head(self, head: Head) -> Club? { @clubs.first_where(club => club.head == head) }
 pub fn Bag.has(self, stamp: Stamp) -> Bool { @clubs.any(club => club.stamp() == stamp) }
 pub fn Bag.has_head(self, head: Head) -> Bool { @clubs.any(club => club.head == head) }
 pub fn Bag.has_room(self) -> Bool { @clubs.size < @limit }

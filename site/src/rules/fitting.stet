@@ -2,6 +2,7 @@
 import json { Json }
 import ./advice
 import ./bag { Bag, ClubCount }
+import ./builds
 import ./catalog { Head, Stamp }
 import ./club { Club }
 import ./gaps { Ease }
@@ -229,7 +230,7 @@ pub fn Fitting.apply(edit self, change: Change) {
   }
 
   match change {
-    :add(head) => _ = @bag.add(advice.brought_in(@bag, head, @pricing))
+    :add(head) => _ = @bag.add(builds.for_head(@bag, head, @pricing))
     :remove(stamp) => @bag.remove(stamp)
     :rebuild(stamp, club) => _ = @bag.exchange(stamp, club)
     :match_family(pattern) => match_family(edit @bag, pattern)

@@ -32,14 +32,12 @@ pub Pricing is Json
 
 pub type Job = keep | alter(own: Club) | buy
 
-fn Pricing.own_club(self, head: Head) -> Club? { @own.clubs.first_where(own => own.head == head) }
-
 pub fn Pricing.job(self, club: Club) -> Job {
   claim (result == :keep) == @own.clubs.has(club)
   claim (result == :buy) == every own in @own.clubs { own.head != club.head }
   claim if result is :alter(own) { @own.clubs.has(own) and own.head == club.head }
 
-  own = @own_club(club.head) else return :buy
+  own = @own.find_head(club.head) else return :buy
   if own == club { :keep } else { :alter(own) }
 }
 
@@ -110,7 +108,7 @@ pub fn Pricing.at_home(self, bag: Bag, head: Head) -> Club? {
     (result == own) == (@own.clubs.has(own) and own.head == head and not bag.has_head(head))
   }
 
-  if bag.has_head(head) { none } else { @own_club(head) }
+  if bag.has_head(head) { none } else { @own.find_head(head) }
 }
 
 // Returns them from the driver down.

@@ -1,6 +1,7 @@
 import random
 import ./advice
 import ./bag { ClubCount }
+import ./builds
 import ./catalog { Shaft }
 import ./club { AddedGrams, Extension }
 import ./fitting { Change, Fitting }
@@ -110,12 +111,12 @@ fn cheapest_swap(fitting: Fitting, owned: [Club], gap: Gap) -> Int? {
   for head in Head.all {
     (held, own) =
       (bag.clubs.first_where(it => it.head == head), owned.first_where(it => it.head == head))
-    var builds = (held else own else advice.built_to_match(bag, head)).at_every_loft()
+    var tried = (held else own else builds.built_to_match(bag, head)).at_every_loft()
     if held is not none or own is none {
-      builds.extend(fitting.measured.yards.keys().filter(it => it.head == head))
+      tried.extend(fitting.measured.yards.keys().filter(it => it.head == head))
     }
 
-    for incoming in builds.filter(it => gap.near < player.carry(it).yards < gap.far) {
+    for incoming in tried.filter(it => gap.near < player.carry(it).yards < gap.far) {
       for outgoing in bag.clubs.map(club => some(club)) + [none] {
         if outgoing is some(club) and fitting.locked.has(club.stamp()) { continue }
         found = swaps.check(player, bag, gap, Swap { outgoing, incoming }) else continue

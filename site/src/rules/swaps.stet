@@ -1,5 +1,6 @@
 // What a swap has to do before it may be suggested.
 import ./bag { Bag }
+import ./builds
 import ./catalog { Stamp }
 import ./club { Club }
 import ./gaps { Gap, is_gap }
@@ -259,7 +260,7 @@ pub fn Suggestion.own_bend_instead(
     return none
   }
 
-  unbent = bag.clubs.first_where(club => club.head == own.head) else own
+  unbent = builds.for_head(bag, own.head, pricing)
   lofts = unbent.at_every_loft()
   prove every bend: Suggestion {
     not @is_matched_by(bend, terms, bag) or lofts.has(bend.swap.incoming)

@@ -1,5 +1,6 @@
 // The controls for one club's head, shaft, loft, length and weight.
 import icons { Icon }
+import ../rules/builds
 import ../rules/catalog { Family, Head, Shaft, Stamp }
 import ../rules/club { AddedGrams, Club, Extension, max_added_grams, max_extension }
 import ../rules/pricing { Pricing }
@@ -12,7 +13,7 @@ fn rebuild(before: Club, after: Club) {
 }
 
 fn change_head(club: Club, head: Head) {
-  rebuild(club, shop.pricing?.at_home(shop.bag, head) else club.with_head(head))
+  rebuild(club, builds.brought_in(shop.bag, head, shop.pricing, club))
 }
 
 fn slide(slider: Str, club: Club) {
