@@ -6,6 +6,7 @@ import ./club { Club }
 import ./gaps { Gap }
 import ./player { Player }
 import ./pricing { Pricing }
+import ./spacing { carries_without, unevenness }
 import ./swaps { Suggestion, Swap }
 
 const most_new_clubs = 2
@@ -124,33 +125,8 @@ fn builds_to_try(player: Player, bag: Bag, pricing: Pricing?) -> List<Club> {
   player.measured.yards.keys() + clubs.flat_map(club => club.at_every_loft())
 }
 
-fn carries_without(player: Player, bag: Bag, club: Club) -> List<Int> {
-  var rest = copy bag
-  rest.remove(club.stamp())
-  player.carries(rest)
-}
-
-// The sum of the gaps' squares is least when the clubs are evenly spaced.
-fn unevenness(carries: [Int]) -> Int { gaps.between(carries).sum(gap => gap.width().pow(2)) }
-
 // Settles a near tie in favor of a stock loft, and of keeping the clubs that the member knows.
 fn bother(player: Player, swap: Swap) -> Int {
   loses_measured = swap.outgoing is some(club) and player.measured.yards.has(club)
   6 * swap.incoming.bend.abs() + (if loses_measured { 40 } else { 0 })
-}
-
-// Returns the club whose loss would leave the most even set, or none if there are only locked clubs
-// and the putter.
-pub fn least_missed(player: Player, bag: Bag, locked: Set<Stamp> = Set()) -> Club? {
-  claim (result is none) == every club in bag.clubs { club.is_putter() or locked.has(club.stamp()) }
-  claim if result is some(club) {
-    bag.clubs.has(club) and not club.is_putter() and not locked.has(club.stamp())
-  }
-
-  carries = player.carries(bag)
-
-  // Without a mark past each end of the set, the longest and shortest clubs would be free to lose.
-  beyond = (try carries.max()) + (try carries.min())
-  clubs = bag.clubs.filter(club => not club.is_putter() and not locked.has(club.stamp()))
-  clubs.min_by(club => unevenness(carries_without(player, bag, club) + [0, beyond]))
 }

@@ -23,12 +23,6 @@ test "a free place is filled before any club is given up" {
   expect suggest(player, bag, widest(player, bag))[0].swap.outgoing is none
 }
 
-test "a crowded long club is missed least, and the putter is never offered" {
-  player = Player(sample.measured())
-  expect least_missed(player, Bag.standard())?.stamp() == :iron_5
-  expect least_missed(player, Bag.putter_only(2)) is none
-}
-
 test "taking the best swap again and again narrows the widest gap, and comes to an end" {
   player = Player(
     each(

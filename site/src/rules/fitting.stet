@@ -1,6 +1,5 @@
 // One member's fitting, and every change that the page can make to it.
 import json { Json }
-import ./advice
 import ./bag { Bag, ClubCount }
 import ./builds
 import ./catalog { Head, Stamp }
@@ -9,6 +8,7 @@ import ./gaps { Ease }
 import ./measurements { Measurements, Shot }
 import ./player { Player }
 import ./pricing { Budget, Pricing }
+import ./spacing
 import ./swaps { Suggestion, Swap }
 
 // loading.stet finds a fitting in damaged text by `member` coming first, and `notes` last.
@@ -315,7 +315,7 @@ fn set_limit(edit bag: Bag, player: Player, locked: Set<Stamp>, limit: ClubCount
     invariant min(limit, old bag.clubs.size) <= bag.clubs.size <= old bag.clubs.size
     decreases bag.clubs.size
 
-    spare = advice.least_missed(player, bag, locked: locked)
+    spare = spacing.least_missed(player, bag, locked)
       else panic("the locked clubs and the putter fit the limit")
     bag.remove(spare.stamp())
   }

@@ -1,5 +1,6 @@
 import json
 import random
+import ./advice
 import ./sample
 
 fn marks(fitting: Fitting) -> Text {
