@@ -3,12 +3,11 @@ import ./bag { Bag }
 import ./builds
 import ./catalog { Stamp }
 import ./club { Club }
-import ./gaps { Gap, is_gap }
+import ./gaps { Gap }
+import ./narrowing { improves, is_widest_left, remainder }
 import ./player { Player }
 import ./pricing { Dollars, Pricing }
-
-// A new head has to narrow its gap by at least this many yards.
-pub const least_gain = 3
+import ./spending { suits }
 
 // A swap with nothing `outgoing` fills a free place.
 pub data Swap { outgoing: Club?, incoming: Club }
@@ -39,74 +38,6 @@ pub fn Swap.made_in(self, bag: Bag) -> Bag? {
   }
 
   if is_made { after } else { none }
-}
-
-// Some club still lands at or beyond each end of the gap, and whatever gaps now lie across any of
-// it are narrower than it was.
-pub spec fn narrows(gap: Gap, after: [Int]) -> Bool {
-  (any carry in after { carry <= gap.near })
-    and (any carry in after { carry >= gap.far })
-    and every left: Gap {
-      if is_gap(after, left.near, left.far) and left.near < gap.far and gap.near < left.far {
-        left.far - left.near < gap.far - gap.near
-      }
-    }
-}
-
-// The member loses neither their longest nor their shortest shot, and the trouble isn't just moved:
-// any gap that's as wide as this one was there before.
-pub spec fn does_no_harm(gap: Gap, before: [Int], after: [Int]) -> Bool {
-  (every had in before {
-    (any carry in after { carry <= had }) and (any carry in after { carry >= had })
-  })
-    and every left: Gap {
-      if is_gap(after, left.near, left.far) and left.far - left.near >= gap.far - gap.near {
-        is_gap(before, left.near, left.far)
-      }
-    }
-}
-
-pub spec fn improves(gap: Gap, before: [Int], after: [Int]) -> Bool {
-  is_gap(before, gap.near, gap.far) and narrows(gap, after) and does_no_harm(gap, before, after)
-}
-
-// `left` lies across some of the old gap, and nothing wider does.
-pub spec fn is_widest_left(left: Gap, gap: Gap, after: [Int]) -> Bool {
-  is_gap(after, left.near, left.far)
-    and left.near < gap.far
-    and gap.near < left.far
-    and every other: Gap {
-      if is_gap(after, other.near, other.far) and other.near < gap.far and gap.near < other.far {
-        other.far - other.near <= left.far - left.near
-      }
-    }
-}
-
-// Returns the widest of the gaps that take the place of `gap`, or none if going from the carries
-// `before` to those `after` is no improvement.
-pub fn remainder(gap: Gap, before: [Int], after: [Int]) -> Gap? {
-  require every carry in before { carry >= 0 }
-  require every carry in after { carry >= 0 }
-  claim (result is not none) == improves(gap, before, after)
-  claim if result is some(left) { is_widest_left(left, gap, after) }
-
-  if try after.min() > try before.min() or try after.max() < try before.max() { return none }
-  (old_gaps, new_gaps) = (gaps.between(before), gaps.between(after))
-  if not old_gaps.has(gap) { return none }
-  if new_gaps.any(other => other.width() >= gap.width() and not old_gaps.has(other)) { return none }
-  across = new_gaps.filter(other => other.near < gap.far and gap.near < other.far)
-  widest = try across.max_by(other => other.width())
-  if widest.width() < gap.width() { widest } else { none }
-}
-
-// The total isn't raised to more than the budget, and a head that was left at home comes back as
-// the member has it, apart from its loft. A head that has to be bought gains three yards or more.
-pub spec fn suits(pricing: Pricing, incoming: Club, gain: Int, before: Bag, after: Bag) -> Bool {
-  (pricing.total(after) <= pricing.total(before) or pricing.overrun(after) is none)
-    and (before.has_head(incoming.head)
-      or ((gain >= 3 or pricing.own.has_head(incoming.head)) and every own in pricing.own.clubs {
-        own.head != incoming.head or own.with_bend(incoming.bend) == incoming
-      }))
 }
 
 // Only `check` can make one of these. `left` is the widest part of the gap that remains, and
@@ -224,18 +155,12 @@ pub fn check(
   // The prices come first, since they're much quicker to work out than the flights.
   var charge: Dollars? = none, is_bought = false
   if pricing is some(terms) {
-    added = terms.total(after) - terms.total(bag)
-    if added > 0 and terms.overrun(after) is not none { return none }
-    if terms.at_home(bag, incoming.head) is some(own) and own.with_bend(incoming.bend) != incoming {
-      return none
-    }
-
-    charge = added
-    is_bought = terms.job(incoming) == :buy and not bag.has_head(incoming.head)
+    charge = try spending.allowed_charge(terms, incoming, bag, after)
+    is_bought = spending.is_purchase(terms, incoming, bag)
   }
 
   left = try remainder(gap, player.carries(bag), player.carries(after))
-  if is_bought and gap.width() - left.width() < least_gain { return none }
+  if is_bought and gap.width() - left.width() < spending.least_gain { return none }
   Suggestion { gap, swap, left, charge }
 }
 

@@ -4,6 +4,7 @@ import widgets/tabs
 import ../rules/advice
 import ../rules/club { Club }
 import ../rules/gaps { Gap }
+import ../rules/spending
 import ../rules/swaps { Suggestion, Swap }
 import ../shop
 import ./words
@@ -76,7 +77,7 @@ view Offers(gap: Gap) {
       } else {
         "No single swap was found that narrows this gap without opening another as wide, or giving up the longest or shortest shot."
         if shop.pricing is not none {
-          " A new head that gains under {swaps.least_gain} yards isn't offered."
+          " A new head that gains under {spending.least_gain} yards isn't offered."
         }
       }
       <LockNote/>
