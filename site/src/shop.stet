@@ -8,6 +8,7 @@ import ./rules/history { Direction, History }
 import ./rules/loading
 import ./rules/player { Player }
 import ./rules/sample
+import ./rules/situation { Situation }
 
 pub var history = History()
 
@@ -35,6 +36,9 @@ pub live pricing = @fitting.pricing
 pub live locked = @fitting.locked
 pub live own_coverage = @pricing.map(it => Coverage(@player, it.own, @ease))
 pub live is_unreadable = @store.is_unreadable
+
+// This isn't `@fitting.situation()`, which would work out the player again after every change.
+pub live situation = Situation { player: @player, bag: @bag, pricing: @pricing, locked: @locked }
 
 // A field that has this key starts over for each member, so that what's half typed for one isn't
 // saved for another. The position isn't enough, since a deleted member's goes to the next.

@@ -1,5 +1,6 @@
 import random
-import ./bag { ClubCount }
+import ./bag { Bag, ClubCount }
+import ./helpers { unrestricted }
 import ./measurements { Shot, Yards }
 import ./sample
 
@@ -9,7 +10,7 @@ fn widest(player: Player, bag: Bag) -> Gap {
 
 test "the hole below the pitching wedge gets two gap wedges and a bend" {
   (player, bag) = (Player(sample.measured()), Bag.standard())
-  found = suggest(player, bag, widest(player, bag)).map(suggestion => suggestion.swap)
+  found = suggest(unrestricted(player, bag), widest(player, bag)).map(suggestion => suggestion.swap)
   expect found.map(swap => swap.incoming.stamp()) == [:gap, :gap, :sand]
   expect found[0].incoming == Club.stock(:wedge_50)
   expect found[0].outgoing != found[1].outgoing
@@ -20,7 +21,7 @@ test "a free place is filled before any club is given up" {
   player = Player(sample.measured())
   var bag = Bag.standard()
   bag.remove(:iron_4)
-  expect suggest(player, bag, widest(player, bag))[0].swap.outgoing is none
+  expect suggest(unrestricted(player, bag), widest(player, bag))[0].swap.outgoing is none
 }
 
 test "taking the best swap again and again narrows the widest gap, and comes to an end" {
@@ -33,7 +34,7 @@ test "taking the best swap again and again narrows the widest gap, and comes to 
   )
   var bag = Bag.standard(), turns = 0
   first = widest(player, bag)
-  while suggest(player, bag, widest(player, bag)).first() is some(best) {
+  while suggest(unrestricted(player, bag), widest(player, bag)).first() is some(best) {
     bag = best.swap.made_in(bag) else panic("the swap couldn't be made")
     turns += 1
     expect widest(player, bag).width() <= best.gap.width() and turns < 40
@@ -60,7 +61,7 @@ test "in any bag, a suggestion leaves just the gap that it promises" (
   var bag = Bag.putter_only(limit)
   for head in heads { _ = bag.add(Club.stock(head)) }
   gap = gaps.widest_first(gaps.between(player.carries(bag))).first() else return
-  for found in suggest(player, bag, gap) {
+  for found in suggest(unrestricted(player, bag), gap) {
     kept = bag.clubs.filter(club => club != found.swap.outgoing and not club.is_putter())
     after = (kept + [found.swap.incoming]).map(club => Int(player.carry(club).yards))
     spans =
@@ -77,7 +78,8 @@ fn can_be_narrowed(player: Player, bag: Bag, gap: Gap) -> Bool {
   clubs.any(incoming => {
     gap.near < player.carry(incoming).yards < gap.far
       and places.any(
-        outgoing => swaps.check(player, bag, gap, Swap { outgoing, incoming }) is not none
+        outgoing => swaps.check(unrestricted(player, bag), gap, Swap { outgoing, incoming })
+          is not none
       )
   })
 }
@@ -91,7 +93,7 @@ test "a bag of stock clubs gets a suggestion whenever any swap would help" (seed
 
   found = gaps.widest_first(gaps.between(player.carries(bag)))
   for gap in found[..min(4, found.size)] {
-    expect suggest(player, bag, gap).is_empty() != can_be_narrowed(player, bag, gap)
+    expect suggest(unrestricted(player, bag), gap).is_empty() != can_be_narrowed(player, bag, gap)
   }
 }
 
@@ -104,7 +106,7 @@ test "a head that was measured in the gap is offered, though the old one bends t
   for head in [Head.cavity_pitching, :wedge_56, :wedge_60] { expect bag.add(Club.stock(head)) }
 
   // The bend would carry only 90, and leave 28 yards.
-  found = suggest(Player(measured), bag, Gap { near: 85, far: 118 })
+  found = suggest(unrestricted(Player(measured), bag), Gap { near: 85, far: 118 })
   expect found.first_where(it => it.swap.incoming == tried)?.left.width() == 22
 }
 
@@ -137,14 +139,14 @@ test "after any trials, the search misses no gap, and passes over no measured bu
   set_time_limit(120s)
   (player, bag) = draw_trials(seed)
   for gap in gaps.between(player.carries(bag)) {
-    found = suggest(player, bag, gap)
+    found = suggest(unrestricted(player, bag), gap)
     expect found.is_empty() != can_be_narrowed(player, bag, gap)
     best = found.first()?.swap else continue
 
     // No measured build would space the clubs more evenly, in the same club's place.
     for incoming, _ in player.measured.yards {
       rival = Swap { outgoing: best.outgoing, incoming }
-      if swaps.check(player, bag, gap, rival) is not none {
+      if swaps.check(unrestricted(player, bag), gap, rival) is not none {
         expect squared_gaps_after(player, bag, best) <= squared_gaps_after(player, bag, rival)
       }
     }

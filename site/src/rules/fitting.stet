@@ -8,6 +8,7 @@ import ./gaps { Ease }
 import ./measurements { Measurements, Shot }
 import ./player { Player }
 import ./pricing { Budget, Pricing }
+import ./situation { Situation }
 import ./spacing
 import ./swaps { Suggestion, Swap }
 
@@ -93,6 +94,10 @@ pub fn Fitting.new(member: Str, measured: Measurements) -> Fitting {
   Fitting { member, measured, bag }
 }
 
+pub fn Fitting.situation(self) -> Situation {
+  Situation { player: Player(@measured), bag: @bag, pricing: @pricing, locked: @locked }
+}
+
 // A count has to leave room for the locked clubs and the putter.
 pub fn Fitting.lowest_limit(self) -> Int { @locked.size + 1 }
 
@@ -173,8 +178,8 @@ pub fn Fitting.apply(edit self, change: Change) {
     (suggestion.was_kept(Player(@measured), old @bag, @bag)
         and suggestion.is_priced_right(@pricing, old @bag, @bag))
       or (identical(@bag, old @bag)
-        and (not suggestion.is_sound(Player(@measured), @bag, @pricing, @locked)
-          or suggestion.is_needless_sale(Player(@measured), old @bag, @pricing, old @locked)))
+        and (not suggestion.is_sound(old @situation())
+          or suggestion.is_needless_sale(old @situation())))
   }
 
   // No suggestion, however stale its card is, and no count takes out or alters a locked club.
@@ -193,7 +198,7 @@ pub fn Fitting.apply(edit self, change: Change) {
 
   // Nor does one sell them a build that they haven't hit, where a bend of their own does as well.
   claim if change is :accept(suggestion) and @bag != old @bag {
-    not suggestion.is_needless_sale(Player(@measured), old @bag, @pricing, old @locked)
+    not suggestion.is_needless_sale(old @situation())
   }
 
   // The own clubs change only when the bag is marked as them, which leaves nothing to pay.
@@ -234,7 +239,7 @@ pub fn Fitting.apply(edit self, change: Change) {
     :remove(stamp) => @bag.remove(stamp)
     :rebuild(stamp, club) => _ = @bag.exchange(stamp, club)
     :match_family(pattern) => match_family(edit @bag, pattern)
-    :accept(suggestion) => accept(edit @bag, Player(@measured), @pricing, @locked, suggestion)
+    :accept(suggestion) => if accept(@situation(), suggestion) is some(after) { @bag = after }
     :set_limit(limit) => if limit >= @lowest_limit() {
       set_limit(edit @bag, Player(@measured), @locked, limit)
     }
@@ -272,36 +277,25 @@ fn match_family(edit bag: Bag, pattern: Club) {
   }
 }
 
-// Another tab may have changed the fitting since the suggestion was drawn, so it's checked again.
-fn accept(
-  edit bag: Bag,
-  player: Player,
-  pricing: Pricing?,
-  locked: Set<Stamp>,
-  suggestion: Suggestion,
-) {
-  claim swaps.spares(locked, old bag, bag)
-  claim (suggestion.was_kept(player, old bag, bag)
-      and suggestion.is_priced_right(pricing, old bag, bag))
-    or (identical(bag, old bag)
-      and (not suggestion.is_sound(player, bag, pricing, locked)
-        or suggestion.is_needless_sale(player, old bag, pricing, locked)))
-  claim identical(bag, old bag) or not suggestion.is_needless_sale(player, old bag, pricing, locked)
-
-  checked = swaps.check(
-    player,
-    bag,
-    suggestion.gap,
-    suggestion.swap,
-    pricing: pricing,
-    locked: locked,
-  ) else return
-  if checked.left.width() != suggestion.left.width() or checked.charge != suggestion.charge {
-    return
+// Returns the bag as the suggestion leaves it, or none if it's refused. Another tab may have
+// changed the fitting since the suggestion was drawn, so it's checked again.
+fn accept(situation: Situation, suggestion: Suggestion) -> Bag? {
+  claim if result is some(after) {
+    swaps.spares(situation.locked, situation.bag, after)
+      and suggestion.was_kept(situation.player, situation.bag, after)
+      and suggestion.is_priced_right(situation.pricing, situation.bag, after)
+      and not suggestion.is_needless_sale(situation)
+  } else {
+    not suggestion.is_sound(situation) or suggestion.is_needless_sale(situation)
   }
 
-  if suggestion.own_bend_instead(player, bag, pricing, locked) is not none { return }
-  bag = suggestion.swap.made_in(bag) else return
+  checked = try swaps.check(situation, suggestion.gap, suggestion.swap)
+  if checked.left.width() != suggestion.left.width() or checked.charge != suggestion.charge {
+    return none
+  }
+
+  if suggestion.own_bend_instead(situation) is not none { return none }
+  suggestion.swap.made_in(situation.bag)
 }
 
 // Takes out the unlocked clubs that will be missed least, until the rest fit.

@@ -83,7 +83,7 @@ test "a fitting reads back as it was saved" {
 
 test "a suggestion does nothing once a new measurement has moved its gap" {
   var fitting = sample.member()
-  best = advice.suggest(Player(fitting.measured), fitting.bag, gaps.Gap { near: 85, far: 118 })[0]
+  best = advice.suggest(fitting.situation(), gaps.Gap { near: 85, far: 118 })[0]
   fitting.apply(:record(Shot { club: Club.stock(:wedge_56), yards: 105 }))
   fitting.apply(:accept(best))
   expect fitting.bag == sample.member().bag
@@ -91,7 +91,7 @@ test "a suggestion does nothing once a new measurement has moved its gap" {
 
 test "a suggestion does nothing once it would miss the width that it promised" {
   var fitting = sample.member()
-  best = advice.suggest(Player(fitting.measured), fitting.bag, gaps.Gap { near: 85, far: 118 })[0]
+  best = advice.suggest(fitting.situation(), gaps.Gap { near: 85, far: 118 })[0]
   expect best.left.width() == 17
 
   // The gap's ends stay where they were, but the new wedge would now leave 30 yards of it.
@@ -146,7 +146,7 @@ test "whichever clubs are locked, a count keeps to a plain model and an old card
   var rng = random.new(seed), fitting = sample.member()
   (player, clubs) = (Player(fitting.measured), copy fitting.bag.clubs)
   found = gaps.widest_first(gaps.between(player.carries(fitting.bag)))
-  cards = advice.suggest(player, fitting.bag, found[rng.below(4)])
+  cards = advice.suggest(fitting.situation(), found[rng.below(4)])
   tenths = rng.below(11)
   loved = clubs.filter(club => not club.is_putter() and rng.below(10) < tenths)
   for club in loved { fitting.apply(:lock(club.stamp())) }

@@ -6,9 +6,11 @@ import ./catalog { Shaft }
 import ./club { AddedGrams, Extension }
 import ./fitting { Change, Fitting }
 import ./gaps { Gap }
+import ./helpers { unrestricted }
 import ./measurements { Shot, Yards }
 import ./player { Player }
 import ./sample
+import ./situation { Situation }
 import ./swaps { Swap }
 
 const iron = Club.stock(:cavity_7)
@@ -119,7 +121,8 @@ fn cheapest_swap(fitting: Fitting, owned: [Club], gap: Gap) -> Int? {
     for incoming in tried.filter(it => gap.near < player.carry(it).yards < gap.far) {
       for outgoing in bag.clubs.map(club => some(club)) + [none] {
         if outgoing is some(club) and fitting.locked.has(club.stamp()) { continue }
-        found = swaps.check(player, bag, gap, Swap { outgoing, incoming }) else continue
+        found =
+          swaps.check(unrestricted(player, bag), gap, Swap { outgoing, incoming }) else continue
         if held is none and own is none and found.left.width() > gap.width() - 3 { continue }
         totals.push(model_total(owned, bag.clubs.filter(it => it != outgoing) + [incoming]))
       }
@@ -147,12 +150,11 @@ test "in any session, the total and the cards keep to a plain model" (seed: u64)
   gap = found.get(rng.below(4)) else return
   total = model_total(owned, bag.clubs)
   most = max(total, budget else Int.max_value())
-  cards = advice.suggest(player, bag, gap, pricing: fitting.pricing, locked: fitting.locked)
+  cards = advice.suggest(fitting.situation(), gap)
   cheapest = cheapest_swap(fitting, owned, gap)
   expect cards.is_empty() != (cheapest is some(least) and least <= most)
   if cards.is_empty() {
-    expect advice.would_help_without_budget(player, bag, gap, fitting.pricing, fitting.locked)
-      == (cheapest is not none)
+    expect advice.would_help_without_budget(fitting.situation(), gap) == (cheapest is not none)
   }
 
   for card in cards {
@@ -194,16 +196,18 @@ fn left_by_bending(fitting: Fitting, card: swaps.Suggestion) -> Int? {
 
   club = bag.clubs.first_where(it => it.head == own.head) else own
   bends = List.filled_by(9, i => Swap { ..card.swap, incoming: club.with_bend(i - 4) })
-  bends.filter_map(swap => swaps.check(player, bag, card.gap, swap)?.left.width()).min()
+  bends
+    .filter_map(swap => swaps.check(unrestricted(player, bag), card.gap, swap)?.left.width())
+    .min()
 }
 
 test "whatever the member owns, a bend that does as well takes the place of a sale" (seed: u64) {
   set_time_limit(120s)
   var rng = random.new(seed)
   fitting = draw_owner(edit rng)
-  (player, bag, locked) = (Player(fitting.measured), fitting.bag, fitting.locked)
-  gap = gaps.widest_first(gaps.between(player.carries(bag)))[rng.below(2)]
-  cards = advice.suggest(player, bag, gap, pricing: fitting.pricing, locked: locked)
+  situation = fitting.situation()
+  gap = gaps.widest_first(gaps.between(situation.player.carries(fitting.bag)))[rng.below(2)]
+  cards = advice.suggest(situation, gap)
   for card in cards {
     expect not (left_by_bending(fitting, card) is some(left) and left <= card.left.width())
     expect cards.count(it => it.swap == card.swap) == 1
@@ -211,8 +215,8 @@ test "whatever the member owns, a bend that does as well takes the place of a sa
 
   // These own clubs are stock but for their lofts, so the search ranks the swaps just as it does
   // without prices. Those cards show which sales it would have made.
-  for unpriced in advice.suggest(player, bag, gap, locked: locked) {
-    sale = swaps.check(player, bag, gap, unpriced.swap, pricing: fitting.pricing) else continue
+  for unpriced in advice.suggest(Situation { ..situation, pricing: none }, gap) {
+    sale = swaps.check(situation, gap, unpriced.swap) else continue
     if left_by_bending(fitting, sale) is some(left) and left <= sale.left.width() {
       expect cards.any(card => {
         card.swap.outgoing == sale.swap.outgoing
@@ -242,13 +246,7 @@ test "a new head is offered for three yards and not for two, but an own head is 
   }))
 
   swap = Swap { outgoing: none, incoming: wedge }
-  found = swaps.check(
-    Player(fitting.measured),
-    fitting.bag,
-    Gap { near: 85, far: 118 },
-    swap,
-    pricing: fitting.pricing,
-  )
+  found = swaps.check(fitting.situation(), Gap { near: 85, far: 118 }, swap)
   expect (found is not none) == is_offered
 }
 
@@ -259,7 +257,7 @@ test "a head at home isn't offered in another build, even one that was measured 
   fitting.apply(:mark_as_own)
   fitting.apply(:remove(:iron_7))
   (player, gap) = (Player(fitting.measured), Gap { near: 140, far: 160 })
-  expect advice.suggest(player, fitting.bag, gap)[0].swap.incoming == trial
-  cards = advice.suggest(player, fitting.bag, gap, pricing: fitting.pricing)
+  expect advice.suggest(unrestricted(player, fitting.bag), gap)[0].swap.incoming == trial
+  cards = advice.suggest(fitting.situation(), gap)
   expect cards[0].swap.incoming == own and cards.all(card => card.swap.incoming != trial)
 }

@@ -7,6 +7,7 @@ import ./gaps { Gap }
 import ./narrowing { improves, is_widest_left, remainder }
 import ./player { Player }
 import ./pricing { Dollars, Pricing }
+import ./situation { Situation }
 import ./spending { suits }
 
 // A swap with nothing `outgoing` fills a free place.
@@ -54,18 +55,13 @@ pub spec fn spares(locked: Set<Stamp>, before: Bag, after: Bag) -> Bool {
   every club in before.clubs { not locked.has(club.stamp()) or after.clubs.has(club) }
 }
 
-pub spec fn Suggestion.is_sound(
-  self,
-  player: Player,
-  bag: Bag,
-  pricing: Pricing?,
-  locked: Set<Stamp>,
-) -> Bool {
+pub spec fn Suggestion.is_sound(self, situation: Situation) -> Bool {
+  (player, bag) = (situation.player, situation.bag)
   @swap.made_in(bag) is some(after)
-    and spares(locked, bag, after)
+    and spares(situation.locked, bag, after)
     and improves(@gap, player.carries(bag), player.carries(after))
     and is_widest_left(@left, @gap, player.carries(after))
-    and @is_priced_right(pricing, bag, after)
+    and @is_priced_right(situation.pricing, bag, after)
 }
 
 pub spec fn Suggestion.is_priced_right(self, pricing: Pricing?, before: Bag, after: Bag) -> Bool {
@@ -97,19 +93,13 @@ pub spec fn Suggestion.is_matched_by(self, other: Suggestion, pricing: Pricing, 
 
 // It brings in a head that has to be bought, in a build that hasn't been hit, though a bend that
 // could itself be suggested does as well.
-pub spec fn Suggestion.is_needless_sale(
-  self,
-  player: Player,
-  bag: Bag,
-  pricing: Pricing?,
-  locked: Set<Stamp>,
-) -> Bool {
-  pricing is some(terms)
+pub spec fn Suggestion.is_needless_sale(self, situation: Situation) -> Bool {
+  situation.pricing is some(terms)
     and not terms.own.has_head(@swap.incoming.head)
-    and not bag.has_head(@swap.incoming.head)
-    and not player.measured.yards.has(@swap.incoming)
+    and not situation.bag.has_head(@swap.incoming.head)
+    and not situation.player.measured.yards.has(@swap.incoming)
     and any bend: Suggestion {
-      @is_matched_by(bend, terms, bag) and bend.is_sound(player, bag, pricing, locked)
+      @is_matched_by(bend, terms, situation.bag) and bend.is_sound(situation)
     }
 }
 
@@ -124,61 +114,52 @@ pub spec fn Suggestion.was_kept(self, player: Player, before: Bag, after: Bag) -
 }
 
 // Tries the swap, and works out every distance and price afresh to see whether it helps.
-pub fn check(
-  player: Player,
-  bag: Bag,
-  gap: Gap,
-  swap: Swap,
-  pricing: Pricing? = none,
-  locked: Set<Stamp> = Set(),
-) -> Suggestion? {
+pub fn check(situation: Situation, gap: Gap, swap: Swap) -> Suggestion? {
   claim if result is some(found) {
-    found.gap == gap and found.swap == swap and found.is_sound(player, bag, pricing, locked)
+    found.gap == gap and found.swap == swap and found.is_sound(situation)
   }
 
   // A swap that helps, and spares the locked clubs, is passed over only if there are prices and it
   // doesn't suit them.
-  claim if swap.made_in(bag) is some(after)
-      and spares(locked, bag, after)
-      and improves(gap, player.carries(bag), player.carries(after)) {
+  spec player = situation.player
+  spec before = situation.bag
+  claim if swap.made_in(before) is some(after)
+      and spares(situation.locked, before, after)
+      and improves(gap, player.carries(before), player.carries(after)) {
     result is not none
-      or (pricing is some(terms) and every left: Gap {
+      or (situation.pricing is some(terms) and every left: Gap {
         if is_widest_left(left, gap, player.carries(after)) {
-          not suits(terms, swap.incoming, gap.width() - left.width(), bag, after)
+          not suits(terms, swap.incoming, gap.width() - left.width(), before, after)
         }
       })
   }
 
-  if swap.outgoing is some(club) and locked.has(club.stamp()) { return none }
+  if swap.outgoing is some(club) and situation.locked.has(club.stamp()) { return none }
+  bag = situation.bag
   (incoming, after) = (swap.incoming, try swap.made_in(bag))
 
   // The prices come first, since they're much quicker to work out than the flights.
   var charge: Dollars? = none, is_bought = false
-  if pricing is some(terms) {
+  if situation.pricing is some(terms) {
     charge = try spending.allowed_charge(terms, incoming, bag, after)
     is_bought = spending.is_purchase(terms, incoming, bag)
   }
 
-  left = try remainder(gap, player.carries(bag), player.carries(after))
+  left = try remainder(gap, situation.player.carries(bag), situation.player.carries(after))
   if is_bought and gap.width() - left.width() < spending.least_gain { return none }
   Suggestion { gap, swap, left, charge }
 }
 
 // If the suggestion is a needless sale, returns the best bend of the member's own head.
-pub fn Suggestion.own_bend_instead(
-  self,
-  player: Player,
-  bag: Bag,
-  pricing: Pricing?,
-  locked: Set<Stamp>,
-) -> Suggestion? {
-  claim (result is not none) == @is_needless_sale(player, bag, pricing, locked)
+pub fn Suggestion.own_bend_instead(self, situation: Situation) -> Suggestion? {
+  claim (result is not none) == @is_needless_sale(situation)
   claim if result is some(bend) {
-    pricing is some(terms)
-      and @is_matched_by(bend, terms, bag)
-      and bend.is_sound(player, bag, pricing, locked)
+    situation.pricing is some(terms)
+      and @is_matched_by(bend, terms, situation.bag)
+      and bend.is_sound(situation)
   }
 
+  Situation { player, bag, pricing, .. } = situation
   (sold, terms) = (@swap.incoming, try pricing)
   own = try terms.own.find(sold.stamp())
   if own.head == sold.head or bag.has_head(sold.head) or player.measured.yards.has(sold) {
@@ -197,21 +178,19 @@ pub fn Suggestion.own_bend_instead(
       found.gap == @gap
         and found.swap.outgoing == @swap.outgoing
         and lofts.has(found.swap.incoming)
-        and found.is_sound(player, bag, pricing, locked)
+        and found.is_sound(situation)
     }
 
     invariant every bend: Suggestion {
       if @is_matched_by(bend, terms, bag)
           and lofts[..at].has(bend.swap.incoming)
-          and bend.is_sound(player, bag, pricing, locked) {
+          and bend.is_sound(situation) {
         any found in bends { found.left.width() <= @left.width() }
       }
     }
 
     swap = Swap { ..@swap, incoming }
-    if check(player, bag, @gap, swap, pricing: pricing, locked: locked) is some(found) {
-      bends.push(found)
-    }
+    if check(situation, @gap, swap) is some(found) { bends.push(found) }
   }
 
   // Of two that leave the same gap, the one that's bent less may be no job at all.

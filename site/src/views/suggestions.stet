@@ -17,11 +17,7 @@ var pointed_at: Swap? = none
 live listed: List<Gap> = shop.coverage.gaps[..min(most_tabs, shop.coverage.gaps.size)]
 live target = @listed.first_where(gap => gap == @picked) else @listed.first()
 
-live found = if @target is some(gap) {
-  advice.suggest(shop.player, shop.bag, gap, pricing: shop.pricing, locked: shop.locked)
-} else {
-  []
-}
+live found = if @target is some(gap) { advice.suggest(shop.situation, gap) } else { [] }
 
 // The swap that the fairway previews. One that's no longer on offer doesn't count.
 pub live previewed = @found.first_where(suggestion => suggestion.swap == @pointed_at)?.swap
@@ -72,7 +68,7 @@ view Offers(gap: Gap) {
   </p>
   if @found.is_empty() {
     <p class="nothing">
-      if advice.would_help_without_budget(shop.player, shop.bag, gap, shop.pricing, shop.locked) {
+      if advice.would_help_without_budget(shop.situation, gap) {
         "No swap within the budget was found. Changing a length, shaft or weight by hand may still narrow this gap."
       } else {
         "No single swap was found that narrows this gap without opening another as wide, or giving up the longest or shortest shot."
