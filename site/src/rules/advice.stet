@@ -5,6 +5,7 @@ import ./club { Club }
 import ./gaps { Gap }
 import ./player { Player }
 import ./pricing { Pricing }
+import ./purchases { is_fit_to_offer, own_bend_instead, repeats_a_bend }
 import ./situation { Situation }
 import ./spacing { carries_without, unevenness }
 import ./swaps { Suggestion, Swap }
@@ -12,38 +13,12 @@ import ./swaps { Suggestion, Swap }
 const most_new_clubs = 2
 
 // Returns the best few swaps for a gap, which are new clubs to build, and a bend if one would help.
-// The member's own head stands in for a new one wherever it does as well.
 pub fn suggest(situation: Situation, gap: Gap) -> List<Suggestion> {
-  claim every found in result { found.gap == gap and found.is_sound(situation) }
+  claim every card in result { card.gap == gap and is_fit_to_offer(card, situation) }
 
-  claim every found in result { not found.is_needless_sale(situation) }
-
-  var chosen = List<Suggestion>()
-  for swap in ranked_swaps(situation, gap) {
-    if not adds_variety(swap, chosen) or is_needless(situation, gap, swap) { continue }
-    if swaps.check(situation, gap, swap) is some(found) { chosen.push(found) }
-  }
-
-  one_bend_each(chosen.map(found => found.own_bend_instead(situation) else found))
-}
-
-// A bend that has taken a sale's place may be of a club that already has a card. The better of the
-// two is kept, in the earlier place.
-fn one_bend_each(cards: [Suggestion]) -> List<Suggestion> {
-  claim every card in result { cards.has(card) }
-
-  var kept = List<Suggestion>()
-  for card in cards {
-    twin = kept.find_where(
-      it => it.swap.is_bend() and card.swap.is_bend() and it.swap.outgoing == card.swap.outgoing
-    )
-    match twin {
-      some(at) => if card.left.width() < kept[at].left.width() { kept[at] = card }
-      none => kept.push(card)
-    }
-  }
-
-  kept
+  ranked = ranked_swaps(situation, gap)
+  cards = shortlist(situation, gap, ranked)
+  with_own_heads(situation, cards)
 }
 
 // Whether the gap would have a suggestion if the member had no budget.
@@ -51,14 +26,6 @@ pub fn would_help_without_budget(situation: Situation, gap: Gap) -> Bool {
   terms = situation.pricing else return false
   if terms.budget is none { return false }
   not suggest(Situation { ..situation, pricing: Pricing { ..terms, budget: none } }, gap).is_empty()
-}
-
-fn adds_variety(swap: Swap, chosen: [Suggestion]) -> Bool {
-  alike = chosen.filter(other => other.swap.is_bend() == swap.is_bend())
-  if swap.is_bend() { return alike.is_empty() }
-  alike.size < most_new_clubs and alike.all(other => {
-    other.swap.outgoing != swap.outgoing or other.swap.incoming.stamp() != swap.incoming.stamp()
-  })
 }
 
 // Pairs each build that lands inside the gap with each club that could make way, best first.
@@ -82,29 +49,6 @@ fn ranked_swaps(situation: Situation, gap: Gap) -> List<Swap> {
   scored.sorted_by(entry => entry.0).map(entry => entry.1)
 }
 
-// There's no call to buy an untried head when bending the old one to the same loft narrows the gap.
-// A head that was left at home doesn't have to be bought.
-fn is_needless(situation: Situation, gap: Gap, swap: Swap) -> Bool {
-  claim if situation.pricing is some(terms)
-      and terms.own.has_head(swap.incoming.head)
-      and not situation.bag.has_head(swap.incoming.head) {
-    not result
-  }
-
-  Situation { player, bag, pricing, .. } = situation
-  (outgoing, incoming) = (swap.outgoing else return false, swap.incoming)
-  bent = outgoing.with_bend(incoming.loft() - outgoing.head.loft)
-  outgoing.stamp() == incoming.stamp()
-    and outgoing.head != incoming.head
-    and bent.loft() == incoming.loft()
-    and not player.measured.yards.has(incoming)
-    and pricing?.at_home(bag, incoming.head) is none
-    and swaps.check(Situation { player, bag, pricing: none, locked: Set() }, gap, Swap {
-      outgoing,
-      incoming: bent,
-    }) is not none
-}
-
 fn builds_to_try(situation: Situation) -> List<Club> {
   heads = Head.all.filter(head => head != :putter)
   clubs = heads.map(head => builds.for_head(situation.bag, head, situation.pricing))
@@ -115,4 +59,49 @@ fn builds_to_try(situation: Situation) -> List<Club> {
 fn bother(player: Player, swap: Swap) -> Int {
   loses_measured = swap.outgoing is some(club) and player.measured.yards.has(club)
   6 * swap.incoming.bend.abs() + (if loses_measured { 40 } else { 0 })
+}
+
+// Takes the first few swaps that pass the check, and aren't too like each other.
+fn shortlist(situation: Situation, gap: Gap, ranked: [Swap]) -> List<Suggestion> {
+  claim every card in result { card.gap == gap and card.is_sound(situation) }
+
+  var chosen = List<Suggestion>()
+  for swap in ranked {
+    if not adds_variety(swap, chosen) or repeats_a_bend(situation, gap, swap) { continue }
+    if swaps.check(situation, gap, swap) is some(found) { chosen.push(found) }
+  }
+
+  chosen
+}
+
+fn adds_variety(swap: Swap, chosen: [Suggestion]) -> Bool {
+  alike = chosen.filter(other => other.swap.is_bend() == swap.is_bend())
+  if swap.is_bend() { return alike.is_empty() }
+  alike.size < most_new_clubs and alike.all(other => {
+    other.swap.outgoing != swap.outgoing or other.swap.incoming.stamp() != swap.incoming.stamp()
+  })
+}
+
+// Gives each needless sale's place to a bend of the member's own head. If another card bends that
+// club too, the two become one: the better, in the earlier place.
+fn with_own_heads(situation: Situation, cards: [Suggestion]) -> List<Suggestion> {
+  proved require every card in cards { card.is_sound(situation) }
+  claim every card in result {
+    is_fit_to_offer(card, situation) and any first in cards { first.gap == card.gap }
+  }
+
+  var kept = List<Suggestion>()
+  for first in cards {
+    card = own_bend_instead(first, situation) else first
+    match kept.find_where(other => bend_one_club(other.swap, card.swap)) {
+      some(at) => if card.left.width() < kept[at].left.width() { kept[at] = card }
+      none => kept.push(card)
+    }
+  }
+
+  kept
+}
+
+fn bend_one_club(a: Swap, b: Swap) -> Bool {
+  a.is_bend() and b.is_bend() and a.outgoing == b.outgoing
 }

@@ -8,6 +8,7 @@ import ./gaps { Ease }
 import ./measurements { Measurements, Shot }
 import ./player { Player }
 import ./pricing { Budget, Pricing }
+import ./purchases { is_fit_to_offer, is_needless_sale, own_bend_instead }
 import ./situation { Situation }
 import ./spacing
 import ./swaps { Suggestion, Swap }
@@ -177,9 +178,7 @@ pub fn Fitting.apply(edit self, change: Change) {
   claim if change is :accept(suggestion) {
     (suggestion.was_kept(Player(@measured), old @bag, @bag)
         and suggestion.is_priced_right(@pricing, old @bag, @bag))
-      or (identical(@bag, old @bag)
-        and (not suggestion.is_sound(old @situation())
-          or suggestion.is_needless_sale(old @situation())))
+      or (identical(@bag, old @bag) and not is_fit_to_offer(suggestion, old @situation()))
   }
 
   // No suggestion, however stale its card is, and no count takes out or alters a locked club.
@@ -198,7 +197,7 @@ pub fn Fitting.apply(edit self, change: Change) {
 
   // Nor does one sell them a build that they haven't hit, where a bend of their own does as well.
   claim if change is :accept(suggestion) and @bag != old @bag {
-    not suggestion.is_needless_sale(old @situation())
+    not is_needless_sale(suggestion, old @situation())
   }
 
   // The own clubs change only when the bag is marked as them, which leaves nothing to pay.
@@ -284,9 +283,9 @@ fn accept(situation: Situation, suggestion: Suggestion) -> Bag? {
     swaps.spares(situation.locked, situation.bag, after)
       and suggestion.was_kept(situation.player, situation.bag, after)
       and suggestion.is_priced_right(situation.pricing, situation.bag, after)
-      and not suggestion.is_needless_sale(situation)
+      and not is_needless_sale(suggestion, situation)
   } else {
-    not suggestion.is_sound(situation) or suggestion.is_needless_sale(situation)
+    not is_fit_to_offer(suggestion, situation)
   }
 
   checked = try swaps.check(situation, suggestion.gap, suggestion.swap)
@@ -294,7 +293,7 @@ fn accept(situation: Situation, suggestion: Suggestion) -> Bag? {
     return none
   }
 
-  if suggestion.own_bend_instead(situation) is not none { return none }
+  if own_bend_instead(suggestion, situation) is not none { return none }
   suggestion.swap.made_in(situation.bag)
 }
 

@@ -1,6 +1,5 @@
 // What a swap has to do before it may be suggested.
 import ./bag { Bag }
-import ./builds
 import ./catalog { Stamp }
 import ./club { Club }
 import ./gaps { Gap }
@@ -71,38 +70,6 @@ pub spec fn Suggestion.is_priced_right(self, pricing: Pricing?, before: Bag, aft
     and suits(terms, @swap.incoming, @gap.width() - @left.width(), before, after)
 }
 
-// It's the member's own head at some loft, and otherwise just as it is in the bag, or else at home.
-spec fn is_own_bend(club: Club, pricing: Pricing, bag: Bag) -> Bool {
-  pricing.own.has_head(club.head)
-    and if bag.has_head(club.head) {
-      any held in bag.clubs { held.with_bend(club.bend) == club }
-    } else {
-      any own in pricing.own.clubs { own.with_bend(club.bend) == club }
-    }
-}
-
-// The other leaves the gap no wider by bending the member's own head of this name, with the same
-// club making way.
-pub spec fn Suggestion.is_matched_by(self, other: Suggestion, pricing: Pricing, bag: Bag) -> Bool {
-  other.gap == @gap
-    and other.swap.outgoing == @swap.outgoing
-    and other.swap.incoming.stamp() == @swap.incoming.stamp()
-    and is_own_bend(other.swap.incoming, pricing, bag)
-    and other.left.far - other.left.near <= @left.far - @left.near
-}
-
-// It brings in a head that has to be bought, in a build that hasn't been hit, though a bend that
-// could itself be suggested does as well.
-pub spec fn Suggestion.is_needless_sale(self, situation: Situation) -> Bool {
-  situation.pricing is some(terms)
-    and not terms.own.has_head(@swap.incoming.head)
-    and not situation.bag.has_head(@swap.incoming.head)
-    and not situation.player.measured.yards.has(@swap.incoming)
-    and any bend: Suggestion {
-      @is_matched_by(bend, terms, situation.bag) and bend.is_sound(situation)
-    }
-}
-
 // All that the suggestion's card said of the clubs and the gap has come true.
 pub spec fn Suggestion.was_kept(self, player: Player, before: Bag, after: Bag) -> Bool {
   @swap.was_made(before, after)
@@ -148,52 +115,4 @@ pub fn check(situation: Situation, gap: Gap, swap: Swap) -> Suggestion? {
   left = try remainder(gap, situation.player.carries(bag), situation.player.carries(after))
   if is_bought and gap.width() - left.width() < spending.least_gain { return none }
   Suggestion { gap, swap, left, charge }
-}
-
-// If the suggestion is a needless sale, returns the best bend of the member's own head.
-pub fn Suggestion.own_bend_instead(self, situation: Situation) -> Suggestion? {
-  claim (result is not none) == @is_needless_sale(situation)
-  claim if result is some(bend) {
-    situation.pricing is some(terms)
-      and @is_matched_by(bend, terms, situation.bag)
-      and bend.is_sound(situation)
-  }
-
-  Situation { player, bag, pricing, .. } = situation
-  (sold, terms) = (@swap.incoming, try pricing)
-  own = try terms.own.find(sold.stamp())
-  if own.head == sold.head or bag.has_head(sold.head) or player.measured.yards.has(sold) {
-    return none
-  }
-
-  unbent = builds.for_head(bag, own.head, pricing)
-  lofts = unbent.at_every_loft()
-  prove every bend: Suggestion {
-    not @is_matched_by(bend, terms, bag) or lofts.has(bend.swap.incoming)
-  }
-
-  var bends = List<Suggestion>()
-  for at, incoming in lofts {
-    invariant every found in bends {
-      found.gap == @gap
-        and found.swap.outgoing == @swap.outgoing
-        and lofts.has(found.swap.incoming)
-        and found.is_sound(situation)
-    }
-
-    invariant every bend: Suggestion {
-      if @is_matched_by(bend, terms, bag)
-          and lofts[..at].has(bend.swap.incoming)
-          and bend.is_sound(situation) {
-        any found in bends { found.left.width() <= @left.width() }
-      }
-    }
-
-    swap = Swap { ..@swap, incoming }
-    if check(situation, @gap, swap) is some(found) { bends.push(found) }
-  }
-
-  // Of two that leave the same gap, the one that's bent less may be no job at all.
-  best = try bends.min_by(it => (it.left.width(), (it.swap.incoming.bend - unbent.bend).abs()))
-  if best.left.width() <= @left.width() { best } else { none }
 }
