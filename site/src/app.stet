@@ -17,6 +17,7 @@ import ./views/new_fitting { NewFitting }
 import ./views/rack { Rack }
 import ./views/suggestions { Suggestions }
 import ./views/undo_buttons { UndoButtons }
+import ./views/undo_keys
 import ./views/workbench { Workbench }
 
 // No handler deletes a member's fitting without asking.
@@ -27,7 +28,7 @@ var is_starting = false
 var shows_sheet = false
 
 view Page() {
-  <div on.keydown={undo_buttons.hear(event)} on.focusin={shop.end_run()}>
+  <div on.keydown={undo_keys.hear(event)} on.focusin={shop.end_run()}>
     <Masthead/>
     <FittingRoom key={shop.member_key}/>
     if @is_starting { <NewFitting on.close={@is_starting = false}/> }

@@ -14,5 +14,5 @@ small { color: var(--muted-foreground); }
 .measured { color: var(--measured-text); }
 
 form { display: flex; flex-direction: row; gap: 0.25rem; }
-input { width: 3.25rem; }
+form :global(input) { width: 3.25rem; }
 .link { grid-column: 1 / -1; justify-self: start; }

@@ -4,7 +4,7 @@ import ../rules/club { Club }
 import ../rules/measurements { Shot }
 import ../shop
 import ./typed_yards
-import ./undo_buttons
+import ./undo_keys { UndoableField }
 import ./words
 
 pub view CarryPanel(club: Club) {
@@ -46,14 +46,14 @@ view RecordForm(club: Club) {
   }
 
   <form on.submit={record()}>
-    <input
+    <UndoableField
       id="yards-hit"
       inputmode="numeric"
       aria-label="Yards hit with this build"
       placeholder="yd"
       value={edit @typed}
-      on.keydown={undo_buttons.hear_in_field(event, @typed != "", () => @typed = "")}
-      on.beforeinput={undo_buttons.refuse_browser_history(event)}
+      has_unentered={@typed != ""}
+      on.drop_text={@typed = ""}
     />
     <button>"Record"</button>
   </form>

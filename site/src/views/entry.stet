@@ -1,7 +1,7 @@
 // The field for a measured carry or a budget, where what's typed counts only once it's entered.
 import page
 import widgets/toasts
-import ./undo_buttons
+import ./undo_keys { UndoableField }
 
 data Unfinished { field: Text, typed: Text }
 
@@ -42,15 +42,15 @@ pub view EntryField(entered: Str, on.enter: Text, ...input) {
 
   // `change` isn't enough. The browser sends none for the text that it last saw entered, even if
   // Undo or Redo has since put another value there.
-  <input
+  <UndoableField
     inputmode="numeric"
     value={@typed else entered}
     on.input={edit_to(value)}
     on.change={enter()}
     on.keydown.enter={enter()}
     on.blur={enter()}
-    on.keydown={undo_buttons.hear_in_field(event, @typed is not none, () => drop())}
-    on.beforeinput={undo_buttons.refuse_browser_history(event)}
+    has_unentered={@typed is not none}
+    on.drop_text={drop()}
     ...
   />
 }
