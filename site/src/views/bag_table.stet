@@ -20,6 +20,7 @@ data Row {
   hole: Text,
   twin: Text,
   job: Text?,
+  is_due: Bool,
   price: Int?,
 }
 
@@ -28,6 +29,7 @@ Row is fields.Fields
 fn row_for(club: Club) -> Row {
   carry = shop.coverage.landings.first_where(landing => landing.club == club)?.carry
   overlap = shop.coverage.overlaps.first_where(it => it.longer == club)
+  job = shop.pricing?.job(club)
   Row {
     stamp: club.stamp(),
     build: words.build(club),
@@ -40,7 +42,8 @@ fn row_for(club: Club) -> Row {
     hole: shop.coverage.hole_below(club, shop.ease).map(it => "{it.near}–{it.far} uncovered")
       else "",
     twin: overlap.map(it => "Doubles the {it.shorter.stamp().mark}") else "",
-    job: shop.pricing.map(it => words.job(it.job(club))),
+    job: job.map(words.job),
+    is_due: job is some(:alter(_) | :buy),
     price: shop.pricing.map(it => it.price(club)),
   }
 }
@@ -106,7 +109,7 @@ view Cell(row: Row, field: Str) {
       <span class="step">"{yards} yd"</span>
     }
     "price" => if row.job is some(job) and row.price is some(price) {
-      <span class.due={job != words.job(:keep)}>
+      <span class.due={row.is_due}>
         <span class="job">{job}</span>" "<span class="price">{words.dollars(price)}</span>
       </span>
     }

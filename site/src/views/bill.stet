@@ -2,10 +2,10 @@
 import unicode
 import widgets/toasts
 import ../rules/coverage { Coverage }
-import ../rules/pricing { Budget, Pricing, largest_budget }
+import ../rules/pricing { Budget, Pricing }
 import ../shop
 import ./entry { EntryField }
-import ./typed_yards
+import ./typed_numbers
 import ./words
 
 pub view Bill() {
@@ -52,11 +52,9 @@ view Comparison(label: Str, before: Str, after: Str) {
 
 fn set_budget(typed: Str) {
   if unicode.trim(typed).is_empty() { return shop.apply(:set_budget(none)) }
-  if typed_yards.whole_number(typed) is some(dollars) and Budget.of(dollars) is some(budget) {
-    shop.apply(:set_budget(budget))
-  } else {
-    toasts.show("Enter whole dollars from 0 to {largest_budget}.", kind: :error)
-  }
+  budget =
+    typed_numbers.budget(typed) else return toasts.show(typed_numbers.budget_refusal, kind: :error)
+  shop.apply(:set_budget(budget))
 }
 
 view BudgetField(budget: Budget?) {

@@ -23,6 +23,7 @@ test "before and after both follow the measurements and the ease, and outlast a 
   tab = open_marked()
   tab.click(gap_wedge)
   expect jobs(tab) == ["Gap wedge: Buy $160"] and workbench_job(tab) == "Buy, $160"
+  expect tab.texts(css(".bag .due")) == ["Buy $160"]
   expect tab.texts(css(".bill dd"))
     == ["$160", "33 yd before, 18 yd after", "15 yd before, 0 yd after"]
   tab.type("Measured carry of Pitching wedge 44°", "110")

@@ -3,7 +3,7 @@ import widgets/toasts
 import ../rules/club { Club }
 import ../rules/measurements { Shot }
 import ../shop
-import ./typed_yards
+import ./typed_numbers
 import ./undo_keys { UndoableField }
 import ./words
 
@@ -36,8 +36,8 @@ view RecordForm(club: Club) {
   var typed = ""
 
   fn record() {
-    yards = typed_yards.parse(@typed) else {
-      if not @typed.is_blank() { toasts.show(typed_yards.refusal, kind: :error) }
+    yards = typed_numbers.carry(@typed) else {
+      if not @typed.is_blank() { toasts.show(typed_numbers.carry_refusal, kind: :error) }
       return Window.focus("yards-hit")
     }
 

@@ -4,7 +4,7 @@ import widgets/toasts
 import ../rules/measurements { Shot }
 import ../shop
 import ./entry { EntryField }
-import ./typed_yards
+import ./typed_numbers
 import ./words
 
 pub view Measured() {
@@ -28,7 +28,8 @@ pub view Measured() {
 
 view Measurement(shot: Shot) {
   fn record(typed: Str) {
-    yards = typed_yards.parse(typed) else return toasts.show(typed_yards.refusal, kind: :error)
+    yards =
+      typed_numbers.carry(typed) else return toasts.show(typed_numbers.carry_refusal, kind: :error)
     shop.apply(:record(Shot { club: shot.club, yards }))
   }
 

@@ -1,3 +1,3 @@
 p { margin: 0; }
-.entry { display: grid; grid-template-columns: minmax(0, 1fr) 4.5rem auto; align-items: center; gap: 0.5rem; }
-.entry input { text-align: end; }
+.familiar { display: grid; grid-template-columns: minmax(0, 1fr) 4.5rem auto; align-items: center; gap: 0.5rem; }
+.familiar input { text-align: end; }

@@ -6,34 +6,34 @@ import ../rules/club { Club }
 import ../rules/fitting { Fitting }
 import ../rules/measurements { Measurements, Shot }
 import ../shop
-import ./typed_yards
-import ./workbench { HeadOptions }
+import ./head_options { HeadOptions }
+import ./typed_numbers
 
-data Entry { head: Head, typed: Text = "" }
+data FamiliarClub { head: Head, typed: Text = "" }
 
-fn Entry.shot(self) -> Shot? {
-  Shot { club: Club.stock(@head), yards: try typed_yards.parse(@typed) }
+fn FamiliarClub.shot(self) -> Shot? {
+  Shot { club: Club.stock(@head), yards: try typed_numbers.carry(@typed) }
 }
 
-fn Entry.is_refused(self) -> Bool { not @typed.is_blank() and @shot() is none }
+fn FamiliarClub.is_refused(self) -> Bool { not @typed.is_blank() and @shot() is none }
 
 pub view NewFitting(on.close) {
   var name = ""
-  var entries: List<Entry> = [
-    Entry { head: :driver_10 },
-    Entry { head: :cavity_7 },
-    Entry { head: :cavity_pitching },
+  var familiar: List<FamiliarClub> = [
+    FamiliarClub { head: :driver_10 },
+    FamiliarClub { head: :cavity_7 },
+    FamiliarClub { head: :cavity_pitching },
   ]
   var problem: Text? = none
 
   fn start() {
     member = unicode.trim(@name)
-    shots = @entries.filter_map(entry => entry.shot())
+    shots = @familiar.filter_map(it => it.shot())
     if member.is_empty() {
       @problem = "Enter the member's name."
-    } else if @entries.any(entry => entry.is_refused()) {
-      @problem = typed_yards.refusal
-    } else if shots.size < @entries.size {
+    } else if @familiar.any(it => it.is_refused()) {
+      @problem = typed_numbers.carry_refusal
+    } else if shots.size < @familiar.size {
       @problem = "Enter a carry for each of the three clubs."
     } else if Measurements.of(shots[0], shots[1], shots[2]) is some(measured) {
       shop.add_fitting(Fitting(member, measured))
@@ -50,16 +50,16 @@ pub view NewFitting(on.close) {
       <p class="muted">
         "How far do they carry three familiar clubs, before any roll? A long, a middle and a short one give the best estimates."
       </p>
-      for i in 0..@entries.size {
-        <div class="entry">
-          <select aria-label="Club {i + 1}" value={edit @entries[i].head}>
+      for i in 0..@familiar.size {
+        <div class="familiar">
+          <select aria-label="Club {i + 1}" value={edit @familiar[i].head}>
             <HeadOptions heads={Head.all.filter(head => head != :putter)}/>
           </select>
           <input
             inputmode="numeric"
             aria-label="Carry of club {i + 1}"
-            aria-invalid={@problem is not none and @entries[i].is_refused()}
-            value={edit @entries[i].typed}
+            aria-invalid={@problem is not none and @familiar[i].is_refused()}
+            value={edit @familiar[i].typed}
           />
           "yd"
         </div>

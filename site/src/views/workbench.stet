@@ -1,10 +1,11 @@
 // The controls for one club's head, shaft, loft, length and weight.
 import icons { Icon }
 import ../rules/builds
-import ../rules/catalog { Family, Head, Shaft, Stamp }
+import ../rules/catalog { Head, Shaft, Stamp }
 import ../rules/club { AddedGrams, Club, Extension, max_added_grams, max_extension }
 import ../rules/pricing { Pricing }
 import ../shop
+import ./head_options { HeadOptions }
 import ./words
 
 fn rebuild(before: Club, after: Club) {
@@ -91,16 +92,6 @@ view Parts(club: Club) {
       }
     </select>
   </label>
-}
-
-pub view HeadOptions(heads: [Head]) {
-  for family in Family.all if heads.any(head => head.stamp.family == family) {
-    <optgroup label={family.plural}>
-      for head in heads if head.stamp.family == family {
-        <option value={head.name}>{words.head(head)}</option>
-      }
-    </optgroup>
-  }
 }
 
 view Adjustments(club: Club) {

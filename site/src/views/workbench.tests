@@ -131,6 +131,7 @@ test "alterations add up, another head is bought, and going back to the member's
   tab.click("Driver")
   tab.type("Loft slider", "2")
   expect workbench_job(tab) == "Alter, $0" and jobs(tab) == ["Driver: Alter $0"]
+  expect tab.texts(css(".bag .due")) == ["Alter $0"]
 }
 
 test "a club that's owned bent keeps its head's range, and is added back as it's owned" {
