@@ -1,8 +1,8 @@
-import json
 import random
 import test_tabs { BrowserTab, css, open_tab }
-import ./helpers { mark, open_marked, start_ada, stiffen_irons, type_budget }
-import ./rules/book { Book }
+import ./helpers {
+  fill_in, mark, open_marked, open_with, reload_with, start_ada, stiffen_irons, type_budget,
+}
 import ./rules/fitting { Fitting }
 import ./rules/gaps { Ease }
 import ./rules/measurements { Shot, Yards }
@@ -35,8 +35,7 @@ test "README.md's example runs as shown, from a new fitting to its build sheet" 
 
 test "damaged storage gives the sample, and says so" {
   tab = open_tab("/")
-  tab.store(:local, "fittings", `{"fittings":[],"open":0}`)
-  tab.reload()
+  reload_with(tab, `{"fittings":[],"open":0}`)
   expect tab.is_visible("The saved fittings couldn't be read, so this is the sample.")
   expect tab.count(css(".trace")) == 13
 }
@@ -88,10 +87,7 @@ fn enter_carry(tab: BrowserTab, field: CarryField, typed: Str) {
     :measured => tab.type("Measured carry of 7-iron 31°", typed)
     :workbench => tab.type("Yards hit with this build", typed)
     :new_fitting => {
-      tab.click("New fitting")
-      tab.type("Member's name", "Ada")
-      tab.type("Carry of club 1", "225")
-      tab.type("Carry of club 3", "118")
+      fill_in(tab, "Ada", [225, 150, 118])
       tab.type("Carry of club 2", typed)
     }
   }
@@ -151,8 +147,7 @@ test "the scoreboard, the table and the sheet all show any bag's gaps and double
     cells.push((Int(longer), "{far - near} yd"))
   }
 
-  tab = open_tab("/")
-  tab.store(:local, "fittings", json.encode(Book(fitting)))
+  tab = open_with(fitting)
   expect tab.texts(css(".scoreboard dd"))
     == ["{widest} yd", "{uncovered} yd", doubles.size.with_noun("pair", "pairs")]
   expect tab.count(css(".zone.uncovered")) == holes.size

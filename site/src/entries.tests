@@ -1,10 +1,8 @@
 // When what's typed for a carry or a budget counts, and when it's dropped.
-import json
 import random
 import test_tabs { BrowserTab, css, open_tab, wait }
-import ./helpers { choose, mark, shown_member, start, start_ada, start_bo, type_budget }
+import ./helpers { choose, load, mark, saved_book, shown_member, start_ada, start_bo, type_budget }
 import ./rules/book { Book }
-import ./rules/club { Club }
 import ./rules/fitting { Fitting }
 import ./rules/sample
 
@@ -191,7 +189,7 @@ fn make_move(tab: BrowserTab, edit model: Model, field: Field, typed: Str, way: 
       var book = saved_book(tab)
       model.open = 1 - model.open
       book.turn_to(model.open)
-      tab.store(:local, "fittings", json.encode(book))
+      load(tab, book)
       tab.click("Member: {shown_member(tab)}")
       tab.press("escape")
     }
@@ -208,10 +206,6 @@ fn marked(member: Str) -> Fitting {
   fitting
 }
 
-fn saved_book(tab: BrowserTab) -> Book {
-  json.decode<Book>(tab.stored(:local, "fittings") else panic("nothing is saved"))
-}
-
 fn entries_of(fitting: Fitting) -> Entries {
   yards = fitting.measured.in_order()[..2].map(shot => "{shot.yards}")
   yards + [fitting.pricing?.budget.map(dollars => "{dollars}") else ""]
@@ -223,7 +217,7 @@ test "in any session, a carry or a budget changes just when the fitter enters it
   book.add(marked(names[1]))
   var model = Model { members: book.fittings.map(entries_of), open: book.open }
   tab = open_in_chromium()
-  tab.store(:local, "fittings", json.encode(book))
+  load(tab, book)
   var ways = Way.all[..] + Way.all
   rng.shuffle(edit ways)
   for way in ways {
@@ -309,7 +303,7 @@ test "in any session, undoing in a field drops its text or takes back a step, an
   var desk = Desk { entered: entries_of(fitting), shown: entries_of(fitting) + [""] }
   labels = Field.all.map(field => Text(field.label)) + [record_field]
   tab = open_in_chromium()
-  tab.store(:local, "fittings", json.encode(Book(fitting)))
+  load(tab, Book(fitting))
   tab.focus(labels[at])
   for _ in 0..50 {
     keystroke = keystrokes[rng.below(keystrokes.size)]

@@ -1,10 +1,19 @@
 // Steps and questions that several files of page tests share.
+import json
 import test_tabs { BrowserTab, css, open_tab }
+import ./rules/book { Book }
+import ./rules/fitting { Fitting }
 
-pub fn start(tab: BrowserTab, member: Str, carries: [Int]) {
+// Fills in the New fitting form. `heads` take the places of its clubs, from the first on.
+pub fn fill_in(tab: BrowserTab, member: Str, yards: [Int], heads: [Str] = []) {
   tab.click("New fitting")
   tab.type("Member's name", member)
-  for i, yards in carries { tab.type("Carry of club {i + 1}", "{yards}") }
+  for i, head in heads { tab.type("Club {i + 1}", head) }
+  for i, carry in yards { tab.type("Carry of club {i + 1}", "{carry}") }
+}
+
+pub fn start(tab: BrowserTab, member: Str, yards: [Int], heads: [Str] = []) {
+  fill_in(tab, member, yards, heads: heads)
   tab.click("Draw the flights")
 }
 
@@ -33,6 +42,34 @@ pub fn members(tab: BrowserTab) -> Text {
   names = tab.texts(css("[role=menuitemradio]"))
   tab.press("escape")
   names.map(name => if name == shown { "[{name}]" } else { name }).join(", ")
+}
+
+pub fn saved_text(tab: BrowserTab) -> Text {
+  tab.stored(:local, "fittings") else panic("nothing is saved")
+}
+
+pub fn saved_book(tab: BrowserTab) -> Book { json.decode<Book>(saved_text(tab)) }
+
+// The page hears this as another tab's save.
+pub fn load(tab: BrowserTab, book: Book) { tab.store(:local, "fittings", json.encode(book)) }
+
+pub fn open_with(fitting: Fitting) -> BrowserTab {
+  tab = open_tab("/")
+  load(tab, Book(fitting))
+  tab
+}
+
+pub fn reload_with(tab: BrowserTab, text: Str) {
+  tab.store(:local, "fittings", text)
+  tab.reload()
+}
+
+// This tab has its own storage, so no other hears of its saves.
+pub fn open_apart() -> BrowserTab { open_tab("/", browser: "other") }
+
+// Puts what a tab from `open_apart` has saved into this one's storage, without telling the page.
+pub fn miss_save(tab: BrowserTab, other: BrowserTab) {
+  tab.store(:local, "fittings", saved_text(other), is_heard: false)
 }
 
 pub fn mark(tab: BrowserTab) { tab.click("These are the member's clubs") }

@@ -1,7 +1,8 @@
 // Locking a club, and how long the lock lasts.
 import test_tabs { css, open_blank_tab, open_tab }
 import ./helpers {
-  choose, club_count, lock, mark, open_marked, padlocks, start_ada, stiffen_irons, unlock,
+  choose, club_count, lock, mark, miss_save, open_apart, open_marked, padlocks, start_ada,
+  stiffen_irons, unlock,
 }
 
 with test_tabs
@@ -83,7 +84,7 @@ test "the keys for Undo work from the checkbox, a tick at a time" {
 }
 
 test "a lock changes no estimate or price, isn't on the build sheet, and outlasts marking" {
-  (tab, plain) = (open_marked(), open_tab("/", browser: "plain"))
+  (tab, plain) = (open_marked(), open_apart())
   mark(plain)
   lock(tab, "7-iron")
   for it in [tab, plain] {
@@ -101,9 +102,9 @@ test "a lock changes no estimate or price, isn't on the build sheet, and outlast
 }
 
 test "two tabs keep each other's locks, even if one missed the other's save" {
-  (tab, other) = (open_tab("/"), open_tab("/", browser: "other"))
+  (tab, other) = (open_tab("/"), open_apart())
   lock(other, "5-iron")
-  tab.store(:local, "fittings", other.stored(:local, "fittings"), is_heard: false)
+  miss_save(tab, other)
   lock(tab, "Driver")
   expect padlocks(tab) == "Dr 5i"
 }

@@ -1,8 +1,8 @@
 // What the page opens, and what it keeps, when the saved text is damaged.
 import json
 import random
-import test_tabs { BrowserTab, css, open_tab, role }
-import ./helpers { club_count, members, start_ada, start_bo }
+import test_tabs { BrowserTab, open_tab, role }
+import ./helpers { club_count, members, reload_with, saved_text, start_ada, start_bo }
 import ./rules/fitting { Fitting }
 import ./rules/sample
 
@@ -13,15 +13,6 @@ fn open_with_ada_and_bo() -> BrowserTab {
   start_ada(tab)
   start_bo(tab)
   tab
-}
-
-fn saved_text(tab: BrowserTab) -> Text {
-  tab.stored(:local, "fittings") else panic("nothing is saved")
-}
-
-fn reload_with(tab: BrowserTab, text: Str) {
-  tab.store(:local, "fittings", text)
-  tab.reload()
 }
 
 test "one damaged fitting hides no other, and stays in storage through later changes" {

@@ -1,7 +1,9 @@
-import json
 import random
 import test_tabs { BrowserTab, css, open_tab }
-import ./helpers { choose, club_count, delete_shown, members, start, start_ada, start_bo }
+import ./helpers {
+  choose, club_count, delete_shown, members, miss_save, open_apart, saved_book, saved_text, start,
+  start_ada, start_bo,
+}
 import ./rules/book { Book }
 
 with test_tabs
@@ -73,12 +75,12 @@ test "each visit to a control is one step for Undo and Redo" {
 
   saved = entries.map(entry => {
     visit(tab, control, entry)
-    tab.stored(:local, "fittings")
+    saved_text(tab)
   })
 
   for (button, at) in [("Undo", 1), ("Undo", 0), ("Redo", 1), ("Redo", 2)] {
     tab.click(button)
-    expect tab.stored(:local, "fittings") == saved[at]
+    expect saved_text(tab) == saved[at]
   }
 }
 
@@ -133,11 +135,11 @@ test "Undo brings a deleted member back to their place, and Redo can't delete th
 }
 
 test "Undo in a tab that missed another's save doesn't erase the member who was started there" {
-  other = open_tab("/", browser: "other")
+  other = open_apart()
   start_ada(other)
   tab = open_tab("/")
   tab.click("Take out")
-  tab.store(:local, "fittings", other.stored(:local, "fittings"), is_heard: false)
+  miss_save(tab, other)
   tab.click("Undo")
   tab.reload()
   expect members(tab) == "Sample member, [Ada]"
@@ -197,9 +199,8 @@ fn make_move(tab: BrowserTab, edit model: Model, move: Move, number: Int) {
   }
 }
 
-fn saved_listing(tab: BrowserTab) -> Listing {
-  saved = json.decode<Book>(tab.stored(:local, "fittings") else panic("nothing is saved"))
-  Listing { members: saved.fittings.map(it => (it.member, it.bag.clubs.size)), open: saved.open }
+fn listing_of(book: Book) -> Listing {
+  Listing { members: book.fittings.map(it => (it.member, it.bag.clubs.size)), open: book.open }
 }
 
 // Starting and opening are rare, since they end what there is to undo.
@@ -217,7 +218,7 @@ test "in any session, only a confirmed deletion takes a member away, and Undo ke
     move = if number < 3 { Move.start } else { moves[rng.below(moves.size)] }
     before = copy model.now
     make_move(tab, edit model, move, number)
-    saved = saved_listing(tab)
+    saved = listing_of(saved_book(tab))
     if move is :undo | :redo {
       expect saved.members.size >= before.members.size
       for i, member in before.members { expect i == before.open or saved.members.has(member) }

@@ -1,8 +1,8 @@
-import json
 import random
 import test_tabs { BrowserTab, css, open_tab, role }
-import ../helpers { mark, open_marked, stiffen_irons, type_budget }
-import ../rules/book { Book }
+import ../helpers {
+  mark, open_marked, open_with, saved_text, shown_member, stiffen_irons, type_budget,
+}
 import ../rules/catalog { Head }
 import ../rules/club { AddedGrams, Extension }
 import ../rules/fitting { Fitting }
@@ -125,8 +125,7 @@ test "a bag whose every club is adjusted still fits one sheet, with no column cu
     fitting.apply(:rebuild(club.stamp(), wordy))
   }
 
-  tab = open_tab("/")
-  tab.store(:local, "fittings", json.encode(Book(fitting)))
+  tab = open_with(fitting)
   tab.click("Build sheet")
   paper = each(Paper.a4, :letter)
   lay_out_on(tab, paper)
@@ -174,7 +173,7 @@ test "a corrected name is kept when Escape closes the sheet" {
   tab.click("Build sheet")
   tab.type("Member's name", "Grace")
   tab.press("escape")
-  expect tab.count(css("dialog")) == 0 and tab.texts(css(".member")) == ["Grace"]
+  expect tab.count(css("dialog")) == 0 and shown_member(tab) == "Grace"
 }
 
 type Exit = button | escape | click_outside | reload
@@ -188,7 +187,7 @@ test "what's typed in any of the sheet's fields is kept at once, however the she
   field = fields[each(0..fields.size)]
   tab.type(field, "Grace Hopper")
   expect tab.value(field) == "Grace Hopper"
-  expect (tab.stored(:local, "fittings") else "").contains("Grace Hopper")
+  expect saved_text(tab).contains("Grace Hopper")
   exit = each(Exit.button, :escape, :click_outside, :reload)
   match exit {
     :reload => tab.reload()
@@ -226,7 +225,7 @@ test "a name that's rubbed out goes back to what it was, and spaces around one a
 
   expect tab.value("Member's name") == ""
   tab.press("tab")
-  expect tab.value("Member's name") == "Al" and tab.texts(css(".member")) == ["Al"]
+  expect tab.value("Member's name") == "Al" and shown_member(tab) == "Al"
 }
 
 test "the sheet leads with the order, and gives every club's job" {
@@ -300,8 +299,7 @@ test "three jobs fit one sheet, even if every own club is adjusted, or every one
     fitting.apply(:rebuild(head.stamp, wordy))
   }
 
-  tab = open_tab("/")
-  tab.store(:local, "fittings", json.encode(Book(fitting)))
+  tab = open_with(fitting)
   tab.click("Build sheet")
   paper = each(Paper.a4, :letter)
   lay_out_on(tab, paper)
@@ -380,8 +378,7 @@ test "whatever the member's club had, each setting is headed and given as the fi
   draw_settings(edit rng, edit fitting)
   fitting.apply(:mark_as_own)
   draw_settings(edit rng, edit fitting)
-  tab = open_tab("/")
-  tab.store(:local, "fittings", json.encode(Book(fitting)))
+  tab = open_with(fitting)
   tab.click("Build sheet")
   for club in fitting.bag.clubs {
     (title, grams) = (club.stamp().title, club.added_grams)

@@ -1,4 +1,5 @@
 import test_tabs { BrowserTab, css, open_tab }
+import ../helpers { start }
 import ../rules/catalog { Stamp }
 
 with test_tabs
@@ -118,18 +119,6 @@ fn try_a_7_wood(tab: BrowserTab, yards: Int) {
   tab.type("Head", "5-wood 18°, bonded")
 }
 
-fn start_from(tab: BrowserTab, familiar: [(Str, Int)]) {
-  tab.click("New fitting")
-  tab.type("Member's name", "Ada")
-  for i, entry in familiar {
-    (head, yards) = entry
-    tab.type("Club {i + 1}", head)
-    tab.type("Carry of club {i + 1}", "{yards}")
-  }
-
-  tab.click("Draw the flights")
-}
-
 test "trying a 7-wood leaves the irons beside a measured 5-iron, and the best swap, alone" {
   tab = open_tab("/")
   record_for(tab, "5-iron", 167)
@@ -160,10 +149,10 @@ test "the woods follow a measured wood, and once that's forgotten, a measured hy
 test "hybrids follow the irons, and not a wood of the same loft" {
   (head, carry) = each(("3-hybrid 19°, rescue", 186), ("4-hybrid 22°, rescue", 179))
   tab = open_tab("/")
-  start_from(tab, [
-    ("7-wood 21°, bonded", 174),
-    ("4-iron 21°, cast cavity", 169),
-    ("7-iron 31°, cast cavity", 141),
+  start(tab, "Ada", [174, 169, 141], heads: [
+    "7-wood 21°, bonded",
+    "4-iron 21°, cast cavity",
+    "7-iron 31°, cast cavity",
   ])
   tab.click("Adjust the 5-wood")
   tab.type("Head", head)
@@ -173,10 +162,10 @@ test "hybrids follow the irons, and not a wood of the same loft" {
 
 test "a familiar hybrid guides the woods and the driver, and not the irons" {
   tab = open_tab("/")
-  start_from(tab, [
-    ("4-hybrid 22°, rescue", 165),
-    ("5-iron 24°, cast cavity", 160),
-    ("Pitching wedge 44°, cast cavity", 110),
+  start(tab, "Ada", [165, 160, 110], heads: [
+    "4-hybrid 22°, rescue",
+    "5-iron 24°, cast cavity",
+    "Pitching wedge 44°, cast cavity",
   ])
   expect card(tab)
     == "LW 68, SW 79, PW 110, 9i 122, 8i 133, 7i 143, 6i 153, 5i 160, 4i 166, "
@@ -185,10 +174,10 @@ test "a familiar hybrid guides the woods and the driver, and not the irons" {
 
 test "a wood guides every club when no hybrid or iron has been measured" {
   tab = open_tab("/")
-  start_from(tab, [
-    ("Driver 10.5°, adjustable", 200),
-    ("5-wood 18°, bonded", 172),
-    ("Sand wedge 56°, forged", 73),
+  start(tab, "Ada", [200, 172, 73], heads: [
+    "Driver 10.5°, adjustable",
+    "5-wood 18°, bonded",
+    "Sand wedge 56°, forged",
   ])
   expect card(tab)
     == "LW 63, SW 73, PW 101, 9i 111, 8i 120, 7i 129, 6i 136, 5i 142, 4i 146, "

@@ -1,22 +1,19 @@
-import test_tabs { BrowserTab, css, open_tab }
+import test_tabs { css, open_tab }
+import ../helpers {
+  choose, delete_shown, fill_in, members, shown_member, start, start_ada, start_bo,
+}
 
 with test_tabs
 
-fn fill_in_ada(tab: BrowserTab) {
-  tab.click("New fitting")
-  tab.type("Member's name", " Ada ")
-  tab.type("Club 1", "7-wood 21°, bonded")
-  for i, yards in [155, 115, 88] { tab.type("Carry of club {i + 1}", "{yards}") }
-}
+const seven_wood = "7-wood 21°, bonded"
 
 test "a new member gets their own fitting, and the last one is kept" {
   tab = open_tab("/")
-  fill_in_ada(tab)
-  tab.click("Draw the flights")
+  start(tab, " Ada ", [155, 115, 88], heads: [seven_wood])
   tab.reload()
   expect tab.texts(css(".label.measured text")) == ["PW", "88", "7i", "115", "7W", "155"]
-  tab.click("Member: Ada")
-  tab.click("Sample member")
+  expect tab.is_visible("Member: Ada")
+  choose(tab, "Sample member")
   expect tab.texts(css(".label.measured .yards")) == ["118", "150", "225"]
 }
 
@@ -24,11 +21,11 @@ test "a form that's incomplete says what's wrong, and starts nothing" {
   (field, typed, problem) = each(
     ("Member's name", " ", "Enter the member's name."),
     ("Carry of club 2", "", "Enter a carry for each of the three clubs."),
-    ("Club 3", "7-wood 21°, bonded", "Choose three different clubs."),
+    ("Club 3", seven_wood, "Choose three different clubs."),
   )
 
   tab = open_tab("/")
-  fill_in_ada(tab)
+  fill_in(tab, "Ada", [155, 115, 88], heads: [seven_wood])
   tab.type(field, typed)
   tab.click("Draw the flights")
   expect tab.is_visible(problem)
@@ -38,14 +35,11 @@ test "a form that's incomplete says what's wrong, and starts nothing" {
 
 test "a fitting is deleted once that's confirmed, and Undo brings it back" {
   tab = open_tab("/")
-  fill_in_ada(tab)
-  tab.click("Draw the flights")
-  for answer in ["Cancel", "Delete"] {
-    tab.click("Member: Ada")
-    tab.click("Delete this fitting")
-    tab.click(answer)
-  }
-
+  start_ada(tab)
+  choose(tab, "Delete this fitting")
+  tab.click("Cancel")
+  expect tab.is_visible("Member: Ada")
+  delete_shown(tab)
   expect tab.is_visible("Member: Sample member")
   tab.click("Undo")
   expect tab.is_visible("Member: Ada")
@@ -54,74 +48,58 @@ test "a fitting is deleted once that's confirmed, and Undo brings it back" {
 test "a half-typed carry doesn't go to the member that another tab opens" {
   (first, second) = (open_tab("/"), open_tab("/"))
   first.type("Measured carry of 7-iron 31°", "160")
-  fill_in_ada(second)
-  second.click("Draw the flights")
+  start_ada(second)
   first.press("enter")
-  expect first.value("Measured carry of 7-iron 31°") == "115"
+  expect first.value("Measured carry of 7-iron 31°") == "130"
 }
 
 test "the form marks the carry that it refused" {
   tab = open_tab("/")
-  fill_in_ada(tab)
+  fill_in(tab, "Ada", [155, 115, 88], heads: [seven_wood])
   tab.type("Carry of club 2", "115.5")
   tab.click("Draw the flights")
   expect tab.name_of(css("[aria-invalid=true]")) == "Carry of club 2"
 }
 
-// Leaves the sample member's fitting open, with the others after it.
-fn add_members(tab: BrowserTab, names: [Str]) {
-  for name in names {
-    fill_in_ada(tab)
-    tab.type("Member's name", name)
-    tab.click("Draw the flights")
-  }
-
-  tab.click("Member: {names[names.size - 1]}")
-  tab.click("Sample member")
-}
-
 test "a member who was opened while a deletion waited for its answer stays open" {
   set_time_limit(120s)
   (first, second) = (open_tab("/"), open_tab("/"))
-  add_members(first, ["Ada", "Bo"])
-  first.click("Member: Sample member")
-  first.click("Delete this fitting")
-  second.click("Member: Sample member")
-  second.click("Ada")
+  start_ada(first)
+  start_bo(first)
+  choose(first, "Sample member")
+  choose(first, "Delete this fitting")
+  choose(second, "Ada")
   first.click("Delete")
-  expect second.texts(css(".member")) == ["Ada"]
-  second.click("Member: Ada")
-  expect second.texts(css("[role=menuitemradio]")) == ["Ada", "Bo"]
+  expect members(second) == "[Ada], Bo"
 }
 
 test "a half-typed carry doesn't go to the member who takes a deleted one's place" {
   tab = open_tab("/")
-  add_members(tab, ["Ada"])
+  start_ada(tab)
+  choose(tab, "Sample member")
   tab.type("Yards hit with this build", "160")
-  tab.click("Member: Sample member")
-  tab.click("Delete this fitting")
-  tab.click("Delete")
+  delete_shown(tab)
   expect tab.is_visible("Member: Ada") and tab.value("Yards hit with this build") == ""
 }
 
 test "a half-typed name doesn't go to the member that another tab opens" {
   (first, second) = (open_tab("/"), open_tab("/"))
-  add_members(first, ["Ada"])
+  start_ada(first)
+  choose(first, "Sample member")
   first.click("Build sheet")
   first.type("Member's name", "Grace")
-  second.click("Member: Grace")
-  second.click("Ada")
+  expect shown_member(second) == "Grace"
+  choose(second, "Ada")
   first.press("tab")
-  expect second.texts(css(".member")) == ["Ada"]
+  expect shown_member(second) == "Ada"
 }
 
 test "a half-typed carry isn't recorded for the next member when another tab deletes this one" {
   (first, second) = (open_tab("/"), open_tab("/"))
-  add_members(second, ["Ada"])
+  start_ada(second)
+  choose(second, "Sample member")
   first.type("Measured carry of 7-iron 31°", "160")
-  second.click("Member: Sample member")
-  second.click("Delete this fitting")
-  second.click("Delete")
+  delete_shown(second)
   first.press("enter")
-  expect first.value("Measured carry of 7-iron 31°") == "115"
+  expect first.value("Measured carry of 7-iron 31°") == "130"
 }

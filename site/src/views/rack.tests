@@ -1,5 +1,5 @@
 import test_tabs { BrowserTab, css, open_tab }
-import ../helpers { lock, padlocks, unlock }
+import ../helpers { lock, miss_save, open_apart, padlocks, saved_text, unlock }
 
 with test_tabs
 
@@ -53,13 +53,13 @@ test "the club that's kept beside a locked one is spaced from it" {
 test "a count with no room for the locked clubs and the putter is refused" {
   tab = open_tab("/")
   for club in ["Driver", "7-iron", "6-iron"] { lock(tab, club) }
-  saved = tab.stored(:local, "fittings")
+  saved = saved_text(tab)
   for (count, excess) in [(2, 2), (3, 1)] {
     tab.type("Club count", "Up to {count}")
     expect tab.is_visible(
       "A count of {count} has no room for 3 locked clubs and the putter. Unlock {excess} first."
     )
-    expect tab.value("Club count") == "14" and tab.stored(:local, "fittings") == saved
+    expect tab.value("Club count") == "14" and saved_text(tab) == saved
   }
 
   tab.type("Club count", "Up to 4")
@@ -70,9 +70,9 @@ test "a count with no room for the locked clubs and the putter is refused" {
 }
 
 test "a count spares the clubs that another tab has locked, even if this one missed that" {
-  (tab, other) = (open_tab("/"), open_tab("/", browser: "other"))
+  (tab, other) = (open_tab("/"), open_apart())
   for club in ["5-iron", "7-iron"] { lock(other, club) }
-  tab.store(:local, "fittings", other.stored(:local, "fittings"), is_heard: false)
+  miss_save(tab, other)
   (count, left) = each((3, "5i 7i Pt"), (2, marks(other)))
   tab.type("Club count", "Up to {count}")
   expect marks(tab) == left and padlocks(tab) == "5i 7i"

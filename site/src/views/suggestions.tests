@@ -1,6 +1,7 @@
 import test_tabs { BrowserTab, css, open_tab }
 import ../helpers {
-  at_home, jobs, lock, mark, open_marked, padlocks, stiffen_irons, total, type_budget, unlock,
+  at_home, jobs, lock, mark, miss_save, open_apart, open_marked, padlocks, saved_text,
+  stiffen_irons, total, type_budget, unlock,
 }
 import ../rules/bag { Bag }
 
@@ -207,7 +208,7 @@ test "a head at home is offered, though the bought one bends to its loft" {
 }
 
 test "a card does nothing in a tab that missed a change to the prices" {
-  other = open_tab("/", browser: "other")
+  other = open_apart()
   mark(other)
   tab = open_tab("/")
   match each("own clubs", "budget", "charge") {
@@ -225,7 +226,7 @@ test "a card does nothing in a tab that missed a change to the prices" {
     else => {}
   }
 
-  tab.store(:local, "fittings", other.stored(:local, "fittings"), is_heard: false)
+  miss_save(tab, other)
   tab.click(best)
   tab.reload()
   expect total(tab) == total(other) and tab.is_visible("5-iron")
@@ -289,11 +290,11 @@ test "the budget isn't blamed when it's only a locked club that could be swapped
 test "a card does nothing in a tab that missed the locking of its club" {
   (club, padlock, card) =
     each(("5-iron", "5i", best), ("Sand wedge", "SW", "Apply: Sand wedge from 56° to 54°"))
-  (tab, other) = (open_tab("/"), open_tab("/", browser: "other"))
+  (tab, other) = (open_tab("/"), open_apart())
   lock(other, club)
-  tab.store(:local, "fittings", other.stored(:local, "fittings"), is_heard: false)
+  miss_save(tab, other)
   tab.click(card)
-  expect tab.stored(:local, "fittings") == other.stored(:local, "fittings")
+  expect saved_text(tab) == saved_text(other)
   expect padlocks(tab) == padlock and headlines(tab) == headlines(other)
 }
 
