@@ -1,7 +1,8 @@
 import random
-import test_tabs { BrowserTab, css, open_tab }
+import test_tabs { css, open_tab }
 import ./helpers {
-  fill_in, mark, open_marked, open_with, reload_with, start_ada, stiffen_irons, type_budget,
+  descriptions, enter, enter_budget, fill_in, iron_field, mark, measured_carries, open_marked,
+  open_with, outcomes, priced_cards, record_field, reload_with, start_ada, stiffen_irons,
 }
 import ./rules/fitting { Fitting }
 import ./rules/gaps { Ease }
@@ -18,13 +19,12 @@ test "README.md's example runs as shown, from a new fitting to its build sheet" 
   tab = open_tab("/")
   start_ada(tab)
   mark(tab)
-  type_budget(tab, "200")
+  enter_budget(tab, "200")
   expect tab.texts(css(".diagnosis"))
     == ["No club lands between 71 and 100 yards, which leaves 71 to 82 uncovered."]
-  expect tab.texts(css(".suggestions h3"))[0] == "Gap wedge 50° in, 5-iron out"
-  expect tab.texts(css(".suggestions li small"))[0] == "Forged. Carries about 85 yd."
-  expect tab.texts(css(".outcome"))[0] == "Gap 29 → 15 yd"
-  expect tab.texts(css(".charge"))[0] == "+$160"
+  expect priced_cards(tab)[0] == "Gap wedge 50° in, 5-iron out: +$160"
+  expect descriptions(tab)[0] == "Forged. Carries about 85 yd."
+  expect outcomes(tab)[0] == "Gap 29 → 15 yd"
   tab.click("Apply: Gap wedge 50° in, 5-iron out")
   tab.click("Build sheet")
   expect tab.texts(css(".order td")) == ["Gap wedge", "Buy", "Gap wedge 50°, forged", "$160"]
@@ -59,7 +59,7 @@ test "a priced page fits a phone and a tablet, with every price in view" {
   tab = open_marked()
   stiffen_irons(tab)
   tab.type("Head", "7-wood 21°, bonded")
-  type_budget(tab, "400")
+  enter_budget(tab, "400")
   width = each(360, 820, 1130)
   tab.resize(width, 800)
   for part in ["html", ".fairway", ".bill", ".workbench"] {
@@ -74,25 +74,9 @@ test "a priced page fits a phone and a tablet, with every price in view" {
 test "random use never breaks a priced page" {
   set_time_limit(120s)
   tab = open_marked()
-  type_budget(tab, "200")
+  enter_budget(tab, "200")
   tab.run_random_steps(100)
   expect 2 <= tab.count(css(".place")) <= 14
-}
-
-type CarryField = measured | workbench | new_fitting
-
-// Enters a carry for the stock 7-iron.
-fn enter_carry(tab: BrowserTab, field: CarryField, typed: Str) {
-  match field {
-    :measured => tab.type("Measured carry of 7-iron 31°", typed)
-    :workbench => tab.type("Yards hit with this build", typed)
-    :new_fitting => {
-      fill_in(tab, "Ada", [225, 150, 118])
-      tab.type("Carry of club 2", typed)
-    }
-  }
-
-  tab.press("enter")
 }
 
 const typed_carries: List<(Text, Int?)> = [
@@ -105,8 +89,10 @@ test "every field for a carry either takes what's typed, or says what to enter" 
   set_time_limit(120s)
   (typed, yards) = typed_carries[each(0..typed_carries.size)]
   tab = open_tab("/")
-  enter_carry(tab, each(CarryField.measured, :workbench, :new_fitting), typed)
-  expect tab.texts(css(".label.measured[data-stamp=iron_7] .yards")) == ["{yards else 150}"]
+  field = each(iron_field, record_field, "Carry of club 2")
+  if field == "Carry of club 2" { fill_in(tab, "Ada", [225, 150, 118]) }
+  enter(tab, field, typed)
+  expect measured_carries(tab).split_text(", ").list().has("7i {yards else 150}")
   expect tab.is_visible("Enter whole yards from 15 to 350.") == (yards is none)
 }
 

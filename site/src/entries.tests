@@ -1,15 +1,16 @@
 // When what's typed for a carry or a budget counts, and when it's dropped.
 import random
 import test_tabs { BrowserTab, css, open_tab, wait }
-import ./helpers { choose, load, mark, saved_book, shown_member, start_ada, start_bo, type_budget }
+import ./helpers {
+  choose, driver_field, enter, enter_budget, iron_field, load, mark, measured_carries, record,
+  record_field, saved_book, shown_member, start_ada, start_bo,
+}
 import ./rules/book { Book }
 import ./rules/fitting { Fitting }
 import ./rules/sample
 
 with test_tabs
 
-const iron = "Measured carry of 7-iron 31°"
-const record_field = "Yards hit with this build"
 const dropped = "An unfinished entry was dropped."
 
 // Only a real browser has these events in their real order. Asking for a layout moves a test there.
@@ -24,22 +25,22 @@ test "a half-typed carry is dropped on the way to another member, and entered by
   tab = open_in_chromium()
   start_ada(tab)
   choose(tab, "Sample member")
-  tab.type(iron, "15")
+  tab.type(iron_field, "15")
   tab.click("Member: Sample member")
-  expect tab.value(iron) == "150"
+  expect tab.value(iron_field) == "150"
   tab.click("Ada")
   expect tab.is_visible(dropped)
   choose(tab, "Sample member")
-  expect tab.value(iron) == "150"
-  tab.type(iron, "15")
+  expect tab.value(iron_field) == "150"
+  tab.type(iron_field, "15")
   start_bo(tab)
   choose(tab, "Sample member")
-  expect tab.value(iron) == "150"
-  tab.type(iron, "155")
+  expect tab.value(iron_field) == "150"
+  tab.type(iron_field, "155")
   tab.click("Driver")
-  expect tab.texts(css(".label.measured .yards")) == ["118", "155", "225"]
+  expect measured_carries(tab) == "PW 118, 7i 155, Dr 225"
   tab.click("Undo")
-  expect tab.value(iron) == "150"
+  expect tab.value(iron_field) == "150"
 }
 
 test "a half-typed budget is dropped on the way to another member, and entered by Tab" {
@@ -47,7 +48,7 @@ test "a half-typed budget is dropped on the way to another member, and entered b
   tab = open_in_chromium()
   start_ada(tab)
   mark(tab)
-  type_budget(tab, "500")
+  enter_budget(tab, "500")
   tab.type("Budget", "6")
   for member in ["Sample member", "Ada"] { choose(tab, member) }
   expect tab.value("Budget") == "500" and tab.is_visible(dropped)
@@ -74,68 +75,62 @@ test "the member menu neither drops nor enters what's typed in the Record field"
   tab.click("Member: Sample member")
   expect not tab.is_visible(dropped) and tab.is_disabled("Delete this fitting")
   tab.press("escape")
-  expect tab.value(record_field) == "155" and tab.value(iron) == "150"
-}
-
-fn measured(tab: BrowserTab) -> Text { tab.texts(css(".label.measured text")).join(" ") }
-
-fn record_5_iron(tab: BrowserTab) {
-  tab.click("5-iron")
-  tab.type(record_field, "170")
-  tab.press("enter")
+  expect tab.value(record_field) == "155" and tab.value(iron_field) == "150"
 }
 
 test "in a field, Ctrl+Z takes back the latest entry, unless there's something typed to drop" {
   set_time_limit(120s)
   tab = open_in_chromium()
-  tab.type(iron, "155")
-  tab.press("enter")
-  record_5_iron(tab)
+  enter(tab, iron_field, "155")
+  tab.click("5-iron")
+  record(tab, 170)
   for (key, yards, five_iron) in [
     ("ctrl+z", "155", ""),
     ("ctrl+z", "150", ""),
     ("ctrl+z", "150", ""),
     ("ctrl+shift+z", "155", ""),
-    ("ctrl+shift+z", "155", " 5i 170"),
+    ("ctrl+shift+z", "155", ", 5i 170"),
   ] {
     tab.press(key)
-    expect measured(tab) == "PW 118 7i {yards}{five_iron} Dr 225" and tab.value(iron) == yards
+    expect measured_carries(tab) == "PW 118, 7i {yards}{five_iron}, Dr 225"
+      and tab.value(iron_field) == yards
     expect tab.is_focused(record_field) and tab.value(record_field) == ""
   }
 
   tab.type(record_field, "18")
   tab.press("ctrl+z")
-  expect tab.value(record_field) == "" and measured(tab) == "PW 118 7i 155 5i 170 Dr 225"
+  expect tab.value(record_field) == "" and measured_carries(tab) == "PW 118, 7i 155, 5i 170, Dr 225"
 }
 
 test "Ctrl+Z after recording a carry takes that back, and leaves the budget" {
   set_time_limit(120s)
   tab = open_in_chromium()
   mark(tab)
-  type_budget(tab, "100")
-  record_5_iron(tab)
+  enter_budget(tab, "100")
+  tab.click("5-iron")
+  record(tab, 170)
   tab.press("ctrl+z")
   tab.click("Driver")
   tab.reload()
-  expect tab.value("Budget") == "100" and measured(tab) == "PW 118 7i 150 Dr 225"
+  expect tab.value("Budget") == "100" and measured_carries(tab) == "PW 118, 7i 150, Dr 225"
 }
 
 test "a carry that's typed after a drop and a Redo is entered, though the field once held it" {
   set_time_limit(120s)
   tab = open_in_chromium()
-  tab.type(iron, "155")
+  tab.type(iron_field, "155")
   for key in ["enter", "ctrl+z"] { tab.press(key) }
-  tab.type(iron, "15")
+  tab.type(iron_field, "15")
   for key in ["ctrl+z", "ctrl+shift+z"] { tab.press(key) }
-  expect tab.value(iron) == "155"
-  tab.type(iron, "150")
+  expect tab.value(iron_field) == "155"
+  tab.type(iron_field, "150")
   tab.press(each("enter", "tab"))
-  expect measured(tab) == "PW 118 7i 150 Dr 225"
+  expect measured_carries(tab) == "PW 118, 7i 150, Dr 225"
 }
 
 table Field | label: Str {
-  driver    | "Measured carry of Driver 10.5°"
-  iron      | "Measured carry of 7-iron 31°"
+  driver    | driver_field
+  iron      | iron_field
   budget    | "Budget"
 }
 

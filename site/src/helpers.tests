@@ -72,6 +72,41 @@ pub fn miss_save(tab: BrowserTab, other: BrowserTab) {
   tab.store(:local, "fittings", saved_text(other), is_heard: false)
 }
 
+pub const driver_field = "Measured carry of Driver 10.5°"
+pub const iron_field = "Measured carry of 7-iron 31°"
+pub const wedge_field = "Measured carry of Pitching wedge 44°"
+pub const record_field = "Yards hit with this build"
+
+pub fn enter(tab: BrowserTab, field: Str, typed: Str) {
+  tab.type(field, typed)
+  tab.press("enter")
+}
+
+// Records a carry for the club on the workbench.
+pub fn record(tab: BrowserTab, yards: Int) { enter(tab, record_field, "{yards}") }
+
+// These read the fairway's labels from the tee outward, as in "PW 118, 7i 150, Dr 225".
+pub fn carries(tab: BrowserTab) -> Text { labels(tab, ".label") }
+pub fn measured_carries(tab: BrowserTab) -> Text { labels(tab, ".label.measured") }
+
+fn labels(tab: BrowserTab, selector: Str) -> Text {
+  tab.texts(css("{selector} text")).chunks(2).map(label => label.join(" ")).join(", ")
+}
+
+// Each of these reads one part of every card.
+pub fn headlines(tab: BrowserTab) -> List<Text> { tab.texts(css(".suggestions h3")) }
+pub fn descriptions(tab: BrowserTab) -> List<Text> { tab.texts(css(".suggestions li small")) }
+pub fn outcomes(tab: BrowserTab) -> List<Text> { tab.texts(css(".outcome")) }
+
+// Returns each card's headline and charge, so the fitting has to have prices.
+pub fn priced_cards(tab: BrowserTab) -> List<Text> {
+  (named, charges) = (headlines(tab), tab.texts(css(".charge")))
+  List.filled_by(named.size, i => "{named[i]}: {charges[i]}")
+}
+
+// Returns what the page says when it has no card.
+pub fn no_card_message(tab: BrowserTab) -> Text { tab.texts(css(".nothing")).join("") }
+
 pub fn mark(tab: BrowserTab) { tab.click("These are the member's clubs") }
 
 pub fn open_marked() -> BrowserTab {
@@ -80,10 +115,7 @@ pub fn open_marked() -> BrowserTab {
   tab
 }
 
-pub fn type_budget(tab: BrowserTab, typed: Str) {
-  tab.type("Budget", typed)
-  tab.press("enter")
-}
+pub fn enter_budget(tab: BrowserTab, typed: Str) { enter(tab, "Budget", typed) }
 
 // This is $420 of work on the sample's own clubs.
 pub fn stiffen_irons(tab: BrowserTab) {

@@ -1,8 +1,8 @@
 import random
 import test_tabs { BrowserTab, css, open_tab }
 import ./helpers {
-  choose, club_count, delete_shown, members, miss_save, open_apart, saved_book, saved_text, start,
-  start_ada, start_bo,
+  choose, club_count, delete_shown, driver_field, iron_field, measured_carries, members, miss_save,
+  open_apart, saved_book, saved_text, start, start_ada, start_bo,
 }
 import ./rules/book { Book }
 
@@ -32,13 +32,13 @@ test "Undo brings back the clubs that a lower count took out" {
 
 test "two tabs keep each other's work, and neither can undo the other's" {
   (first, second) = (open_tab("/"), open_tab("/"))
-  first.type("Measured carry of Driver 10.5°", "240")
+  first.type(driver_field, "240")
   second.click("Take out")
   first.press("enter")
   expect second.is_disabled("Undo")
-  expect second.texts(css(".label.measured .yards")) == ["118", "240"]
+  expect measured_carries(second) == "PW 118, Dr 240"
   first.click("Undo")
-  expect second.texts(css(".label.measured .yards")) == ["118", "225"]
+  expect measured_carries(second) == "PW 118, Dr 225"
 }
 
 test "Undo brings back notes that were typed over on a later visit to the sheet" {
@@ -130,7 +130,7 @@ test "Undo brings a deleted member back to their place, and Redo can't delete th
   delete_shown(tab)
   tab.click("Undo")
   expect members(tab) == "Sample member, [Ada], Bo"
-  expect tab.value("Measured carry of 7-iron 31°") == "130"
+  expect tab.value(iron_field) == "130"
   expect tab.is_disabled("Redo")
 }
 
@@ -143,7 +143,7 @@ test "Undo in a tab that missed another's save doesn't erase the member who was 
   tab.click("Undo")
   tab.reload()
   expect members(tab) == "Sample member, [Ada]"
-  expect tab.value("Measured carry of 7-iron 31°") == "130"
+  expect tab.value(iron_field) == "130"
 }
 
 // A plain model of README.md's rules for Undo, which knows a fitting by its name and its size.

@@ -1,7 +1,7 @@
 import test_tabs { css, open_tab }
 import ../helpers {
-  at_home, choose, jobs, mark, open_marked, start_ada, stiffen_irons, total, type_budget,
-  workbench_job,
+  at_home, choose, enter, enter_budget, jobs, mark, open_marked, start_ada, stiffen_irons, total,
+  wedge_field, workbench_job,
 }
 
 with test_tabs
@@ -26,8 +26,7 @@ test "before and after both follow the measurements and the ease, and outlast a 
   expect tab.texts(css(".bag .due")) == ["Buy $160"]
   expect tab.texts(css(".bill dd"))
     == ["$160", "33 yd before, 18 yd after", "15 yd before, 0 yd after"]
-  tab.type("Measured carry of Pitching wedge 44°", "110")
-  tab.press("enter")
+  enter(tab, wedge_field, "110")
   for _ in 0..2 {
     expect tab.texts(css(".bill dd"))
       == ["$160", "31 yd before, 18 yd after", "13 yd before, 0 yd after"]
@@ -77,8 +76,8 @@ test "a budget is whole dollars or blank, and anything else leaves the old one" 
   set_time_limit(120s)
   (typed, taken) = typed_budgets[each(0..typed_budgets.size)]
   tab = open_marked()
-  type_budget(tab, "7")
-  type_budget(tab, typed)
+  enter_budget(tab, "7")
+  enter_budget(tab, typed)
   expect tab.is_visible("Enter whole dollars from 0 to 9999.") == (taken is none)
   expect tab.value("Budget") == (taken else "7")
   tab.reload()
@@ -87,11 +86,11 @@ test "a budget is whole dollars or blank, and anything else leaves the old one" 
 
 test "changes by hand may go over the budget, and the page says by how much" {
   tab = open_marked()
-  type_budget(tab, "400")
+  enter_budget(tab, "400")
   stiffen_irons(tab)
   expect jobs(tab).size == 7 and jobs(tab).all(job => job.ends_with(": Alter $60"))
   expect total(tab) == "$420" and tab.texts(css(".overrun")) == ["Over budget by $20"]
-  type_budget(tab, "420")
+  enter_budget(tab, "420")
   expect tab.count(css(".overrun")) == 0
   tab.click("Undo")
   expect tab.value("Budget") == "400" and tab.is_visible("Over budget by $20")
@@ -99,7 +98,7 @@ test "changes by hand may go over the budget, and the page says by how much" {
 
 test "own clubs and the budget belong to one member, and marking again keeps the budget" {
   tab = open_marked()
-  type_budget(tab, "200")
+  enter_budget(tab, "200")
   tab.click(gap_wedge)
   mark(tab)
   expect jobs(tab) == [] and total(tab) == "$0" and at_home(tab) == ""

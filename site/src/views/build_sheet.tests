@@ -1,7 +1,7 @@
 import random
 import test_tabs { BrowserTab, css, open_tab, role }
 import ../helpers {
-  mark, open_marked, open_with, saved_text, shown_member, stiffen_irons, type_budget,
+  enter_budget, mark, open_marked, open_with, saved_text, shown_member, stiffen_irons,
 }
 import ../rules/catalog { Head }
 import ../rules/club { AddedGrams, Extension }
@@ -270,7 +270,7 @@ test "an alteration is given from the member's own build, and not from stock" {
 
 test "the sheet says when it's over the budget" {
   tab = open_marked()
-  type_budget(tab, "400")
+  enter_budget(tab, "400")
   stiffen_irons(tab)
   tab.click("Build sheet")
   expect tab.texts(css(".order td:last-child")) == List.filled(7, "$60")

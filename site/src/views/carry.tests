@@ -1,19 +1,16 @@
 import test_tabs { BrowserTab, css, open_tab }
-import ../helpers { start }
-import ../rules/catalog { Stamp }
+import ../helpers { carries, headlines, measured_carries, record, record_field, start }
 
 with test_tabs
-
-const field = "Yards hit with this build"
 
 test "a shot from the range replaces the estimate, until it's forgotten" {
   tab = open_tab("/")
   tab.click("Sand wedge")
   expect tab.texts(css(".carry .verdict")) == ["85 yd estimated"]
-  tab.type(field, "92")
+  tab.type(record_field, "92")
   tab.click("Record")
-  expect tab.texts(css(".carry .verdict")) == ["92 yd measured"] and tab.value(field) == ""
-  expect tab.texts(css(".label.measured .yards")) == ["92", "118", "150", "225"]
+  expect tab.texts(css(".carry .verdict")) == ["92 yd measured"] and tab.value(record_field) == ""
+  expect measured_carries(tab) == "SW 92, PW 118, 7i 150, Dr 225"
   tab.click("Forget Sand wedge 56°")
   expect tab.texts(css(".carry .verdict")) == ["85 yd estimated"]
   expect tab.count(css("section.measured button")) == 0
@@ -22,8 +19,7 @@ test "a shot from the range replaces the estimate, until it's forgotten" {
 test "two builds of one club each keep their own measurement" {
   tab = open_tab("/")
   tab.type("Loft slider", "2")
-  tab.type(field, "141")
-  tab.click("Record")
+  record(tab, 141)
   expect tab.value("Measured carry of 7-iron 32°") == "141"
   tab.type("Length slider", "4")
   tab.click("Go back to the build that measured 150 yd")
@@ -32,12 +28,11 @@ test "two builds of one club each keep their own measurement" {
 
 test "a distance that's out of range or was meant for another club isn't recorded" {
   tab = open_tab("/")
-  tab.type(field, "1500")
-  tab.click("Record")
+  record(tab, 1500)
   expect tab.texts(css(".carry .verdict")) == ["150 yd measured"]
-  tab.type(field, "155")
+  tab.type(record_field, "155")
   tab.click("Driver")
-  expect tab.value(field) == ""
+  expect tab.value(record_field) == ""
 }
 
 test "the panel gives a flight's height and landing angle, and a putter has no panel" {
@@ -47,15 +42,13 @@ test "the panel gives a flight's height and landing angle, and a putter has no p
   expect tab.count(css(".carry")) == 0
 }
 
-const sample_carries = "74 85 118 130 140 150 160 167 173 183 201 207 225"
-
-fn carries(tab: BrowserTab) -> Text { tab.texts(css(".label .yards")).join(" ") }
+const sample_irons = "LW 74, SW 85, PW 118, 9i 130, 8i 140, 7i 150, 6i 160, 5i 167, 4i 173"
+const sample_carries: Text = "{sample_irons}, 4H 183, 5W 201, 3W 207, Dr 225"
 
 // Changes one part of the club on the workbench, and records how far it then carries.
 fn try_out(tab: BrowserTab, part: Str, choice: Str, yards: Int) {
   tab.type(part, choice)
-  tab.type(field, "{yards}")
-  tab.click("Record")
+  record(tab, yards)
 }
 
 test "a trial that goes back on the rack changes no carry, and stays in the list" {
@@ -70,7 +63,7 @@ test "a trial that goes back on the rack changes no carry, and stays in the list
   try_out(tab, part, tried, yards)
   tab.type(part, kept)
   expect carries(tab) == sample_carries
-  expect tab.texts(css(".suggestions h3"))[0] == "Gap wedge 50° in, 5-iron out"
+  expect headlines(tab)[0] == "Gap wedge 50° in, 5-iron out"
   expect tab.count(css("section.measured li")) == 4
 }
 
@@ -78,9 +71,10 @@ test "irons that are matched to a trial follow it, and the other families don't"
   tab = open_tab("/")
   try_out(tab, "Shaft", "Graphite 60 g, regular", 165)
   tab.click("Match all irons to this shaft and length")
-  expect carries(tab) == "74 85 120 136 151 165 174 180 183 185 201 207 225"
-  expect tab.texts(css(".label .mark")).join(" ") == "LW SW PW 9i 8i 7i 6i 5i 4H 4i 5W 3W Dr"
-  expect tab.texts(css(".label.measured .mark")) == ["7i", "Dr"]
+  expect carries(tab)
+    == "LW 74, SW 85, PW 120, 9i 136, 8i 151, 7i 165, 6i 174, 5i 180, 4H 183, "
+      + "4i 185, 5W 201, 3W 207, Dr 225"
+  expect measured_carries(tab) == "7i 165, Dr 225"
 }
 
 test "two trials give the same carries in either order, and after a reload" {
@@ -96,23 +90,6 @@ test "two trials give the same carries in either order, and after a reload" {
   expect tab.texts(css(".carry .verdict")) == ["151 yd estimated"]
 }
 
-// Reads back every club's carry, from the lob wedge up to the driver.
-fn card(tab: BrowserTab) -> Text {
-  labels = Stamp.all.reversed().map(stamp => {
-    tab.texts(css(".label[data-stamp={stamp.name}] text")).join(" ")
-  })
-
-  labels.filter(label => label != "").join(", ")
-}
-
-const sample_irons = "LW 74, SW 85, PW 118, 9i 130, 8i 140, 7i 150, 6i 160, 5i 167, 4i 173"
-
-fn record_for(tab: BrowserTab, club: Str, yards: Int) {
-  tab.click("Adjust the {club}")
-  tab.type(field, "{yards}")
-  tab.click("Record")
-}
-
 fn try_a_7_wood(tab: BrowserTab, yards: Int) {
   tab.click("Adjust the 5-wood")
   try_out(tab, "Head", "7-wood 21°, bonded", yards)
@@ -121,29 +98,31 @@ fn try_a_7_wood(tab: BrowserTab, yards: Int) {
 
 test "trying a 7-wood leaves the irons beside a measured 5-iron, and the best swap, alone" {
   tab = open_tab("/")
-  record_for(tab, "5-iron", 167)
+  tab.click("Adjust the 5-iron")
+  record(tab, 167)
   try_a_7_wood(tab, 180)
-  expect card(tab) == "{sample_irons}, 4H 184, 5W 190, 3W 201, Dr 225"
-  expect tab.texts(css(".suggestions h3"))[0] == "Gap wedge 50° in, 5-iron out"
+  expect carries(tab) == "{sample_irons}, 4H 184, 5W 190, 3W 201, Dr 225"
+  expect headlines(tab)[0] == "Gap wedge 50° in, 5-iron out"
 }
 
 test "trying a 7-wood moves only the woods" {
   tab = open_tab("/")
   try_a_7_wood(tab, 175)
-  expect card(tab) == "{sample_irons}, 4H 183, 5W 187, 3W 198, Dr 225"
+  expect carries(tab) == "{sample_irons}, 4H 183, 5W 187, 3W 198, Dr 225"
 }
 
 test "the woods follow a measured wood, and once that's forgotten, a measured hybrid" {
   tab = open_tab("/")
   is_wood_first = each(true, false)
   if is_wood_first { try_a_7_wood(tab, 175) }
-  record_for(tab, "4-hybrid", 190)
+  tab.click("Adjust the 4-hybrid")
+  record(tab, 190)
   if not is_wood_first { try_a_7_wood(tab, 175) }
   if each(false, true) { tab.reload() }
-  expect card(tab) == "{sample_irons}, 4H 190, 5W 187, 3W 198, Dr 225"
-  expect tab.texts(css(".label.measured .mark")) == ["PW", "7i", "4H", "Dr"]
+  expect carries(tab) == "{sample_irons}, 5W 187, 4H 190, 3W 198, Dr 225"
+  expect measured_carries(tab) == "PW 118, 7i 150, 4H 190, Dr 225"
   tab.click("Forget 7-wood 21°")
-  expect card(tab) == "{sample_irons}, 4H 190, 5W 205, 3W 210, Dr 225"
+  expect carries(tab) == "{sample_irons}, 4H 190, 5W 205, 3W 210, Dr 225"
 }
 
 test "hybrids follow the irons, and not a wood of the same loft" {
@@ -167,9 +146,9 @@ test "a familiar hybrid guides the woods and the driver, and not the irons" {
     "5-iron 24°, cast cavity",
     "Pitching wedge 44°, cast cavity",
   ])
-  expect card(tab)
-    == "LW 68, SW 79, PW 110, 9i 122, 8i 133, 7i 143, 6i 153, 5i 160, 4i 166, "
-      + "4H 165, 5W 182, 3W 187, Dr 205"
+  expect carries(tab)
+    == "LW 68, SW 79, PW 110, 9i 122, 8i 133, 7i 143, 6i 153, 5i 160, 4H 165, "
+      + "4i 166, 5W 182, 3W 187, Dr 205"
 }
 
 test "a wood guides every club when no hybrid or iron has been measured" {
@@ -179,7 +158,7 @@ test "a wood guides every club when no hybrid or iron has been measured" {
     "5-wood 18°, bonded",
     "Sand wedge 56°, forged",
   ])
-  expect card(tab)
+  expect carries(tab)
     == "LW 63, SW 73, PW 101, 9i 111, 8i 120, 7i 129, 6i 136, 5i 142, 4i 146, "
       + "4H 157, 5W 172, 3W 179, Dr 200"
 }

@@ -1,5 +1,5 @@
 import test_tabs { css, open_tab }
-import ../helpers { open_marked }
+import ../helpers { carries, mark, measured_carries, open_marked, record }
 
 with test_tabs
 
@@ -7,10 +7,10 @@ with test_tabs
 
 test "each club is labeled with its carry, and the measured ones are picked out" {
   tab = open_tab("/")
-  expect tab.texts(css(".label .mark")).join(" ") == "LW SW PW 9i 8i 7i 6i 5i 4i 4H 5W 3W Dr"
-  expect tab.texts(css(".label .yards")).join(" ")
-    == "74 85 118 130 140 150 160 167 173 183 201 207 225"
-  expect tab.texts(css(".label.measured .mark")) == ["PW", "7i", "Dr"]
+  expect carries(tab)
+    == "LW 74, SW 85, PW 118, 9i 130, 8i 140, 7i 150, 6i 160, 5i 167, 4i 173, "
+      + "4H 183, 5W 201, 3W 207, Dr 225"
+  expect measured_carries(tab) == "PW 118, 7i 150, Dr 225"
 }
 
 test "a flight leaves the tee and lands on its carry" {
@@ -62,10 +62,9 @@ test "own clubs are marked where they land, if they're altered or left at home" 
 test "the fairway is long enough for an own club that outcarries the bag" {
   tab = open_tab("/")
   tab.click("Sand wedge")
-  tab.type("Yards hit with this build", "85")
-  tab.click("Record")
+  record(tab, 85)
   tab.click("Forget Driver 10.5°")
-  helpers.mark(tab)
+  mark(tab)
   yardages = tab.texts(css(".yardage"))
   for club in ["Driver", "3-wood", "5-wood", "4-hybrid"] {
     tab.click(club)

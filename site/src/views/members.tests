@@ -1,6 +1,7 @@
 import test_tabs { css, open_tab }
 import ../helpers {
-  choose, delete_shown, fill_in, members, shown_member, start, start_ada, start_bo,
+  choose, delete_shown, fill_in, iron_field, measured_carries, members, record_field, shown_member,
+  start, start_ada, start_bo,
 }
 
 with test_tabs
@@ -11,10 +12,10 @@ test "a new member gets their own fitting, and the last one is kept" {
   tab = open_tab("/")
   start(tab, " Ada ", [155, 115, 88], heads: [seven_wood])
   tab.reload()
-  expect tab.texts(css(".label.measured text")) == ["PW", "88", "7i", "115", "7W", "155"]
+  expect measured_carries(tab) == "PW 88, 7i 115, 7W 155"
   expect tab.is_visible("Member: Ada")
   choose(tab, "Sample member")
-  expect tab.texts(css(".label.measured .yards")) == ["118", "150", "225"]
+  expect measured_carries(tab) == "PW 118, 7i 150, Dr 225"
 }
 
 test "a form that's incomplete says what's wrong, and starts nothing" {
@@ -47,10 +48,10 @@ test "a fitting is deleted once that's confirmed, and Undo brings it back" {
 
 test "a half-typed carry doesn't go to the member that another tab opens" {
   (first, second) = (open_tab("/"), open_tab("/"))
-  first.type("Measured carry of 7-iron 31°", "160")
+  first.type(iron_field, "160")
   start_ada(second)
   first.press("enter")
-  expect first.value("Measured carry of 7-iron 31°") == "130"
+  expect first.value(iron_field) == "130"
 }
 
 test "the form marks the carry that it refused" {
@@ -77,9 +78,9 @@ test "a half-typed carry doesn't go to the member who takes a deleted one's plac
   tab = open_tab("/")
   start_ada(tab)
   choose(tab, "Sample member")
-  tab.type("Yards hit with this build", "160")
+  tab.type(record_field, "160")
   delete_shown(tab)
-  expect tab.is_visible("Member: Ada") and tab.value("Yards hit with this build") == ""
+  expect tab.is_visible("Member: Ada") and tab.value(record_field) == ""
 }
 
 test "a half-typed name doesn't go to the member that another tab opens" {
@@ -98,8 +99,8 @@ test "a half-typed carry isn't recorded for the next member when another tab del
   (first, second) = (open_tab("/"), open_tab("/"))
   start_ada(second)
   choose(second, "Sample member")
-  first.type("Measured carry of 7-iron 31°", "160")
+  first.type(iron_field, "160")
   delete_shown(second)
   first.press("enter")
-  expect first.value("Measured carry of 7-iron 31°") == "130"
+  expect first.value(iron_field) == "130"
 }

@@ -1,7 +1,8 @@
 import test_tabs { BrowserTab, css, open_tab }
 import ../helpers {
-  at_home, jobs, lock, mark, miss_save, open_apart, open_marked, padlocks, saved_text,
-  stiffen_irons, total, type_budget, unlock,
+  at_home, carries, descriptions, driver_field, enter_budget, headlines, jobs, lock, mark,
+  miss_save, no_card_message, open_apart, open_marked, outcomes, padlocks, priced_cards, record,
+  saved_text, stiffen_irons, total, unlock, wedge_field,
 }
 import ../rules/bag { Bag }
 
@@ -13,11 +14,12 @@ test "the best swap does just what its card says" {
   tab = open_tab("/")
   expect tab.texts(css(".diagnosis"))
     == ["No club lands between 85 and 118 yards, which leaves 85 to 100 uncovered."]
-  expect tab.texts(css(".suggestions li small"))[0] == "Forged. Carries about 101 yd."
-  expect tab.texts(css(".outcome"))[0] == "Gap 33 → 17 yd"
+  expect descriptions(tab)[0] == "Forged. Carries about 101 yd."
+  expect outcomes(tab)[0] == "Gap 33 → 17 yd"
   tab.double_click(best)
-  expect tab.texts(css(".label .yards")).join(" ")
-    == "74 85 101 118 130 140 150 160 173 183 201 207 225"
+  expect carries(tab)
+    == "LW 74, SW 85, GW 101, PW 118, 9i 130, 8i 140, 7i 150, 6i 160, 4i 173, "
+      + "4H 183, 5W 201, 3W 207, Dr 225"
   expect tab.texts(css(".scoreboard dd")) == ["18 yd", "0 yd", "1 pair"]
   expect tab.texts(css(".rack strong")) == ["14 of 14 clubs"]
 }
@@ -52,9 +54,9 @@ test "another gap can be picked, and the widest comes back after a swap" {
 test "the page says when no swap helps, and when there's no gap" {
   tab = open_tab("/")
   tab.type("Club count", "Up to 3")
-  expect tab.has_text(css(".nothing"), "No single swap")
+  expect no_card_message(tab).contains("No single swap")
   tab.type("Club count", "Up to 2")
-  expect tab.has_text(css(".nothing"), "There's no gap")
+  expect no_card_message(tab).contains("There's no gap")
 }
 
 test "a measured build or a bend is offered before a new head of the same loft" {
@@ -63,34 +65,30 @@ test "a measured build or a bend is offered before a new head of the same loft" 
   tab.click("8-iron")
   tab.type("Length slider", "5")
   tab.click("Match all irons to this shaft and length")
-  expect tab.texts(css(".suggestions h3"))[..2]
+  expect headlines(tab)[..2]
     == ["Pitching wedge back to its measured build", "Pitching wedge from 44° to 45°"]
   expect not tab.is_visible("Forged, 0.5° weak. Carries about 105 yd.")
 }
 
 test "a click that also enters a measurement doesn't apply the swap that takes its card's place" {
   tab = open_tab("/")
-  tab.type("Measured carry of Driver 10.5°", "250")
+  tab.type(driver_field, "250")
   tab.hover(best)
   tab.pointer_down()
-  expect tab.texts(css(".suggestions h3"))[0] == "Gap wedge 50° in, 4-iron out"
+  expect headlines(tab)[0] == "Gap wedge 50° in, 4-iron out"
   tab.pointer_up()
-  expect tab.is_visible("4-iron") and tab.value("Measured carry of Driver 10.5°") == "250"
+  expect tab.is_visible("4-iron") and tab.value(driver_field) == "250"
 }
 
 // A carry that's entered while a button is down, by the press itself or in another tab, reorders
 // the cards. A change to the bag then has to be the one that a plain click on that card makes.
 test "Apply makes the swap on the card that was pressed, or none" {
   set_time_limit(120s)
-  (field, yards) = each(
-    ("Measured carry of Driver 10.5°", "250"),
-    ("Measured carry of Driver 10.5°", "190"),
-    ("Measured carry of Pitching wedge 44°", "125"),
-    ("Measured carry of Pitching wedge 44°", "95"),
-  )
+  (field, yards) =
+    each((driver_field, "250"), (driver_field, "190"), (wedge_field, "125"), (wedge_field, "95"))
 
   (tab, other) = (open_tab("/"), open_tab("/"))
-  pressed = "Apply: {tab.texts(css(".suggestions h3"))[each(0..3)]}"
+  pressed = "Apply: {headlines(tab)[each(0..3)]}"
   typist = if each(true, false) { tab } else { other }
   typist.type(field, yards)
   tab.hover(pressed)
@@ -114,11 +112,6 @@ test "after a swap by keyboard, the focus stays among the suggestions" {
   expect tab.is_visible("Gap wedge") and tab.count(css(".suggestions:focus-within")) == 1
 }
 
-fn cards(tab: BrowserTab) -> List<Text> {
-  (headlines, charges) = (tab.texts(css(".suggestions h3")), tab.texts(css(".charge")))
-  List.filled_by(headlines.size, i => "{headlines[i]}: {charges[i]}")
-}
-
 const first_cards: List<Text> = [
   "Gap wedge 50° in, 5-iron out: +$160",
   "Gap wedge 50° in, 4-iron out: +$160",
@@ -129,47 +122,48 @@ const blame = "No swap within the budget was found. Changing a length, shaft or 
 
 test "each card has its price, and a budget passes over those that it can't meet" {
   tab = open_marked()
-  expect cards(tab) == first_cards
-  type_budget(tab, "160")
-  expect cards(tab) == first_cards
-  type_budget(tab, "159")
-  expect cards(tab).has(first_cards[2]) and not tab.has_text(css(".suggestions"), "Gap wedge")
-  type_budget(tab, "7")
-  expect cards(tab) == [] and tab.texts(css(".nothing")) == [blame]
-  type_budget(tab, "")
-  expect cards(tab) == first_cards
+  expect priced_cards(tab) == first_cards
+  enter_budget(tab, "160")
+  expect priced_cards(tab) == first_cards
+  enter_budget(tab, "159")
+  expect priced_cards(tab).has(first_cards[2])
+    and not tab.has_text(css(".suggestions"), "Gap wedge")
+  enter_budget(tab, "7")
+  expect priced_cards(tab) == [] and no_card_message(tab) == blame
+  enter_budget(tab, "")
+  expect priced_cards(tab) == first_cards
 }
 
 test "over the budget no card raises the total, and a card counts the work that it saves" {
   tab = open_marked()
-  type_budget(tab, "400")
+  enter_budget(tab, "400")
   stiffen_irons(tab)
-  expect cards(tab) == [] and tab.is_visible(blame)
-  type_budget(tab, "520")
-  expect cards(tab).has("Gap wedge 50° in, 5-iron out: +$100")
+  expect priced_cards(tab) == [] and tab.is_visible(blame)
+  enter_budget(tab, "520")
+  expect priced_cards(tab).has("Gap wedge 50° in, 5-iron out: +$100")
   tab.click(best)
   expect total(tab) == "$520" and tab.count(css(".overrun")) == 0
 }
 
 test "a club that a lower count left at home comes back at no charge" {
   tab = open_marked()
-  type_budget(tab, "0")
+  enter_budget(tab, "0")
   tab.type("Club count", "Up to 12")
   expect at_home(tab) == "Left at home: 5-iron 24° (cast cavity), 7-iron 31° (cast cavity)"
   expect total(tab) == "$0"
   tab.type("Club count", "Up to 14")
   tab.click("8i to 6i · 20 yd")
-  expect cards(tab)[0] == "7-iron 31° in a free place: No charge"
+  expect priced_cards(tab)[0] == "7-iron 31° in a free place: No charge"
 }
 
 test "a new head isn't offered for one yard, and the budget isn't blamed for that" {
   tab = open_tab("/")
   tab.click("3W to Dr · 18 yd")
-  expect tab.texts(css(".suggestions h3")) == ["3-wood with a new 15° head"]
-  expect tab.texts(css(".outcome")) == ["Gap 18 → 17 yd"]
+  expect headlines(tab) == ["3-wood with a new 15° head"]
+  expect outcomes(tab) == ["Gap 18 → 17 yd"]
   mark(tab)
-  type_budget(tab, each("", "0", "9999"))
-  expect cards(tab) == [] and tab.has_text(css(".nothing"), "gains under 3 yards")
+  enter_budget(tab, each("", "0", "9999"))
+  expect priced_cards(tab) == [] and no_card_message(tab).contains("gains under 3 yards")
   expect not tab.is_visible(blame)
 }
 
@@ -183,10 +177,10 @@ test "a card that brings back an own head says so, and takes a bought one off th
   tab.type("Head", "Sand wedge 56°, forged")
 
   // The total is over this budget, and still will be, but the swap doesn't raise it.
-  type_budget(tab, "0")
+  enter_budget(tab, "0")
   headline = "Sand wedge with the member's own 54° head"
-  expect cards(tab)[1] == "{headline}: −$152"
-  expect tab.texts(css(".suggestions li small"))[1]
+  expect priced_cards(tab)[1] == "{headline}: −$152"
+  expect descriptions(tab)[1]
     .starts_with("Forged, 2° strong, +2 g. The member's own, from 53° to 52°.")
   tab.click("Apply: {headline}")
   expect total(tab) == "$8" and jobs(tab) == ["Sand wedge: Alter $8"]
@@ -200,9 +194,9 @@ test "a head at home is offered, though the bought one bends to its loft" {
   expect total(tab) == "$320"
   tab.click("LW to SW · 16 yd")
   headline = "Sand wedge with the member's own 56° head"
-  expect cards(tab) == ["Sand wedge from 54° to 54.5°: No charge", "{headline}: −$152"]
-  expect tab.texts(css(".outcome"))[1] == "Gap 16 → 15 yd"
-  expect tab.texts(css(".suggestions li small"))[1].contains("The member's own, from 56° to 55.5°.")
+  expect priced_cards(tab) == ["Sand wedge from 54° to 54.5°: No charge", "{headline}: −$152"]
+  expect outcomes(tab)[1] == "Gap 16 → 15 yd"
+  expect descriptions(tab)[1].contains("The member's own, from 56° to 55.5°.")
   tab.click("Apply: {headline}")
   expect jobs(tab) == ["Gap wedge: Buy $160", "Sand wedge: Alter $8"]
 }
@@ -214,7 +208,7 @@ test "a card does nothing in a tab that missed a change to the prices" {
   match each("own clubs", "budget", "charge") {
     "budget" => {
       mark(tab)
-      type_budget(other, "159")
+      enter_budget(other, "159")
     }
     "charge" => {
       mark(tab)
@@ -231,9 +225,6 @@ test "a card does nothing in a tab that missed a change to the prices" {
   tab.reload()
   expect total(tab) == total(other) and tab.is_visible("5-iron")
 }
-
-fn headlines(tab: BrowserTab) -> List<Text> { tab.texts(css(".suggestions h3")) }
-fn message(tab: BrowserTab) -> Text { tab.texts(css(".nothing")).join("") }
 
 const lock_note = "Locked clubs are left alone."
 
@@ -256,35 +247,36 @@ test "a locked club isn't bent, and the next best bend keeps to the budget" {
   tab = open_tab("/")
   lock(tab, "Sand wedge")
   expect headlines(tab)[2] == "Pitching wedge from 44° to 45°"
-  expect tab.texts(css(".outcome"))[2] == "Gap 33 → 30 yd"
+  expect outcomes(tab)[2] == "Gap 33 → 30 yd"
   mark(tab)
-  type_budget(tab, "100")
-  expect cards(tab) == ["Pitching wedge from 44° to 45°: +$8"]
+  enter_budget(tab, "100")
+  expect priced_cards(tab) == ["Pitching wedge from 44° to 45°: +$8"]
   lock(tab, "Pitching wedge")
-  expect cards(tab) == [] and message(tab) == "{blame} {lock_note}"
+  expect priced_cards(tab) == [] and no_card_message(tab) == "{blame} {lock_note}"
 }
 
 test "a locked club gets no new head, and the message says that it's left alone" {
   tab = open_tab("/")
   lock(tab, "3-wood")
   tab.click("3W to Dr · 18 yd")
-  expect headlines(tab) == [] and message(tab).ends_with("shortest shot. {lock_note}")
+  expect headlines(tab) == [] and no_card_message(tab).ends_with("shortest shot. {lock_note}")
 }
 
 test "the message that there's no gap mentions locks only while there's one" {
   tab = open_tab("/")
   tab.type("Club count", "Up to 2")
-  expect message(tab).ends_with("different distances.")
+  expect no_card_message(tab).ends_with("different distances.")
   tab.click("Lock this club")
-  expect message(tab).ends_with("different distances. {lock_note}")
+  expect no_card_message(tab).ends_with("different distances. {lock_note}")
 }
 
 test "the budget isn't blamed when it's only a locked club that could be swapped" {
   tab = open_marked()
-  type_budget(tab, "0")
-  expect message(tab) == blame
+  enter_budget(tab, "0")
+  expect no_card_message(tab) == blame
   for club in Bag.standard().in_order()[..13] { lock(tab, club.stamp().title) }
-  expect message(tab).starts_with("No single swap") and message(tab).ends_with(lock_note)
+  expect no_card_message(tab).starts_with("No single swap")
+    and no_card_message(tab).ends_with(lock_note)
 }
 
 test "a card does nothing in a tab that missed the locking of its club" {
@@ -306,14 +298,12 @@ fn open_with_gap_wedge(degrees: Int) -> BrowserTab {
   tab
 }
 
-fn outcomes(tab: BrowserTab) -> List<Text> { tab.texts(css(".outcome")) }
-
 test "an own wedge in the bag is bent, where a new head would do no better" {
   tab = open_with_gap_wedge(52)
   expect headlines(tab)[0] == "Gap wedge with a new 50° head"
   expect outcomes(tab)[0] == "Gap 22 → 18 yd"
   mark(tab)
-  expect cards(tab)
+  expect priced_cards(tab)
     == ["Gap wedge from 52° to 50°: +$8", "Pitching wedge with a new 46° head: +$140"]
   expect outcomes(tab)[0] == "Gap 22 → 17 yd"
 }
@@ -324,14 +314,14 @@ test "an own wedge at home is brought back and bent, where a new head would do n
   mark(tab)
   tab.click("Take out")
   for budget in ["", "500"] {
-    type_budget(tab, budget)
-    expect cards(tab) == [
+    enter_budget(tab, budget)
+    expect priced_cards(tab) == [
       "Gap wedge 50° in a free place: +$8",
       "Gap wedge 50° in, 8-iron out: +$8",
       "Sand wedge from 56° to 54°: +$8",
     ]
     expect outcomes(tab)[0] == "Gap 33 → 17 yd"
-    expect tab.texts(css(".suggestions li small"))[0]
+    expect descriptions(tab)[0]
       .ends_with("The member's own, from {degrees}° to 50°. Carries about 101 yd.")
   }
 
@@ -343,11 +333,10 @@ test "an own wedge at home comes back unbent when the budget doesn't run to a be
   tab = open_with_gap_wedge(52)
   mark(tab)
   tab.click("Take out")
-  type_budget(tab, "7")
-  expect cards(tab)
+  enter_budget(tab, "7")
+  expect priced_cards(tab)
     == ["Gap wedge 52° in a free place: No charge", "Gap wedge 52° in, 8-iron out: No charge"]
-  expect tab.texts(css(".suggestions li small"))
-    == List.filled(2, "Forged. The member's own. Carries about 96 yd.")
+  expect descriptions(tab) == List.filled(2, "Forged. The member's own. Carries about 96 yd.")
   expect outcomes(tab) == List.filled(2, "Gap 33 → 22 yd")
 }
 
@@ -355,7 +344,7 @@ test "an own wedge that's locked is neither bent nor replaced" {
   tab = open_with_gap_wedge(52)
   mark(tab)
   lock(tab, "Gap wedge")
-  expect cards(tab)
+  expect priced_cards(tab)
     == ["Pitching wedge with a new 46° head: +$140", "Pitching wedge from 44° to 45°: +$8"]
   expect outcomes(tab) == ["Gap 22 → 18 yd", "Gap 22 → 19 yd"]
 }
@@ -365,21 +354,20 @@ test "an own wedge is offered, bent, in place of a bought one that's in the bag"
   mark(tab)
   tab.type("Head", "Gap wedge 48°, forged")
   expect total(tab) == "$160"
-  expect cards(tab)
+  expect priced_cards(tab)
     == ["Sand wedge from 56° to 54°: +$8", "Gap wedge with the member's own 52° head: −$152"]
   expect outcomes(tab) == ["Gap 21 → 16 yd", "Gap 21 → 17 yd"]
-  expect tab.texts(css(".suggestions li small"))[1].contains("The member's own, from 52° to 50°.")
+  expect descriptions(tab)[1].contains("The member's own, from 52° to 50°.")
 }
 
 test "a new head that the member has hit is still offered" {
   tab = open_with_gap_wedge(52)
   mark(tab)
   tab.type("Head", "Gap wedge 50°, forged")
-  tab.type("Yards hit with this build", "101")
-  tab.click("Record")
+  record(tab, 101)
   tab.click("Take out")
-  expect cards(tab)[0] == "Gap wedge 50° in a free place: +$160"
-  expect tab.texts(css(".suggestions li small"))[0] == "Forged. Measured at 101 yd."
+  expect priced_cards(tab)[0] == "Gap wedge 50° in a free place: +$160"
+  expect descriptions(tab)[0] == "Forged. Measured at 101 yd."
 }
 
 test "the budget's message leaves open that a change by hand may narrow the gap" {
@@ -387,11 +375,11 @@ test "the budget's message leaves open that a change by hand may narrow the gap"
   tab.click("3-wood")
   tab.click("Take out")
   mark(tab)
-  type_budget(tab, "100")
+  enter_budget(tab, "100")
   tab.click("5W to Dr · 24 yd")
-  expect cards(tab) == [] and message(tab) == blame
+  expect priced_cards(tab) == [] and no_card_message(tab) == blame
   lock(tab, "Lob wedge")
-  expect message(tab) == "{blame} {lock_note}"
+  expect no_card_message(tab) == "{blame} {lock_note}"
   tab.click("5-wood")
   tab.type("Length slider", "4")
   expect total(tab) == "$15" and tab.is_visible("5W to Dr · 20 yd")
@@ -405,12 +393,12 @@ test "whenever a gap has no card, the page says only that no swap was found" {
   budget = each(none, some("0"), some("100"))
   if budget is some(dollars) {
     mark(tab)
-    type_budget(tab, dollars)
+    enter_budget(tab, dollars)
   }
 
   for gap in tab.texts(css("[role=tab]")) {
     tab.click(gap)
-    said = message(tab).cut('.').0
+    said = no_card_message(tab).cut('.').0
     expect headlines(tab).is_empty() == (said.contains(" swap ") and said.contains(" was found"))
   }
 }

@@ -1,5 +1,7 @@
 import test_tabs { BrowserTab, css, open_tab }
-import ../helpers { at_home, jobs, mark, open_marked, total, workbench_job }
+import ../helpers {
+  at_home, carries, iron_field, jobs, mark, measured_carries, open_marked, total, workbench_job,
+}
 import ../rules/bag { Bag }
 
 with test_tabs
@@ -9,10 +11,10 @@ test "a bent club's carry is an estimate, and bending it back restores the measu
   tab.type("Loft slider", "-2")
   expect tab.texts(css(".reading"))[0] == "30° 1° strong"
   expect tab.texts(css(".label.selected .yards")) == ["152"]
-  expect tab.texts(css(".label.measured .mark")) == ["PW", "Dr"]
-  expect tab.value("Measured carry of 7-iron 31°") == "150"
+  expect measured_carries(tab) == "PW 118, Dr 225"
+  expect tab.value(iron_field) == "150"
   tab.type("Loft slider", "0")
-  expect tab.texts(css(".label.measured .yards")) == ["118", "150", "225"]
+  expect measured_carries(tab) == "PW 118, 7i 150, Dr 225"
 }
 
 test "the loft slider goes only as far as each head allows" {
@@ -50,7 +52,9 @@ test "one iron's shaft and length can be given to the rest" {
 test "a double click takes out only one club" {
   tab = open_tab("/")
   tab.double_click("Take out")
-  expect tab.texts(css(".label .mark")).join(" ") == "LW SW PW 9i 8i 6i 5i 4i 4H 5W 3W Dr"
+  expect carries(tab)
+    == "LW 74, SW 85, PW 118, 9i 130, 8i 140, 6i 160, 5i 167, 4i 173, "
+      + "4H 183, 5W 201, 3W 207, Dr 225"
 }
 
 test "Undo and Redo of a change of head keep that club on the workbench" {
