@@ -100,9 +100,9 @@ test "every field for a carry either takes what's typed, or says what to enter" 
 // that ties come up often.
 fn draw_fitting(seed: Int) -> Fitting {
   var rng = random.new(seed), fitting = sample.member()
-  fitting.apply(:set_ease(Ease.of(8 + rng.below(18)) else panic("out of range")))
+  fitting.apply(:set_ease(Ease(8 + rng.below(18))))
   for club in fitting.bag.in_order() {
-    yards = Yards.of(30 + 3 * rng.below(50)) else panic("out of range")
+    yards = Yards(30 + 3 * rng.below(50))
     fitting.apply(:record(Shot { club, yards }))
   }
 

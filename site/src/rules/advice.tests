@@ -88,7 +88,7 @@ test "a bag of stock clubs gets a suggestion whenever any swap would help" (seed
   set_time_limit(120s)
   var rng = random.new(seed)
   player = Player(sample.measured())
-  var bag = Bag.putter_only(ClubCount.of(3 + rng.below(12)) else panic("out of range"))
+  var bag = Bag.putter_only(ClubCount(3 + rng.below(12)))
   for _ in 0..4 + rng.below(30) { _ = bag.add(Club.stock(Head.all[rng.below(Head.all.size)])) }
 
   found = gaps.widest_first(gaps.between(player.carries(bag)))
@@ -114,7 +114,7 @@ test "a head that was measured in the gap is offered, though the old one bends t
 fn draw_trials(seed: u64) -> (Player, Bag) {
   var rng = random.new(seed), measured = sample.measured()
   usual = Player(sample.measured())
-  var bag = Bag.putter_only(ClubCount.of(4 + rng.below(5)) else panic("out of range"))
+  var bag = Bag.putter_only(ClubCount(4 + rng.below(5)))
   heads = Head.all.filter(head => Head.all.count(other => other.stamp == head.stamp) > 1)
   for _ in 0..30 {
     _ = bag.add(Club.stock(heads[rng.below(heads.size)]).with_bend(2 * rng.below(3) - 2))
@@ -123,7 +123,7 @@ fn draw_trials(seed: u64) -> (Player, Bag) {
   for head in heads {
     if not bag.has(head.stamp) or rng.below(4) == 0 { continue }
     club = Club.stock(head)
-    yards = Yards.of(usual.carry(club).yards + rng.below(25) - 12) else panic("out of range")
+    yards = Yards(usual.carry(club).yards + rng.below(25) - 12)
     measured.record(Shot { club, yards })
   }
 

@@ -60,7 +60,7 @@ test "of two familiar clubs with one name, the bag holds the later, and both sta
 }
 
 test "a lower count takes clubs out, and keeps the putter and every measurement" {
-  limit = ClubCount.of(each(2..=14)) else panic("out of range")
+  limit = ClubCount(each(2..=14))
   var fitting = sample.member()
   fitting.apply(:set_limit(limit))
   fitting.apply(:add(:wood_9))
@@ -156,7 +156,7 @@ test "whichever clubs are locked, a count keeps to a plain model and an old card
     expect (after == fitting) == loved.any(club => club == card.swap.outgoing)
   }
 
-  limit = ClubCount.of(2 + rng.below(13)) else panic("out of range")
+  limit = ClubCount(2 + rng.below(13))
   fitting.apply(:set_limit(limit))
   expect fitting.bag.clubs == thinned(player, clubs, loved, limit)
   expect fitting.bag.limit == if loved.size < limit { limit } else { 14 }

@@ -90,7 +90,7 @@ fn draw_trials(edit rng: random.Rng) -> List<Shot> {
   for _ in 0..rng.below(40) {
     head = trial_heads[rng.below(trial_heads.size)]
     club = draw_build(edit rng, head)
-    trials[club] = Yards.of(200 - head.loft + rng.below(40)) else panic("out of range")
+    trials[club] = Yards(200 - head.loft + rng.below(40))
   }
 
   trials.map((club, yards) => Shot { club, yards })
@@ -274,7 +274,7 @@ test "whichever three clubs are measured, a carry that's halved is doubted" {
   for three in every_three(stock_shots(yardage_cards[each(0..yardage_cards.size)])) {
     for slip in 0..3 {
       var typed = copy three
-      typed[slip].yards = Yards.of(three[slip].yards / 2) else panic("out of range")
+      typed[slip].yards = Yards(three[slip].yards / 2)
       expect player_from(typed).is_doubtful()
     }
   }
@@ -307,8 +307,8 @@ fn draw_any_build(edit rng: random.Rng, head: Head) -> Club {
   Club.stock(head)
     .with_shaft(Shaft.all[rng.below(Shaft.all.size)])
     .with_bend(rng.below(9) - 4)
-    .with_extension(Extension.of(rng.below(13) - 6) else panic("out of range"))
-    .with_added_grams(AddedGrams.of(rng.below(13)) else panic("out of range"))
+    .with_extension(Extension(rng.below(13) - 6))
+    .with_added_grams(AddedGrams(rng.below(13)))
 }
 
 fn draw_three_builds(edit rng: random.Rng) -> List<Club> {
@@ -322,7 +322,7 @@ test "a steady swing is found again from any three builds" (seed: u64) {
   speed = 55.0 + 70.0 * rng.float()
   three = draw_three_builds(edit rng).map(club => {
     yards = fly(club, speed).carry.round().to_int() else panic("no distance")
-    Shot { club, yards: Yards.of(yards) else panic("out of range") }
+    Shot { club, yards: Yards(yards) }
   })
 
   // All that's lost is what rounding a measurement, and then an estimate, can account for.
@@ -363,7 +363,7 @@ fn draw_one_build_a_name(edit rng: random.Rng) -> List<Shot> {
   var shots = List<Shot>()
   for head in heads {
     if shots.any(shot => shot.club.stamp() == head.stamp) { continue }
-    yards = Yards.of(220 - 3 * head.loft / 2 + rng.below(50)) else panic("out of range")
+    yards = Yards(220 - 3 * head.loft / 2 + rng.below(50))
     shots.push(Shot { club: draw_any_build(edit rng, head), yards })
   }
 

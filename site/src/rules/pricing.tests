@@ -240,10 +240,7 @@ test "a new head is offered for three yards and not for two, but an own head is 
   fitting.apply(:mark_as_own)
   fitting.apply(:remove(:gap))
   fitting.apply(:record(Shot { club: Club.stock(:wedge_56), yards: 85 }))
-  fitting.apply(:record(Shot {
-    club: wedge,
-    yards: Yards.of(85 + gain) else panic("out of range"),
-  }))
+  fitting.apply(:record(Shot { club: wedge, yards: Yards(85 + gain) }))
 
   swap = Swap { outgoing: none, incoming: wedge }
   found = swaps.check(fitting.situation(), Gap { near: 85, far: 118 }, swap)

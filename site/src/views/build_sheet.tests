@@ -366,8 +366,8 @@ test "the sheet gives a head's added weight as it's to be when finished, and not
 
 fn draw_settings(edit rng: random.Rng, edit fitting: Fitting) {
   for club in fitting.bag.in_order() {
-    extension = Extension.of(rng.below(2)) else panic("out of range")
-    grams = AddedGrams.of(2 * rng.below(3)) else panic("out of range")
+    extension = Extension(rng.below(2))
+    grams = AddedGrams(2 * rng.below(3))
     drawn = club.with_bend(rng.below(2)).with_extension(extension).with_added_grams(grams)
     fitting.apply(:rebuild(club.stamp(), drawn))
   }
