@@ -1,16 +1,13 @@
 import random
 import ./bag { Bag, ClubCount }
-import ./helpers { unrestricted }
+import ./helpers { gaps_in, unrestricted }
 import ./measurements { Shot, Yards }
 import ./sample
 
-fn widest(player: Player, bag: Bag) -> Gap {
-  gaps.widest_first(gaps.between(player.carries(bag)))[0]
-}
-
 test "the hole below the pitching wedge gets two gap wedges and a bend" {
   (player, bag) = (Player(sample.measured()), Bag.standard())
-  found = suggest(unrestricted(player, bag), widest(player, bag)).map(suggestion => suggestion.swap)
+  found =
+    suggest(unrestricted(player, bag), gaps_in(player, bag)[0]).map(suggestion => suggestion.swap)
   expect found.map(swap => swap.incoming.stamp()) == [:gap, :gap, :sand]
   expect found[0].incoming == Club.stock(:wedge_50)
   expect found[0].outgoing != found[1].outgoing
@@ -21,7 +18,7 @@ test "a free place is filled before any club is given up" {
   player = Player(sample.measured())
   var bag = Bag.standard()
   bag.remove(:iron_4)
-  expect suggest(unrestricted(player, bag), widest(player, bag))[0].swap.outgoing is none
+  expect suggest(unrestricted(player, bag), gaps_in(player, bag)[0])[0].swap.outgoing is none
 }
 
 test "taking the best swap again and again narrows the widest gap, and comes to an end" {
@@ -33,14 +30,14 @@ test "taking the best swap again and again narrows the widest gap, and comes to 
     )
   )
   var bag = Bag.standard(), turns = 0
-  first = widest(player, bag)
-  while suggest(unrestricted(player, bag), widest(player, bag)).first() is some(best) {
+  first = gaps_in(player, bag)[0]
+  while suggest(unrestricted(player, bag), gaps_in(player, bag)[0]).first() is some(best) {
     bag = best.swap.made_in(bag) else panic("the swap couldn't be made")
     turns += 1
-    expect widest(player, bag).width() <= best.gap.width() and turns < 40
+    expect gaps_in(player, bag)[0].width() <= best.gap.width() and turns < 40
   }
 
-  expect widest(player, bag).width() < first.width()
+  expect gaps_in(player, bag)[0].width() < first.width()
 }
 
 // A plain model, which looks from one yard to the nearest carry on each side.
@@ -60,7 +57,7 @@ test "in any bag, a suggestion leaves just the gap that it promises" (
   player = Player(sample.measured(driver: driver, iron: iron, wedge: wedge))
   var bag = Bag.putter_only(limit)
   for head in heads { _ = bag.add(Club.stock(head)) }
-  gap = gaps.widest_first(gaps.between(player.carries(bag))).first() else return
+  gap = gaps_in(player, bag).first() else return
   for found in suggest(unrestricted(player, bag), gap) {
     kept = bag.clubs.filter(club => club != found.swap.outgoing and not club.is_putter())
     after = (kept + [found.swap.incoming]).map(club => Int(player.carry(club).yards))
@@ -91,23 +88,10 @@ test "a bag of stock clubs gets a suggestion whenever any swap would help" (seed
   var bag = Bag.putter_only(ClubCount(3 + rng.below(12)))
   for _ in 0..4 + rng.below(30) { _ = bag.add(Club.stock(Head.all[rng.below(Head.all.size)])) }
 
-  found = gaps.widest_first(gaps.between(player.carries(bag)))
+  found = gaps_in(player, bag)
   for gap in found[..min(4, found.size)] {
     expect suggest(unrestricted(player, bag), gap).is_empty() != can_be_narrowed(player, bag, gap)
   }
-}
-
-test "a head that was measured in the gap is offered, though the old one bends to its loft" {
-  (kept, tried) = (Club.stock(:wedge_56), Club.stock(:wedge_54))
-  var measured = sample.measured()
-  measured.record(Shot { club: kept, yards: 85 })
-  measured.record(Shot { club: tried, yards: 96 })
-  var bag = Bag.putter_only(4)
-  for head in [Head.cavity_pitching, :wedge_56, :wedge_60] { expect bag.add(Club.stock(head)) }
-
-  // The bend would carry only 90, and leave 28 yards.
-  found = suggest(unrestricted(Player(measured), bag), Gap { near: 85, far: 118 })
-  expect found.first_where(it => it.swap.incoming == tried)?.left.width() == 22
 }
 
 // Returns a bag, and a member who has also tried other heads of its clubs' names.

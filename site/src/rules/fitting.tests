@@ -1,13 +1,14 @@
 import json
 import random
 import ./advice
+import ./helpers { gaps_in }
 import ./sample
 
 fn marks(fitting: Fitting) -> Text {
   fitting.bag.in_order().map(club => club.stamp().mark).join(" ")
 }
 
-test "a new fitting's bag has the member's own clubs in it" {
+test "a new fitting's bag has the familiar clubs in it" {
   measured = Measurements.of(
     Shot { club: Club.stock(:wood_7), yards: 180 },
     Shot { club: Club.stock(:forged_8), yards: 130 },
@@ -145,7 +146,7 @@ test "whichever clubs are locked, a count keeps to a plain model and an old card
   set_time_limit(120s)
   var rng = random.new(seed), fitting = sample.member()
   (player, clubs) = (Player(fitting.measured), copy fitting.bag.clubs)
-  found = gaps.widest_first(gaps.between(player.carries(fitting.bag)))
+  found = gaps_in(player, fitting.bag)
   cards = advice.suggest(fitting.situation(), found[rng.below(4)])
   tenths = rng.below(11)
   loved = clubs.filter(club => not club.is_putter() and rng.below(10) < tenths)
