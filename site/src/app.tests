@@ -1,8 +1,8 @@
 import random
 import test_tabs { css, open_tab }
 import ./helpers {
-  descriptions, enter, enter_budget, fill_in, iron_field, mark, measured_carries, open_marked,
-  open_with, outcomes, priced_cards, record_field, reload_with, start_ada, stiffen_irons,
+  descriptions, enter_budget, mark, open_marked, open_with, outcomes, priced_cards, reload_with,
+  start_ada, stiffen_irons,
 }
 import ./rules/fitting { Fitting }
 import ./rules/gaps { Ease }
@@ -77,23 +77,6 @@ test "random use never breaks a priced page" {
   enter_budget(tab, "200")
   tab.run_random_steps(100)
   expect 2 <= tab.count(css(".place")) <= 14
-}
-
-const typed_carries: List<(Text, Int?)> = [
-  ("15", 15), ("350", 350), (" 160 ", 160), ("+0160", 160), ("１６０", 160), ("١٦٠", 160),
-  ("14", none), ("351", none), ("-160", none), ("160.5", none), ("160,5", none), ("1 60", none),
-  ("160 yd", none), ("99999999999999999999", none),
-]
-
-test "every field for a carry either takes what's typed, or says what to enter" {
-  set_time_limit(120s)
-  (typed, yards) = typed_carries[each(0..typed_carries.size)]
-  tab = open_tab("/")
-  field = each(iron_field, record_field, "Carry of club 2")
-  if field == "Carry of club 2" { fill_in(tab, "Ada", [225, 150, 118]) }
-  enter(tab, field, typed)
-  expect measured_carries(tab).split_text(", ").list().has("7i {yards else 150}")
-  expect tab.is_visible("Enter whole yards from 15 to 350.") == (yards is none)
 }
 
 // Every club is measured, so that the test knows each carry. They're in steps of three yards, so

@@ -1,9 +1,11 @@
-// When what's typed for a carry or a budget counts, and when it's dropped.
+// When what's typed for a carry or a budget counts, when it's dropped, and then what Undo does to
+// it. Which text is taken is in views/typed_numbers.tests.
 import random
 import test_tabs { BrowserTab, css, open_tab, wait }
 import ./helpers {
-  choose, driver_field, enter, enter_budget, iron_field, load, mark, measured_carries, record,
-  record_field, saved_book, shown_member, start_ada, start_bo,
+  choose, delete_shown, driver_field, enter, enter_budget, iron_field, load, mark, measured_carries,
+  open_in_chromium, open_marked, record, record_field, saved_book, shown_member, start_ada,
+  start_bo,
 }
 import ./rules/book { Book }
 import ./rules/fitting { Fitting }
@@ -12,13 +14,6 @@ import ./rules/sample
 with test_tabs
 
 const dropped = "An unfinished entry was dropped."
-
-// Only a real browser has these events in their real order. Asking for a layout moves a test there.
-fn open_in_chromium() -> BrowserTab {
-  tab = open_tab("/")
-  _ = tab.bounding_box(css("h1"))
-  tab
-}
 
 test "a half-typed carry is dropped on the way to another member, and entered by any other click" {
   set_time_limit(120s)
@@ -59,14 +54,13 @@ test "a half-typed budget is dropped on the way to another member, and entered b
   expect tab.value("Budget") == "600" and not tab.is_visible(dropped)
 }
 
-test "Record says nothing of an empty field, and leaves a refused carry there to be corrected" {
-  tab = open_in_chromium()
-  tab.click("Record")
-  expect tab.count(css(".toast")) == 0 and tab.is_disabled("Undo") and tab.is_focused(record_field)
-  tab.type(record_field, "14")
-  tab.click("Record")
-  expect tab.count(css(".toast")) == 1 and tab.is_visible("Enter whole yards from 15 to 350.")
-  expect tab.value(record_field) == "14" and tab.is_focused(record_field)
+test "a distance that's out of range or was meant for another club isn't recorded" {
+  tab = open_tab("/")
+  record(tab, 1500)
+  expect tab.texts(css(".carry .verdict")) == ["150 yd measured"]
+  tab.type(record_field, "155")
+  tab.click("Driver")
+  expect tab.value(record_field) == ""
 }
 
 test "the member menu neither drops nor enters what's typed in the Record field" {
@@ -78,54 +72,42 @@ test "the member menu neither drops nor enters what's typed in the Record field"
   expect tab.value(record_field) == "155" and tab.value(iron_field) == "150"
 }
 
-test "in a field, Ctrl+Z takes back the latest entry, unless there's something typed to drop" {
-  set_time_limit(120s)
-  tab = open_in_chromium()
-  enter(tab, iron_field, "155")
-  tab.click("5-iron")
-  record(tab, 170)
-  for (key, yards, five_iron) in [
-    ("ctrl+z", "155", ""),
-    ("ctrl+z", "150", ""),
-    ("ctrl+z", "150", ""),
-    ("ctrl+shift+z", "155", ""),
-    ("ctrl+shift+z", "155", ", 5i 170"),
-  ] {
-    tab.press(key)
-    expect measured_carries(tab) == "PW 118, 7i {yards}{five_iron}, Dr 225"
-      and tab.value(iron_field) == yards
-    expect tab.is_focused(record_field) and tab.value(record_field) == ""
-  }
-
-  tab.type(record_field, "18")
-  tab.press("ctrl+z")
-  expect tab.value(record_field) == "" and measured_carries(tab) == "PW 118, 7i 155, 5i 170, Dr 225"
+test "a half-typed carry doesn't go to the member who takes a deleted one's place" {
+  tab = open_tab("/")
+  start_ada(tab)
+  choose(tab, "Sample member")
+  tab.type(record_field, "160")
+  delete_shown(tab)
+  expect tab.is_visible("Member: Ada") and tab.value(record_field) == ""
 }
 
-test "Ctrl+Z after recording a carry takes that back, and leaves the budget" {
-  set_time_limit(120s)
-  tab = open_in_chromium()
+test "a half-typed carry doesn't go to the member that another tab opens" {
+  (first, second) = (open_tab("/"), open_tab("/"))
+  first.type(iron_field, "160")
+  start_ada(second)
+  first.press("enter")
+  expect first.value(iron_field) == "130"
+}
+
+test "a half-typed carry isn't recorded for the next member when another tab deletes this one" {
+  (first, second) = (open_tab("/"), open_tab("/"))
+  start_ada(second)
+  choose(second, "Sample member")
+  first.type(iron_field, "160")
+  delete_shown(second)
+  first.press("enter")
+  expect first.value(iron_field) == "130"
+}
+
+test "a budget that's half typed for one member isn't saved for another" {
+  (tab, other) = (open_marked(), open_tab("/"))
+  start_ada(tab)
   mark(tab)
-  enter_budget(tab, "100")
-  tab.click("5-iron")
-  record(tab, 170)
-  tab.press("ctrl+z")
-  tab.click("Driver")
-  tab.reload()
-  expect tab.value("Budget") == "100" and measured_carries(tab) == "PW 118, 7i 150, Dr 225"
-}
-
-test "a carry that's typed after a drop and a Redo is entered, though the field once held it" {
-  set_time_limit(120s)
-  tab = open_in_chromium()
-  tab.type(iron_field, "155")
-  for key in ["enter", "ctrl+z"] { tab.press(key) }
-  tab.type(iron_field, "15")
-  for key in ["ctrl+z", "ctrl+shift+z"] { tab.press(key) }
-  expect tab.value(iron_field) == "155"
-  tab.type(iron_field, "150")
-  tab.press(each("enter", "tab"))
-  expect measured_carries(tab) == "PW 118, 7i 150, Dr 225"
+  tab.type("Budget", "12")
+  choose(other, "Sample member")
+  tab.press("enter")
+  tab.click("7-iron")
+  expect tab.value("Budget") == "" and other.value("Budget") == ""
 }
 
 table Field | label: Str {
@@ -226,6 +208,56 @@ test "in any session, a carry or a budget changes just when the fitter enters it
     expect tab.is_visible(dropped) == is_told
     if is_told { tab.click(css(".toast button")) }
   }
+}
+
+test "in a field, Ctrl+Z takes back the latest entry, unless there's something typed to drop" {
+  set_time_limit(120s)
+  tab = open_in_chromium()
+  enter(tab, iron_field, "155")
+  tab.click("5-iron")
+  record(tab, 170)
+  for (key, yards, five_iron) in [
+    ("ctrl+z", "155", ""),
+    ("ctrl+z", "150", ""),
+    ("ctrl+z", "150", ""),
+    ("ctrl+shift+z", "155", ""),
+    ("ctrl+shift+z", "155", ", 5i 170"),
+  ] {
+    tab.press(key)
+    expect measured_carries(tab) == "PW 118, 7i {yards}{five_iron}, Dr 225"
+      and tab.value(iron_field) == yards
+    expect tab.is_focused(record_field) and tab.value(record_field) == ""
+  }
+
+  tab.type(record_field, "18")
+  tab.press("ctrl+z")
+  expect tab.value(record_field) == "" and measured_carries(tab) == "PW 118, 7i 155, 5i 170, Dr 225"
+}
+
+test "Ctrl+Z after recording a carry takes that back, and leaves the budget" {
+  set_time_limit(120s)
+  tab = open_in_chromium()
+  mark(tab)
+  enter_budget(tab, "100")
+  tab.click("5-iron")
+  record(tab, 170)
+  tab.press("ctrl+z")
+  tab.click("Driver")
+  tab.reload()
+  expect tab.value("Budget") == "100" and measured_carries(tab) == "PW 118, 7i 150, Dr 225"
+}
+
+test "a carry that's typed after a drop and a Redo is entered, though the field once held it" {
+  set_time_limit(120s)
+  tab = open_in_chromium()
+  tab.type(iron_field, "155")
+  for key in ["enter", "ctrl+z"] { tab.press(key) }
+  tab.type(iron_field, "15")
+  for key in ["ctrl+z", "ctrl+shift+z"] { tab.press(key) }
+  expect tab.value(iron_field) == "155"
+  tab.type(iron_field, "150")
+  tab.press(each("enter", "tab"))
+  expect measured_carries(tab) == "PW 118, 7i 150, Dr 225"
 }
 
 // A plain model of README.md's rules on Undo in the fields. `shown` is what each field holds. The

@@ -4,6 +4,13 @@ import test_tabs { BrowserTab, css, open_tab }
 import ./rules/book { Book }
 import ./rules/fitting { Fitting }
 
+// Only a real browser has these events in their real order. Asking for a layout moves a test there.
+pub fn open_in_chromium() -> BrowserTab {
+  tab = open_tab("/")
+  _ = tab.bounding_box(css("h1"))
+  tab
+}
+
 // Fills in the New fitting form. `heads` take the places of its clubs, from the first on.
 pub fn fill_in(tab: BrowserTab, member: Str, yards: [Int], heads: [Str] = []) {
   tab.click("New fitting")

@@ -66,24 +66,6 @@ test "the club table still shows every club when the price that it's sorted by g
   expect tab.count(css(".bag .link")) == 14 and not tab.is_visible("Job and price")
 }
 
-const typed_budgets: List<(Text, Text?)> = [
-  ("0", "0"), ("9999", "9999"), (" 0160 ", "160"), ("１６０", "160"), ("", ""), ("  ", ""),
-  ("12.50", none), ("-1", none), ("10000", none), ("1e3", none), ("1,000", none), ("$20", none),
-  ("99999999999999999999", none),
-]
-
-test "a budget is whole dollars or blank, and anything else leaves the old one" {
-  set_time_limit(120s)
-  (typed, taken) = typed_budgets[each(0..typed_budgets.size)]
-  tab = open_marked()
-  enter_budget(tab, "7")
-  enter_budget(tab, typed)
-  expect tab.is_visible("Enter whole dollars from 0 to 9999.") == (taken is none)
-  expect tab.value("Budget") == (taken else "7")
-  tab.reload()
-  expect tab.value("Budget") == (taken else "7")
-}
-
 test "changes by hand may go over the budget, and the page says by how much" {
   tab = open_marked()
   enter_budget(tab, "400")
@@ -111,15 +93,4 @@ test "own clubs and the budget belong to one member, and marking again keeps the
   expect tab.value("Budget") == ""
   choose(tab, "Sample member")
   expect total(tab) == "$160" and tab.value("Budget") == "200"
-}
-
-test "a budget that's half typed for one member isn't saved for another" {
-  (tab, other) = (open_marked(), open_tab("/"))
-  start_ada(tab)
-  mark(tab)
-  tab.type("Budget", "12")
-  choose(other, "Sample member")
-  tab.press("enter")
-  tab.click("7-iron")
-  expect tab.value("Budget") == "" and other.value("Budget") == ""
 }

@@ -1,7 +1,8 @@
 import random
 import test_tabs { BrowserTab, css, open_tab, role }
 import ../helpers {
-  enter_budget, mark, open_marked, open_with, saved_text, shown_member, stiffen_irons,
+  choose, enter_budget, mark, open_marked, open_with, saved_text, shown_member, start_ada,
+  stiffen_irons,
 }
 import ../rules/catalog { Head }
 import ../rules/club { AddedGrams, Extension }
@@ -226,6 +227,18 @@ test "a name that's rubbed out goes back to what it was, and spaces around one a
   expect tab.value("Member's name") == ""
   tab.press("tab")
   expect tab.value("Member's name") == "Al" and shown_member(tab) == "Al"
+}
+
+test "a half-typed name doesn't go to the member that another tab opens" {
+  (first, second) = (open_tab("/"), open_tab("/"))
+  start_ada(first)
+  choose(first, "Sample member")
+  first.click("Build sheet")
+  first.type("Member's name", "Grace")
+  expect shown_member(second) == "Grace"
+  choose(second, "Ada")
+  first.press("tab")
+  expect shown_member(second) == "Ada"
 }
 
 test "the sheet leads with the order, and gives every club's job" {

@@ -26,15 +26,6 @@ test "two builds of one club each keep their own measurement" {
   expect tab.texts(css(".carry .verdict")) == ["150 yd measured"]
 }
 
-test "a distance that's out of range or was meant for another club isn't recorded" {
-  tab = open_tab("/")
-  record(tab, 1500)
-  expect tab.texts(css(".carry .verdict")) == ["150 yd measured"]
-  tab.type(record_field, "155")
-  tab.click("Driver")
-  expect tab.value(record_field) == ""
-}
-
 test "the panel gives a flight's height and landing angle, and a putter has no panel" {
   tab = open_tab("/")
   expect tab.texts(css(".carry small")) == ["About 27 yd high, lands at 44°"]
