@@ -1,8 +1,8 @@
 import random
 import test_tabs { css, open_tab }
 import ./helpers {
-  descriptions, enter_budget, mark, open_marked, open_with, outcomes, priced_cards, reload_with,
-  start_ada, stiffen_irons,
+  descriptions, enter_budget, mark, open_marked, open_with, outcomes, priced_cards, start_ada,
+  stiffen_irons,
 }
 import ./rules/fitting { Fitting }
 import ./rules/gaps { Ease }
@@ -33,25 +33,11 @@ test "README.md's example runs as shown, from a new fitting to its build sheet" 
   expect tab.texts(css(".order p")) == ["Left at home: 5-iron 24° (cast cavity)"]
 }
 
-test "damaged storage gives the sample, and says so" {
-  tab = open_tab("/")
-  reload_with(tab, `{"fittings":[],"open":0}`)
-  expect tab.is_visible("The saved fittings couldn't be read, so this is the sample.")
-  expect tab.count(css(".trace")) == 13
-}
-
 test "the whole page fits a phone and a tablet" {
   tab = open_tab("/")
   tab.resize(each(360, 820), 800)
   expect not tab.overflows_horizontally(css("html"))
   expect not tab.overflows_horizontally(css(".fairway"))
-}
-
-test "random use never breaks the page" {
-  set_time_limit(120s)
-  tab = open_tab("/")
-  tab.run_random_steps(150)
-  expect 2 <= tab.count(css(".place")) <= 14
 }
 
 test "a priced page fits a phone and a tablet, with every price in view" {
@@ -69,6 +55,13 @@ test "a priced page fits a phone and a tablet, with every price in view" {
   (price, bag) =
     (tab.bounding_box(css(".bag tr:first-child .price")), tab.bounding_box(css(".bag")))
   expect price.x + price.width < bag.x + bag.width
+}
+
+test "random use never breaks the page" {
+  set_time_limit(120s)
+  tab = open_tab("/")
+  tab.run_random_steps(150)
+  expect 2 <= tab.count(css(".place")) <= 14
 }
 
 test "random use never breaks a priced page" {

@@ -15,6 +15,8 @@ with test_tabs
 
 const dropped = "An unfinished entry was dropped."
 
+// Entering and dropping.
+
 test "a half-typed carry is dropped on the way to another member, and entered by any other click" {
   set_time_limit(120s)
   tab = open_in_chromium()
@@ -174,7 +176,7 @@ fn make_move(tab: BrowserTab, edit model: Model, field: Field, typed: Str, way: 
   }
 }
 
-const carries: List<Text> = ["15", "150", "155", "225"]
+const typed_over: List<Text> = ["15", "150", "155", "225"]
 const names: List<Text> = ["Ada", "Bo"]
 
 fn marked(member: Str) -> Fitting {
@@ -199,7 +201,7 @@ test "in any session, a carry or a budget changes just when the fitter enters it
   rng.shuffle(edit ways)
   for way in ways {
     field = Field.all[rng.below(Field.all.size)]
-    typed = carries[rng.below(carries.size)]
+    typed = typed_over[rng.below(typed_over.size)]
     is_told = typed != model.members[model.open][Int(field)]
       and way is :click_menu | :tap_menu | :click_new | :tap_new
     make_move(tab, edit model, field, typed, way)
@@ -209,6 +211,8 @@ test "in any session, a carry or a budget changes just when the fitter enters it
     if is_told { tab.click(css(".toast button")) }
   }
 }
+
+// Undo and Redo in a field.
 
 test "in a field, Ctrl+Z takes back the latest entry, unless there's something typed to drop" {
   set_time_limit(120s)
@@ -336,7 +340,7 @@ test "in any session, undoing in a field drops its text or takes back a step, an
     keystroke = keystrokes[rng.below(keystrokes.size)]
     match keystroke {
       :type_over | :type_and_enter => {
-        desk.shown[at] = carries[rng.below(carries.size)]
+        desk.shown[at] = typed_over[rng.below(typed_over.size)]
         tab.type(labels[at], desk.shown[at])
         if keystroke == :type_and_enter {
           tab.press("enter")

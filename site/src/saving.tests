@@ -1,7 +1,7 @@
 // What the page opens, and what it keeps, when the saved text is damaged.
 import json
 import random
-import test_tabs { BrowserTab, open_tab, role }
+import test_tabs { BrowserTab, css, open_tab, role }
 import ./helpers { club_count, members, reload_with, saved_text, start_ada, start_bo }
 import ./rules/fitting { Fitting }
 import ./rules/sample
@@ -13,6 +13,13 @@ fn open_with_ada_and_bo() -> BrowserTab {
   start_ada(tab)
   start_bo(tab)
   tab
+}
+
+test "damaged storage gives the sample, and says so" {
+  tab = open_tab("/")
+  reload_with(tab, `{"fittings":[],"open":0}`)
+  expect tab.is_visible("The saved fittings couldn't be read, so this is the sample.")
+  expect tab.count(css(".trace")) == 13
 }
 
 test "one damaged fitting hides no other, and stays in storage through later changes" {

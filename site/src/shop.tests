@@ -30,17 +30,6 @@ test "Undo brings back the clubs that a lower count took out" {
   expect tab.texts(css(".rack strong")) == ["14 of 14 clubs"]
 }
 
-test "two tabs keep each other's work, and neither can undo the other's" {
-  (first, second) = (open_tab("/"), open_tab("/"))
-  first.type(driver_field, "240")
-  second.click("Take out")
-  first.press("enter")
-  expect second.is_disabled("Undo")
-  expect measured_carries(second) == "PW 118, Dr 240"
-  first.click("Undo")
-  expect measured_carries(second) == "PW 118, Dr 225"
-}
-
 test "Undo brings back notes that were typed over on a later visit to the sheet" {
   tab = open_tab("/")
   for notes in ["Midsize grips", "x"] {
@@ -132,6 +121,33 @@ test "Undo brings a deleted member back to their place, and Redo can't delete th
   expect members(tab) == "Sample member, [Ada], Bo"
   expect tab.value(iron_field) == "130"
   expect tab.is_disabled("Redo")
+}
+
+test "Undo goes on back through deletions, to the changes that came before them" {
+  tab = open_tab("/")
+  start_ada(tab)
+  start_bo(tab)
+  for button in ["Take out", "Take out", "Undo"] { tab.click(button) }
+  for _ in 0..2 { delete_shown(tab) }
+  tab.click("Take out")
+  for _ in 0..3 { tab.click("Undo") }
+  expect members(tab) == "Sample member, Ada, [Bo]"
+  expect club_count(tab) == 13 and tab.is_disabled("Redo")
+  tab.click("Undo")
+  expect club_count(tab) == 14 and tab.is_disabled("Undo")
+  tab.click("Redo")
+  expect club_count(tab) == 13 and tab.is_disabled("Redo")
+}
+
+test "two tabs keep each other's work, and neither can undo the other's" {
+  (first, second) = (open_tab("/"), open_tab("/"))
+  first.type(driver_field, "240")
+  second.click("Take out")
+  first.press("enter")
+  expect second.is_disabled("Undo")
+  expect measured_carries(second) == "PW 118, Dr 240"
+  first.click("Undo")
+  expect measured_carries(second) == "PW 118, Dr 225"
 }
 
 test "Undo in a tab that missed another's save doesn't erase the member who was started there" {
@@ -228,20 +244,4 @@ test "in any session, only a confirmed deletion takes a member away, and Undo ke
     expect tab.is_disabled("Undo") == model.earlier.is_empty()
     expect tab.is_disabled("Redo") == model.later.is_empty()
   }
-}
-
-test "Undo goes on back through deletions, to the changes that came before them" {
-  tab = open_tab("/")
-  start_ada(tab)
-  start_bo(tab)
-  for button in ["Take out", "Take out", "Undo"] { tab.click(button) }
-  for _ in 0..2 { delete_shown(tab) }
-  tab.click("Take out")
-  for _ in 0..3 { tab.click("Undo") }
-  expect members(tab) == "Sample member, Ada, [Bo]"
-  expect club_count(tab) == 13 and tab.is_disabled("Redo")
-  tab.click("Undo")
-  expect club_count(tab) == 14 and tab.is_disabled("Undo")
-  tab.click("Redo")
-  expect club_count(tab) == 13 and tab.is_disabled("Redo")
 }

@@ -1,9 +1,6 @@
 import random
 import test_tabs { BrowserTab, css, open_tab, role }
-import ../helpers {
-  choose, enter_budget, mark, open_marked, open_with, saved_text, shown_member, start_ada,
-  stiffen_irons,
-}
+import ../helpers { choose, mark, open_with, saved_text, shown_member, start_ada }
 import ../rules/catalog { Head }
 import ../rules/club { AddedGrams, Extension }
 import ../rules/fitting { Fitting }
@@ -12,6 +9,36 @@ import ../rules/player { Player }
 import ../rules/sample
 
 with test_tabs
+
+// What's left to print on, in pixels, inside Chromium's usual margins of 0.4 inches.
+table Paper | width: Int | height: Int {
+  a4        | 717        | 1046
+  letter    | 739        | 979
+}
+
+fn lay_out_on(tab: BrowserTab, paper: Paper) {
+  tab.resize(paper.width, paper.height)
+  tab.set_printing(true)
+}
+
+// The sheet is out of the page's flow, so `html` has no height unless something else is printed.
+fn sheets_used(tab: BrowserTab, paper: Paper) -> F64 {
+  boxes = [css("html"), css(".build-sheet"), css(".signatures")].map(part => tab.bounding_box(part))
+  var bottom = 0.0
+  for box in boxes { bottom = max(bottom, box.y + box.height) }
+
+  (bottom / F64(paper.height)).ceil()
+}
+
+// Returns what the specifications give for a club, under this heading.
+fn specified(tab: BrowserTab, club: Str, heading: Str) -> Text? {
+  table = "dialog table:not(.order *)"
+  at = try tab.texts(css("{table} th")).find(heading)
+  cells = tab.texts(css("{table} td"))
+  cells[(try cells.find(club)) + at]
+}
+
+// What the sheet says.
 
 test "the sheet has each club as it was adjusted, and the measurement that it came from" {
   tab = open_tab("/")
@@ -37,32 +64,6 @@ test "the sheet has each club as it was adjusted, and the measurement that it ca
   ]
 }
 
-test "notes and a corrected name are kept, but a blank name isn't" {
-  tab = open_tab("/")
-  tab.click("Build sheet")
-  tab.type("Member's name", "Grace")
-  tab.type("Notes for the workshop", "Midsize grips")
-  tab.type("Member's name", " ")
-  tab.click("Close")
-  tab.reload()
-  tab.click("Build sheet")
-  expect tab.texts(css("dialog h2")) == ["Build sheet for Grace"]
-  expect tab.value("Notes for the workshop") == "Midsize grips"
-}
-
-test "on paper, the notes and signatures take the place of the controls" {
-  set_time_limit(120s)
-  tab = open_tab("/")
-  tab.click("Build sheet")
-  tab.type("Notes for the workshop", "Midsize grips")
-  expect tab.is_visible("Print") and not tab.is_visible("Built by")
-  tab.resize(718, 1000)
-  tab.set_printing(true)
-  expect tab.is_visible("Built by") and not tab.is_visible("Print")
-  expect tab.texts(css(".notes")) == ["Midsize grips"]
-  expect tab.bounding_box(css("dialog table")).width < 718.0
-}
-
 test "the sheet counts the clubs that are there, and says when nothing is uncovered" {
   tab = open_tab("/")
   tab.click("Apply: Gap wedge 50° in, 5-iron out")
@@ -83,90 +84,58 @@ test "the sheet lists each uncovered stretch, and says when no clubs double up" 
   ]
 }
 
-// What's left to print on, in pixels, inside Chromium's usual margins of 0.4 inches.
-table Paper | width: Int | height: Int {
-  a4        | 717        | 1046
-  letter    | 739        | 979
-}
-
-fn lay_out_on(tab: BrowserTab, paper: Paper) {
-  tab.resize(paper.width, paper.height)
-  tab.set_printing(true)
-}
-
-// The sheet is out of the page's flow, so `html` has no height unless something else is printed.
-fn sheets_used(tab: BrowserTab, paper: Paper) -> F64 {
-  boxes = [css("html"), css(".build-sheet"), css(".signatures")].map(part => tab.bounding_box(part))
-  var bottom = 0.0
-  for box in boxes { bottom = max(bottom, box.y + box.height) }
-
-  (bottom / F64(paper.height)).ceil()
-}
-
-test "the sample's sheet is printed alone, on one sheet of paper unless its notes are long" {
-  set_time_limit(120s)
-  paper = each(Paper.a4, :letter)
-  (lines, sheets) = each((0, 1.0), (60, 2.0))
+test "the sheet gives a head's added weight as it's to be when finished, and not as more to add" {
   tab = open_tab("/")
-  expect tab.is_visible("Club by club")
+  tab.type("Weight slider", "6")
+  mark(tab)
   tab.click("Build sheet")
-  if lines > 0 {
-    tab.paste("Notes for the workshop", "A line\n".repeat(lines))
-  }
-
-  lay_out_on(tab, paper)
-  expect sheets_used(tab, paper) == sheets
-  expect tab.is_visible("Built by") and not tab.is_visible("Club by club")
+  expect specified(tab, "7-iron", "Finished added weight") == "6 g"
+  expect specified(tab, "7-iron", "Job") == "Keep $0" and not tab.screen().contains("Add to head")
+  tab.click("Close")
+  tab.type("Weight slider", "8")
+  tab.click("Build sheet")
+  expect specified(tab, "7-iron", "Finished added weight") == "8 g"
+  expect tab.texts(css(".order td")) == ["7-iron", "Alter", "Added weight 6 g to 8 g", "$5"]
 }
 
-test "a bag whose every club is adjusted still fits one sheet, with no column cut off" {
-  var fitting = sample.member()
+fn draw_settings(edit rng: random.Rng, edit fitting: Fitting) {
   for club in fitting.bag.in_order() {
-    wordy = club.with_bend(-3).with_extension(-5).with_added_grams(12).with_shaft(:graphite_60)
-    fitting.apply(:rebuild(club.stamp(), wordy))
+    extension = Extension(rng.below(2))
+    grams = AddedGrams(2 * rng.below(3))
+    drawn = club.with_bend(rng.below(2)).with_extension(extension).with_added_grams(grams)
+    fitting.apply(:rebuild(club.stamp(), drawn))
   }
+}
 
+test "whatever the member's club had, each setting is headed and given as the finished club's" {
+  var rng = random.new(each(0..3)), fitting = sample.member()
+  draw_settings(edit rng, edit fitting)
+  fitting.apply(:mark_as_own)
+  draw_settings(edit rng, edit fitting)
   tab = open_with(fitting)
   tab.click("Build sheet")
-  paper = each(Paper.a4, :letter)
-  lay_out_on(tab, paper)
-  expect tab.count(css("dialog td", text: "12 g")) == 14 and sheets_used(tab, paper) == 1.0
-  table = tab.bounding_box(css("dialog table"))
-  margins = tab.bounding_box(css(".signatures"))
-  expect table.x == margins.x and table.width <= margins.width < F64(paper.width)
+  for club in fitting.bag.clubs {
+    (title, grams) = (club.stamp().title, club.added_grams)
+    expect specified(tab, title, "Finished loft")?.starts_with(words.degrees(club.loft())) == true
+    expect specified(tab, title, "Length")?.starts_with(words.inches(club.length())) == true
+    expect specified(tab, title, "Finished added weight")
+      == if grams == 0 { "–" } else { "{grams} g" }
+  }
 }
 
-test "whatever the sheet holds, all of it is printed and nothing else is" {
-  set_time_limit(120s)
-  (count, lines, width, height) =
-    each((14, 60, 794, 1123), (2, 1, 794, 1123), (5, 200, 816, 1056), (13, 5, 1123, 794))
-  tab = open_tab("/")
+// The name and the notes.
 
-  // A lower count also leaves a toast showing.
-  tab.type("Club count", "Up to {count}")
-  tab.click("Build sheet")
-  tab.paste("Notes for the workshop", List.filled_by(lines, i => "Line {i + 1}").join("\n"))
-  tab.resize(width, height)
-  tab.set_printing(true)
-  expect tab.texts(css("body")) == tab.texts(css(".build-sheet"))
-  expect tab.texts(css("body"))[0].ends_with("Line {lines} Fitted by Built by Checked by")
-
-  sheet = tab.bounding_box(css(".build-sheet"))
-  notes = tab.bounding_box(css(".notes"))
-  signatures = tab.bounding_box(css(".signatures"))
-  expect sheet.y == 0.0 and tab.bounding_box(css("html")).height <= max(sheet.height, F64(height))
-
-  // The notes are in type that's 12 pixels high.
-  expect notes.height >= F64(12 * lines) and notes.y + notes.height <= signatures.y
-  expect signatures.y + signatures.height <= sheet.height
-}
-
-test "once the sheet is closed, the page itself is printed" {
+test "notes and a corrected name are kept, but a blank name isn't" {
   tab = open_tab("/")
   tab.click("Build sheet")
+  tab.type("Member's name", "Grace")
+  tab.type("Notes for the workshop", "Midsize grips")
+  tab.type("Member's name", " ")
   tab.click("Close")
-  lay_out_on(tab, :a4)
-  expect tab.is_visible("Golf Bag Gap Finder") and tab.is_visible("Club by club")
+  tab.reload()
+  tab.click("Build sheet")
+  expect tab.texts(css("dialog h2")) == ["Build sheet for Grace"]
+  expect tab.value("Notes for the workshop") == "Midsize grips"
 }
 
 test "a corrected name is kept when Escape closes the sheet" {
@@ -241,53 +210,52 @@ test "a half-typed name doesn't go to the member that another tab opens" {
   expect shown_member(second) == "Ada"
 }
 
-test "the sheet leads with the order, and gives every club's job" {
+// Printing.
+
+test "on paper, the notes and signatures take the place of the controls" {
+  set_time_limit(120s)
   tab = open_tab("/")
   tab.click("Build sheet")
-  expect not tab.screen().contains("$")
-  tab.click("Close")
-  mark(tab)
-  tab.click("Build sheet")
-  expect tab.is_visible("There's nothing to buy or alter.")
-  tab.click("Close")
-  tab.click("Apply: Gap wedge 50° in, 5-iron out")
-  tab.click("Build sheet")
-  expect tab.texts(css(".order td")) == ["Gap wedge", "Buy", "Gap wedge 50°, forged", "$160"]
-  expect tab.texts(css(".order dd"))
-    == ["$160", "33 yd before, 18 yd after", "15 yd before, 0 yd after"]
-  expect tab.texts(css(".order p")) == ["Left at home: 5-iron 24° (cast cavity)"]
-  expect tab.texts(css("dialog td:nth-child(9)"))
-    == List<Text>.filled(10, "Keep $0") + ["Buy $160"] + List<Text>.filled(3, "Keep $0")
+  tab.type("Notes for the workshop", "Midsize grips")
+  expect tab.is_visible("Print") and not tab.is_visible("Built by")
+  tab.resize(718, 1000)
+  tab.set_printing(true)
+  expect tab.is_visible("Built by") and not tab.is_visible("Print")
+  expect tab.texts(css(".notes")) == ["Midsize grips"]
+  expect tab.bounding_box(css("dialog table")).width < 718.0
 }
 
-test "an alteration is given from the member's own build, and not from stock" {
+test "the sample's sheet is printed alone, on one sheet of paper unless its notes are long" {
+  set_time_limit(120s)
+  paper = each(Paper.a4, :letter)
+  (lines, sheets) = each((0, 1.0), (60, 2.0))
   tab = open_tab("/")
-  tab.click("Sand wedge")
-  tab.type("Loft slider", "-4")
-  mark(tab)
-  tab.type("Loft slider", "4")
-  tab.click("7-iron")
-  tab.type("Shaft", "Steel 120 g, stiff")
-  tab.type("Length slider", "2")
-  tab.type("Weight slider", "2")
-  tab.click("Driver")
-  tab.type("Loft slider", "2")
+  expect tab.is_visible("Club by club")
   tab.click("Build sheet")
-  expect tab.texts(css(".order .work:is(td)")) == [
-    "Loft 10.5° to 11.5°",
-    "Shaft Steel 105 g, regular to Steel 120 g, stiff; Length 37 in to 37½ in; Added weight 0 g to 2 g",
-    "Loft 54° to 58°",
-  ]
-  expect tab.texts(css(".order td:last-child")) == ["$0", "$65", "$8"]
+  if lines > 0 {
+    tab.paste("Notes for the workshop", "A line\n".repeat(lines))
+  }
+
+  lay_out_on(tab, paper)
+  expect sheets_used(tab, paper) == sheets
+  expect tab.is_visible("Built by") and not tab.is_visible("Club by club")
 }
 
-test "the sheet says when it's over the budget" {
-  tab = open_marked()
-  enter_budget(tab, "400")
-  stiffen_irons(tab)
+test "a bag whose every club is adjusted still fits one sheet, with no column cut off" {
+  var fitting = sample.member()
+  for club in fitting.bag.in_order() {
+    wordy = club.with_bend(-3).with_extension(-5).with_added_grams(12).with_shaft(:graphite_60)
+    fitting.apply(:rebuild(club.stamp(), wordy))
+  }
+
+  tab = open_with(fitting)
   tab.click("Build sheet")
-  expect tab.texts(css(".order td:last-child")) == List.filled(7, "$60")
-  expect tab.texts(css(".order .total dd, .order p")) == ["$420", "Over budget by $20"]
+  paper = each(Paper.a4, :letter)
+  lay_out_on(tab, paper)
+  expect tab.count(css("dialog td", text: "12 g")) == 14 and sheets_used(tab, paper) == 1.0
+  table = tab.bounding_box(css("dialog table"))
+  margins = tab.bounding_box(css(".signatures"))
+  expect table.x == margins.x and table.width <= margins.width < F64(paper.width)
 }
 
 test "three jobs fit one sheet, even if every own club is adjusted, or every one is measured" {
@@ -345,59 +313,35 @@ test "the table fits the dialog, and leaves room on one sheet for a good many no
   expect sheets_used(tab, paper) == 1.0
 }
 
-test "the order fits a phone" {
-  tab = open_marked()
-  stiffen_irons(tab)
-  tab.resize(360, 800)
-  tab.click("Build sheet")
-  (order, sheet) = (tab.bounding_box(role(:table, "Jobs")), tab.bounding_box(css("dialog")))
-  expect order.x + order.width < sheet.x + sheet.width
-    and not tab.overflows_horizontally(css(".order .summary"))
-}
-
-// Returns what the specifications give for a club, under this heading.
-fn specified(tab: BrowserTab, club: Str, heading: Str) -> Text? {
-  table = "dialog table:not(.order *)"
-  at = try tab.texts(css("{table} th")).find(heading)
-  cells = tab.texts(css("{table} td"))
-  cells[(try cells.find(club)) + at]
-}
-
-test "the sheet gives a head's added weight as it's to be when finished, and not as more to add" {
+test "whatever the sheet holds, all of it is printed and nothing else is" {
+  set_time_limit(120s)
+  (count, lines, width, height) =
+    each((14, 60, 794, 1123), (2, 1, 794, 1123), (5, 200, 816, 1056), (13, 5, 1123, 794))
   tab = open_tab("/")
-  tab.type("Weight slider", "6")
-  mark(tab)
+
+  // A lower count also leaves a toast showing.
+  tab.type("Club count", "Up to {count}")
   tab.click("Build sheet")
-  expect specified(tab, "7-iron", "Finished added weight") == "6 g"
-  expect specified(tab, "7-iron", "Job") == "Keep $0" and not tab.screen().contains("Add to head")
+  tab.paste("Notes for the workshop", List.filled_by(lines, i => "Line {i + 1}").join("\n"))
+  tab.resize(width, height)
+  tab.set_printing(true)
+  expect tab.texts(css("body")) == tab.texts(css(".build-sheet"))
+  expect tab.texts(css("body"))[0].ends_with("Line {lines} Fitted by Built by Checked by")
+
+  sheet = tab.bounding_box(css(".build-sheet"))
+  notes = tab.bounding_box(css(".notes"))
+  signatures = tab.bounding_box(css(".signatures"))
+  expect sheet.y == 0.0 and tab.bounding_box(css("html")).height <= max(sheet.height, F64(height))
+
+  // The notes are in type that's 12 pixels high.
+  expect notes.height >= F64(12 * lines) and notes.y + notes.height <= signatures.y
+  expect signatures.y + signatures.height <= sheet.height
+}
+
+test "once the sheet is closed, the page itself is printed" {
+  tab = open_tab("/")
+  tab.click("Build sheet")
   tab.click("Close")
-  tab.type("Weight slider", "8")
-  tab.click("Build sheet")
-  expect specified(tab, "7-iron", "Finished added weight") == "8 g"
-  expect tab.texts(css(".order td")) == ["7-iron", "Alter", "Added weight 6 g to 8 g", "$5"]
-}
-
-fn draw_settings(edit rng: random.Rng, edit fitting: Fitting) {
-  for club in fitting.bag.in_order() {
-    extension = Extension(rng.below(2))
-    grams = AddedGrams(2 * rng.below(3))
-    drawn = club.with_bend(rng.below(2)).with_extension(extension).with_added_grams(grams)
-    fitting.apply(:rebuild(club.stamp(), drawn))
-  }
-}
-
-test "whatever the member's club had, each setting is headed and given as the finished club's" {
-  var rng = random.new(each(0..3)), fitting = sample.member()
-  draw_settings(edit rng, edit fitting)
-  fitting.apply(:mark_as_own)
-  draw_settings(edit rng, edit fitting)
-  tab = open_with(fitting)
-  tab.click("Build sheet")
-  for club in fitting.bag.clubs {
-    (title, grams) = (club.stamp().title, club.added_grams)
-    expect specified(tab, title, "Finished loft")?.starts_with(words.degrees(club.loft())) == true
-    expect specified(tab, title, "Length")?.starts_with(words.inches(club.length())) == true
-    expect specified(tab, title, "Finished added weight")
-      == if grams == 0 { "–" } else { "{grams} g" }
-  }
+  lay_out_on(tab, :a4)
+  expect tab.is_visible("Golf Bag Gap Finder") and tab.is_visible("Club by club")
 }

@@ -3,6 +3,21 @@ import ../helpers { carries, headlines, measured_carries, record, record_field, 
 
 with test_tabs
 
+const sample_irons = "LW 74, SW 85, PW 118, 9i 130, 8i 140, 7i 150, 6i 160, 5i 167, 4i 173"
+const sample_carries: Text = "{sample_irons}, 4H 183, 5W 201, 3W 207, Dr 225"
+
+// Changes one part of the club on the workbench, and records how far it then carries.
+fn try_out(tab: BrowserTab, part: Str, choice: Str, yards: Int) {
+  tab.type(part, choice)
+  record(tab, yards)
+}
+
+fn try_a_7_wood(tab: BrowserTab, yards: Int) {
+  tab.click("Adjust the 5-wood")
+  try_out(tab, "Head", "7-wood 21°, bonded", yards)
+  tab.type("Head", "5-wood 18°, bonded")
+}
+
 test "a shot from the range replaces the estimate, until it's forgotten" {
   tab = open_tab("/")
   tab.click("Sand wedge")
@@ -31,15 +46,6 @@ test "the panel gives a flight's height and landing angle, and a putter has no p
   expect tab.texts(css(".carry small")) == ["About 27 yd high, lands at 44°"]
   tab.click("Putter")
   expect tab.count(css(".carry")) == 0
-}
-
-const sample_irons = "LW 74, SW 85, PW 118, 9i 130, 8i 140, 7i 150, 6i 160, 5i 167, 4i 173"
-const sample_carries: Text = "{sample_irons}, 4H 183, 5W 201, 3W 207, Dr 225"
-
-// Changes one part of the club on the workbench, and records how far it then carries.
-fn try_out(tab: BrowserTab, part: Str, choice: Str, yards: Int) {
-  tab.type(part, choice)
-  record(tab, yards)
 }
 
 test "a trial that goes back on the rack changes no carry, and stays in the list" {
@@ -79,12 +85,6 @@ test "two trials give the same carries in either order, and after a reload" {
   expect carries(tab) == sample_carries
   tab.type("Shaft", "Steel 95 g, soft")
   expect tab.texts(css(".carry .verdict")) == ["151 yd estimated"]
-}
-
-fn try_a_7_wood(tab: BrowserTab, yards: Int) {
-  tab.click("Adjust the 5-wood")
-  try_out(tab, "Head", "7-wood 21°, bonded", yards)
-  tab.type("Head", "5-wood 18°, bonded")
 }
 
 test "trying a 7-wood leaves the irons beside a measured 5-iron, and the best swap, alone" {

@@ -3,6 +3,8 @@ import ../helpers { lock, miss_save, open_apart, padlocks, saved_text, unlock }
 
 with test_tabs
 
+fn marks(tab: BrowserTab) -> Text { tab.texts(css(".place:not(.free)")).join(" ") }
+
 test "a club can be added only while there's a free place" {
   tab = open_tab("/")
   expect not tab.is_visible("Add a club")
@@ -31,8 +33,6 @@ test "the putter stays when everything else has been taken out" {
   expect tab.texts(css(".workbench h2")) == ["Putter"] and not tab.is_visible("Take out")
   expect tab.texts(css(".scoreboard dd")) == ["None", "0 yd", "0 pairs"]
 }
-
-fn marks(tab: BrowserTab) -> Text { tab.texts(css(".place:not(.free)")).join(" ") }
 
 test "a lower count takes out other clubs in place of a locked one" {
   tab = open_tab("/")

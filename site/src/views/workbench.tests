@@ -6,6 +6,10 @@ import ../rules/bag { Bag }
 
 with test_tabs
 
+const back = "Back to the member's own"
+
+fn club_on_workbench(tab: BrowserTab) -> Text { tab.texts(css(".workbench h2")).join("") }
+
 test "a bent club's carry is an estimate, and bending it back restores the measurement" {
   tab = open_tab("/")
   tab.type("Loft slider", "-2")
@@ -34,7 +38,7 @@ test "a new head stays on the workbench, and heads that are in the bag aren't of
   expect tab.count(css("option[value=forged_4]")) == 1
     and tab.count(css("option[value=forged_5]")) == 0
   tab.type("Head", "7-wood 21°, bonded")
-  expect tab.texts(css(".workbench h2")) == ["7-wood"]
+  expect club_on_workbench(tab) == "7-wood"
   expect tab.value("Shaft") == "graphite_60" and tab.count(css("option[value=steel_105]")) == 0
   expect tab.count(css(".trace[data-stamp=iron_4]")) == 0
 }
@@ -62,21 +66,19 @@ test "Undo and Redo of a change of head keep that club on the workbench" {
   tab.click("5-wood")
   tab.type("Head", "7-wood 21°, bonded")
   tab.click("Undo")
-  expect tab.texts(css(".workbench h2")) == ["5-wood"]
+  expect club_on_workbench(tab) == "5-wood"
   tab.click("Redo")
-  expect tab.texts(css(".workbench h2")) == ["7-wood"]
+  expect club_on_workbench(tab) == "7-wood"
 }
 
 test "Undo and Redo of a swap put the club that came in on the workbench" {
   tab = open_tab("/")
   tab.click("Apply: Gap wedge 50° in, 5-iron out")
   tab.click("Undo")
-  expect tab.texts(css(".workbench h2")) == ["5-iron"]
+  expect club_on_workbench(tab) == "5-iron"
   tab.click("Redo")
-  expect tab.texts(css(".workbench h2")) == ["Gap wedge"]
+  expect club_on_workbench(tab) == "Gap wedge"
 }
-
-fn club_on_workbench(tab: BrowserTab) -> Text { tab.texts(css(".workbench h2")).join("") }
 
 test "whichever club Undo or Redo exchanges, the workbench follows it only if it was there" {
   set_time_limit(120s)
@@ -114,8 +116,6 @@ test "the workbench follows an exchange of a club that only stood in for one tha
   tab.click("Undo")
   expect club_on_workbench(tab) == "Lob wedge"
 }
-
-const back = "Back to the member's own"
 
 test "alterations add up, another head is bought, and going back to the member's own is free" {
   tab = open_marked()
