@@ -25,6 +25,8 @@ test "README.md's example runs as shown, from a new fitting to its build sheet" 
   expect priced_cards(tab)[0] == "Gap wedge 50° in, 5-iron out: +$160"
   expect descriptions(tab)[0] == "Forged. Carries about 85 yd."
   expect outcomes(tab)[0] == "Gap 29 → 15 yd"
+  tab.hover("Apply: Gap wedge 50° in, 5-iron out")
+  expect tab.texts(css(".preview text")) == ["GW 85"]
   tab.click("Apply: Gap wedge 50° in, 5-iron out")
   tab.click("Build sheet")
   expect tab.texts(css(".order td")) == ["Gap wedge", "Buy", "Gap wedge 50°, forged", "$160"]
