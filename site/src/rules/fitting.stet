@@ -96,6 +96,10 @@ pub fn Fitting.new(member: Str, measured: Measurements) -> Fitting {
 }
 
 pub fn Fitting.situation(self) -> Situation {
+  // `apply` and its claims both call this, so they wouldn't notice a slip here.
+  claim identical(result.player.measured, @measured) and identical(result.bag, @bag)
+  claim identical(result.pricing, @pricing) and identical(result.locked, @locked)
+
   Situation { player: Player(@measured), bag: @bag, pricing: @pricing, locked: @locked }
 }
 
